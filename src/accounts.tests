@@ -1,0 +1,26 @@
+import keys
+import server/scenarios { anonymous }
+import ./helpers { new_user, admin, test_keys, with_server }
+
+with scenarios
+with Keys, keys.KeyChecks = test_keys()
+
+test "only an admin manages accounts" {
+  with_server(() => {
+    ann = new_user("ann", each("planner", "lead"))
+    expect ann.post("/accounts", `{"name":"bo","role":"lead"}`).status() == 403
+    expect ann.post("/accounts/2/token", "").status() == 403
+    expect ann.get("/accounts").status() == 403 and anonymous().get("/accounts").status() == 401
+    expect admin().get("/accounts").text_at("items.1.name") == "ann"
+  })
+}
+
+test "a token stops working once it's replaced or revoked" {
+  with_server(() => {
+    (ann, bo) = (new_user("ann", "admin"), new_user("bo", "admin"))
+    expect ann.get("/accounts").status() == 200 and bo.get("/accounts").status() == 200
+    expect admin().post("/accounts/2/token", "").status() == 201
+    expect admin().delete("/accounts/3/token").status() == 204
+    expect ann.get("/accounts").status() == 401 and bo.get("/accounts").status() == 401
+  })
+}
