@@ -1,0 +1,125 @@
+// Grades how steady a product's demand is across the stores of a region.
+//
+// Stores differ in size, and each is left out of different weeks. So a week's sales are compared
+// with what the stores that count in that week usually sell. A plain regional total, or an average
+// per store, would jump whenever a large store ran a promotion or dropped the product.
+import ./weeks { History, Units, Window, weeks_per_review }
+
+pub type Grade = steady | variable | occasional
+
+const fewest_weeks_to_grade = 8
+
+// `variation` is the coefficient of variation, and `idle_share` is the part of the time with no
+// sales, from 0 to 1. Both are none if nothing was sold. With too few weeks there's no grade
+// either.
+pub data Demand {
+  ordinary_weeks: Int,
+  grade: Grade? = none,
+  variation: Ratio? = none,
+  idle_share: Ratio? = none,
+}
+
+pub type Ratio = Decimal(3)
+
+pub fn measure(stores: [History], window: Window) -> Demand {
+  demand_of(regional_weeks(ordinary_sales(stores, window)))
+}
+
+fn ordinary_sales(stores: [History], window: Window) -> List<List<Units?>> {
+  claim result.size == stores.size
+  claim every i in 0..stores.size { result[i] == stores[i].ordinary_sales(window) }
+
+  stores.map(store => store.ordinary_sales(window))
+}
+
+// Both are in millionths of a unit, so that a product that's exactly on a line stays on it.
+data Week { sold: i128, usual: i128 }
+
+const millionths = 1_000_000
+
+// Returns the totals for each week in which any store counts.
+fn regional_weeks(stores: [List<Units?>]) -> List<Week> {
+  var totals = List.filled<Week?>(weeks_per_review, none)
+  for sales in stores {
+    usual = average_demand(sales) else continue
+    for week, counted in sales {
+      units = counted else continue
+      so_far = totals[week] else Week { sold: 0, usual: 0 }
+      totals[week] = Week { sold: so_far.sold + demand_in(units), usual: so_far.usual + usual }
+    }
+  }
+
+  totals.filter_map(week => week)
+}
+
+// A week of net returns had no demand.
+fn demand_in(units: Units) -> Int { max(units, 0) * millionths }
+
+fn average_demand(sales: [Units?]) -> Int? {
+  counted = sales.filter_map(units => units)
+  if counted.is_empty() { return none }
+  counted.sum(units => demand_in(units)) / counted.size
+}
+
+// Each week is weighted by its usual sales, since a week in which only a few stores count is
+// noisier. If the same stores count in every week, these are the textbook measures.
+fn demand_of(totals: [Week]) -> Demand {
+  ordinary_weeks = totals.size
+  if ordinary_weeks < fewest_weeks_to_grade { return Demand { ordinary_weeks } }
+
+  var usual: i128 = 0, idle: i128 = 0, usual_squares: i128 = 0, error_squares: i128 = 0
+  for week in totals {
+    usual += week.usual
+    if week.sold == 0 { idle += week.usual }
+    usual_squares += week.usual * week.usual
+    error_squares += (week.sold - week.usual) * (week.sold - week.usual)
+  }
+
+  if usual == 0 { return Demand { ordinary_weeks, grade: :occasional } }
+
+  is_often_idle = idle * 4 > usual
+  varies_by_over_half = error_squares * 4 > usual_squares
+  Demand {
+    ordinary_weeks,
+    grade: grade_of(is_often_idle, varies_by_over_half),
+    variation: rounded((F64(error_squares) / F64(usual_squares)).sqrt()),
+    idle_share: rounded(F64(idle) / F64(usual)),
+  }
+}
+
+table grade_of(is_often_idle: Bool, varies_by_over_half: Bool) -> Grade {
+  true  | _     => :occasional
+  false | true  => :variable
+  false | false => :steady
+}
+
+fn rounded(ratio: F64) -> Ratio {
+  Ratio.from_float(ratio, :half_even) else panic("a ratio of a year's sales is small")
+}
+
+// ## What's proved
+
+// Whatever was sold in the weeks when a store promoted the product or didn't carry it, the grade
+// and the measures are the same.
+pub proof fn disturbed_weeks_change_nothing(stores: [History], others: [History], window: Window) {
+  require stores.size == others.size
+  require every i in 0..stores.size { differ_only_when_disturbed(stores[i], others[i], window) }
+  claim if measure(stores, window) returns one {
+    if measure(others, window) returns other { one == other }
+  }
+
+  prove every i in 0..stores.size {
+    stores[i].ordinary_sales(window) == others[i].ordinary_sales(window)
+  }
+
+  prove identical(ordinary_sales(stores, window), ordinary_sales(others, window))
+}
+
+spec fn differ_only_when_disturbed(one: History, other: History, window: Window) -> Bool {
+  one.carried == other.carried
+    and one.promoted == other.promoted
+    and one.sales.size == other.sales.size
+    and every week in 0..one.sales.size {
+      one.is_disturbed(window, week) or one.sales[week] == other.sales[week]
+    }
+}
