@@ -83,7 +83,7 @@ spec fn earned_above(margins: [Cents], floor: Int) -> Int {
   margins.sum(margin => if margin > floor { margin } else { 0 })
 }
 
-spec fn band_by_share(margins: [Cents], margin: Int) -> Band {
+pub spec fn band_by_share(margins: [Cents], margin: Int) -> Band {
   if margin > 0 and 5 * earned_above(margins, margin) < 4 * earned_above(margins, 0) { return :a }
   if margin > 0 and 20 * earned_above(margins, margin) < 19 * earned_above(margins, 0) { return :b }
   :c

@@ -1,0 +1,129 @@
+// Decides which products have a class, and when a class changes.
+import json { Json }
+import sql { Row }
+import time { DayNumber }
+import ./bands { Band, Cents, Place }
+import ./demand { Demand, Grade }
+import ./weeks { Window }
+
+pub table Class | band: Band | grade: Grade {
+  a_steady      | :a         | :steady
+  a_variable    | :a         | :variable
+  a_occasional  | :a         | :occasional
+  b_steady      | :b         | :steady
+  b_variable    | :b         | :variable
+  b_occasional  | :b         | :occasional
+  c_steady      | :c         | :steady
+  c_variable    | :c         | :variable
+  c_occasional  | :c         | :occasional
+}
+
+pub Class is Json
+pub Class is Row
+
+fn Class.of(band: Band, grade: Grade) -> Class {
+  claim result.band == band and result.grade == grade
+
+  Class.all.first_where(class => class.band == band and class.grade == grade)
+    else panic("every band and grade has a class")
+}
+
+// The class that a product holds after a review, and the one that it qualified for in that review.
+pub data Standing { held: Class, qualified: Class }
+
+// `grade` is none if there were too few ordinary weeks to tell.
+fn next_standing(last: Standing?, band: Band, grade: Grade?) -> Standing {
+  claim result.qualified.band == band
+  claim follows(last, result) and is_graded_fairly(last, grade, result)
+
+  before = last else {
+    first = Class.of(band, grade else :steady)
+    return Standing { held: first, qualified: first }
+  }
+
+  qualified = Class.of(band, grade else before.held.grade)
+  Standing { held: if qualified == before.qualified { qualified } else { before.held }, qualified }
+}
+
+// What a review has found out about one product in one region.
+pub data Item {
+  product_id: Int,
+  first_carried: DayNumber?,
+  stores: Int,  // How many carry it on the window's last day.
+  margin: Cents,
+  demand: Demand,
+  last: Standing?,
+}
+
+const weeks_as_new = 13
+
+// A product that has had a class stays established, even if its dates are corrected afterward.
+fn Item.is_established(self, window: Window) -> Bool {
+  claim result
+    == (@last is not none or (@first_carried is some(day) and day + 91 <= window.first_day + 364))
+
+  @last is not none
+    or (@first_carried is some(day) and window.last_day() - day + 1 >= 7 * weeks_as_new)
+}
+
+pub data Classed { item: Item, place: Place, standing: Standing }
+pub data Outcome { classed: List<Classed>, new: List<Item> }
+
+// `items` are all of the products in one category and region.
+pub fn classify(items: [Item], window: Window) -> Outcome {
+  // Each established product gets exactly one class, and each new one none.
+  claim result.classed.map(each => each.item) == established(items, window)
+  claim result.new == items.filter(item => not item.is_established(window))
+
+  // Only established products compete for a band.
+  claim every each in result.classed {
+    each.standing.qualified.band
+      == bands.band_by_share(margins_of(established(items, window)), each.item.margin)
+  }
+
+  claim every each in result.classed {
+    follows(each.item.last, each.standing)
+      and is_graded_fairly(each.item.last, each.item.demand.grade, each.standing)
+  }
+
+  ranked = established(items, window)
+  places = bands.rank(margins_of(ranked))
+  classed = List.filled_by(ranked.size, at => {
+    item = ranked[at]
+    standing = next_standing(item.last, places[at].band, item.demand.grade)
+    Classed { item, place: places[at], standing }
+  })
+
+  Outcome { classed, new: items.filter(item => not item.is_established(window)) }
+}
+
+fn established(items: [Item], window: Window) -> List<Item> {
+  items.filter(item => item.is_established(window))
+}
+
+fn margins_of(items: [Item]) -> List<Cents> { items.map(item => item.margin) }
+
+// ## What's proved
+
+// A class changes when, and only when, the product has qualified for the new one twice in a row.
+spec fn follows(last: Standing?, next: Standing) -> Bool {
+  before = last else return next.held == next.qualified
+  if next.held != before.held { return before.qualified == next.held == next.qualified }
+  before.qualified != next.qualified or next.qualified == next.held
+}
+
+// A product qualifies for the grade that was measured. If none was, its grade can't get worse.
+spec fn is_graded_fairly(last: Standing?, measured: Grade?, next: Standing) -> Bool {
+  if measured is some(grade) { return next.qualified.grade == grade }
+  next.held.grade == if last is some(before) { before.held.grade } else { :steady }
+}
+
+// Whatever a product sells, its class doesn't change in two reviews running.
+pub proof fn never_changes_twice_running(
+  start: Standing,
+  first: (Band, Grade?),
+  second: (Band, Grade?),
+) {
+  spec middle = next_standing(start, first.0, first.1)
+  claim middle.held == start.held or next_standing(middle, second.0, second.1).held == middle.held
+}

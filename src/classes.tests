@@ -1,0 +1,46 @@
+// The classes that a product holds after each of these reviews.
+fn held_after(reviews: [(Band, Grade?)]) -> List<Class> {
+  var last: Standing? = none, held = List<Class>()
+  for (band, grade) in reviews {
+    standing = next_standing(last, band, grade)
+    held.push(standing.held)
+    last = standing
+  }
+
+  held
+}
+
+test "a borderline product keeps its class" {
+  held = held_after([(:a, :steady), (:b, :steady), (:a, :steady), (:b, :steady), (:a, :variable)])
+  expect held.all(class => class == :a_steady)
+}
+
+test "it takes two reviews in a row for the same class" {
+  expect held_after([(:a, :steady), (:b, :steady), (:c, :steady), (:c, :steady)])
+    == [:a_steady, :a_steady, :a_steady, :c_steady]
+}
+
+test "with too few weeks to grade, the band moves and the grade stays" {
+  expect held_after([(:a, :variable), (:b, none), (:b, none)])
+    == [:a_variable, :a_variable, :b_variable]
+  expect held_after([(:c, none)]) == [:c_steady]
+}
+
+// The window's last day is 363.
+const window: Window = Window { first_day: 0 }
+
+fn item(product_id: Int, first_carried: DayNumber?, margin: Cents) -> Item {
+  demand = Demand { ordinary_weeks: 13, grade: :steady }
+  Item { product_id, first_carried, stores: 1, margin, demand, last: none }
+}
+
+test "a product is new for 13 weeks, and doesn't compete until then" {
+  outcome = classify([item(1, 273, 10), item(2, 274, 9000), item(3, none, 9000)], window)
+  expect outcome.classed.map(each => (each.item.product_id, each.standing.held)) == [(1, :a_steady)]
+  expect outcome.new.map(each => each.product_id) == [2, 3]
+}
+
+test "a product that has had a class is never new again" {
+  last = Standing { held: :b_steady, qualified: :b_steady }
+  expect classify([Item { ..item(1, none, 0), last }], window).classed[0].standing.held == :b_steady
+}
