@@ -48,3 +48,13 @@ Accounts is tables.Shared {
 }
 
 pub fn accounts(_: Staff<Text>) -> Table<Accounts> { Accounts.rows() }
+
+// Anyone who is signed in may load data into these.
+
+pub type Stores {}
+Stores is tables.Shared { name = "store" }
+pub fn stores() -> Table<Stores> { Stores.rows() }
+
+pub type Products {}
+Products is tables.Shared { name = "product" }
+pub fn products() -> Table<Products> { Products.rows() }

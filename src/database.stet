@@ -22,5 +22,19 @@ pub Migrations is db.Schema {
         insert into account (name, role) values ('admin', 'admin')
         """,
     ),
+    db.step(
+      "create_catalog",
+      """
+        create table store (
+          id bigserial primary key,
+          code text not null unique,
+          region text not null);
+        create table product (
+          id bigserial primary key,
+          sku text not null unique,
+          name text not null,
+          category text not null)
+        """,
+    ),
   ]
 }

@@ -3,7 +3,7 @@
 import json
 import keys { FakeKeys }
 import server/db { Schema }
-import server/scenarios { TestClient, as_user }
+import server/scenarios { Reply, TestClient, as_user }
 import server/test_db
 import ./database
 import ./main
@@ -27,4 +27,19 @@ pub fn new_user(name: Str, role: Str) -> TestClient {
   body = json.object().text("name", name).text("role", role).finish()
   id = admin().post("/accounts", body).int_at("id")
   with_token(name, admin().post("/accounts/{id}/token", "").text_at("token"))
+}
+
+pub fn upload(client: TestClient, path: Str, lines: [Text]) -> Reply {
+  client.post(path, lines.join("\n"), :text)
+}
+
+pub fn must_load(path: Str, lines: [Text]) {
+  expect upload(admin(), path, lines).body == "\{\"rows\":{lines.size - 1}}"
+}
+
+// Returns the message with which a file is refused.
+pub fn refusal_of(path: Str, lines: [Text]) -> Text {
+  reply = upload(admin(), path, lines)
+  expect reply.status() == 400
+  reply.text_at("error")
 }

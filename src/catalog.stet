@@ -1,0 +1,70 @@
+// The stores with their regions, and the products with their categories.
+import csv { Csv }
+import json { Json }
+import sql { Row }
+import server/db { Page, Tx }
+import server/http { Body, CallKey, Request, SignedIn }
+import server/verbs { Verbs }
+import ./access
+import ./paging { Paging }
+import ./uploads { Code, FileRow, Loaded }
+
+pub fn add_routes(edit router: http.Router<Text>) {
+  router.read("GET /stores", list_stores)
+  router.read("GET /products", list_products)
+  router.with(uploads.limits, group => {
+    group.change_after("POST /stores", read_stores, load_stores)
+    group.change_after("POST /products", read_products, load_products)
+  })
+}
+
+data Store is Csv, Json { store: Code, region: Code }
+Store is Row { store as "code" }
+
+Store is FileRow {
+  fn key(self) -> Text { @store }
+}
+
+fn list_stores(_: SignedIn<Text>, paging: Paging) -> Page<Store> {
+  db.page<Store>(access.stores(), "code", paging.page())
+}
+
+fn read_stores(_: SignedIn<Text>, take _key: CallKey, request: Request, body: Body) -> List<Store> {
+  uploads.read<Store>(request, body).map(line => line.row)
+}
+
+fn load_stores(_: SignedIn<Text>, edit tx: Tx, stores: List<Store>) -> Loaded {
+  rows = tx.insert_all(access.stores(), stores, "(code) do update set region = excluded.region")
+  Loaded { rows }
+}
+
+type Name = Text where 1 <= it.char_count() <= 500
+
+data Product is Csv, Json, Row { sku: Code, name: Name, category: Code }
+
+Product is FileRow {
+  fn key(self) -> Text { @sku }
+}
+
+fn list_products(_: SignedIn<Text>, paging: Paging) -> Page<Product> {
+  db.page<Product>(access.products(), "sku", paging.page())
+}
+
+fn read_products(
+  _: SignedIn<Text>,
+  take _key: CallKey,
+  request: Request,
+  body: Body,
+) -> List<Product> {
+  uploads.read<Product>(request, body).map(line => line.row)
+}
+
+fn load_products(_: SignedIn<Text>, edit tx: Tx, products: List<Product>) -> Loaded {
+  rows = tx.insert_all(
+    access.products(),
+    products,
+    "(sku) do update set name = excluded.name, category = excluded.category",
+  )
+
+  Loaded { rows }
+}

@@ -1,0 +1,36 @@
+import keys
+import server/scenarios { anonymous }
+import ./helpers { admin, must_load, new_user, refusal_of, test_keys, upload, with_server }
+
+with scenarios
+with Keys, keys.KeyChecks = test_keys()
+
+test "a planner loads stores and products, and a later file corrects them" {
+  with_server(() => {
+    ann = new_user("ann", "planner")
+    expect upload(anonymous(), "/stores", ["store,region", "n1,north"]).status() == 401
+    expect upload(ann, "/stores", ["store,region", "n1,south", "n2,north"]).int_at("rows") == 2
+    must_load("/stores", ["region,store,manager", "north, n1 ,Kim"])
+    expect ann.get("/stores").json_at("items")
+      == `[{"store":"n1","region":"north"},{"store":"n2","region":"north"}]`
+
+    must_load("/products", ["sku,name,category", "tea,Tea,food"])
+    must_load("/products", ["sku,name,category", `tea,"Tea, loose",drinks`])
+    expect ann.get("/products").json_at("items")
+      == `[{"sku":"tea","name":"Tea, loose","category":"drinks"}]`
+  })
+}
+
+test "a bad file is refused whole, with the line at fault" {
+  with_server(() => {
+    expect refusal_of("/stores", ["store,region", "n1,north", "n2,north", "n1,south"])
+      == "it has the same key as line 2, on line 4"
+    expect refusal_of("/stores", ["store,region", "n1,north", "n2,"]).ends_with("on line 3")
+    expect refusal_of("/stores", ["store,region", "n1,north", "n2"]).contains("line 3")
+    expect refusal_of("/stores", ["store,area", "n1,north"]).contains("region")
+    expect refusal_of("/stores", ["store,region"]).contains("at least one row")
+    _ = refusal_of("/stores", ["store,region", "n1,north", "n2,a\u{0}b"])
+    expect admin().call_with_bytes("POST", "/stores", [0xff]).status() == 400
+    expect admin().get("/stores").int_at("items.size") == 0
+  })
+}

@@ -1,0 +1,70 @@
+// Reads the CSV files that planners load. A file is saved in one transaction, and a row replaces
+// any with the same key, so it's always safe to send a file again.
+import csv
+import error
+import json { Json }
+import server/http
+
+pub const limits: http.Options = http.Options {
+  max_body: 16 << 20,
+  time_limit: 10m,
+  cpu: 5s,
+  memory: 1 << 30,
+}
+
+// A SKU, a store's code, a region or a category.
+pub type Code = Text where 1 <= it.char_count() <= 100
+
+pub trait FileRow {
+  type Key: Ordered + Equal + Owned
+  key(self) -> Self.Key
+}
+
+pub data Line<T> { number: Int, row: T }
+pub data Loaded is Json { rows: Int }
+
+// Call this before the transaction begins. Other requests take turns with it.
+pub fn read<T: FileRow + csv.Csv + Copy + Owned>(
+  request: http.Request,
+  body: http.Body,
+) -> List<Line<T>> {
+  request.compute(() => parse<T>(body.bytes))
+}
+
+// The lines are sorted by key, so that two files that overlap lock their rows in the same order.
+fn parse<T: FileRow + csv.Csv + Copy + Owned>(bytes: [u8]) -> List<Line<T>> {
+  text = bytes.utf8() else fail error.bad_request("the file has to be UTF-8")
+  var lines = decode<T>(text) catch e {
+    match e {
+      csv.ParseError(problem) => fail problem.error()
+      csv.RecordError(problem) => fail problem.error()
+    }
+  }
+
+  if lines.is_empty() {
+    fail error.bad_request("the file needs a header and at least one row")
+  }
+
+  lines.sort_by(line => line.row.key())
+  for at in 1..lines.size {
+    if lines[at].row.key() == lines[at - 1].row.key() {
+      fail lines[at].refusal("it has the same key as line {lines[at - 1].number}")
+    }
+  }
+
+  lines
+}
+
+fn decode<T: csv.Csv + Owned>(text: Str) -> List<Line<T>> {
+  var reader = csv.named_reader(text, ','), lines = List<Line<T>>()
+  while reader.next() {
+    row = reader.decode<T>(csv.RecordOptions { trim_cells: true })
+    lines.push(Line { number: reader.line, row })
+  }
+
+  lines
+}
+
+pub fn Line.refusal<T>(self, why: error.Sentence) -> error.Error {
+  error.bad_request("{why}, on line {@number}")
+}
