@@ -58,3 +58,15 @@ pub fn stores() -> Table<Stores> { Stores.rows() }
 pub type Products {}
 Products is tables.Shared { name = "product" }
 pub fn products() -> Table<Products> { Products.rows() }
+
+pub type Margins {}
+Margins is tables.Shared { name = "margin" }
+pub fn margins() -> Table<Margins> { Margins.rows() }
+
+pub type StoreWeeks {}
+StoreWeeks is tables.Shared { name = "store_week" }
+pub fn store_weeks() -> Table<StoreWeeks> { StoreWeeks.rows() }
+
+pub type Sales {}
+Sales is tables.Shared { name = "sale" }
+pub fn sales() -> Table<Sales> { Sales.rows() }

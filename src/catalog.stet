@@ -7,7 +7,7 @@ import server/http { Body, CallKey, Request, SignedIn }
 import server/verbs { Verbs }
 import ./access
 import ./paging { Paging }
-import ./uploads { Code, FileRow, Loaded }
+import ./uploads { Code, FileRow, Line, Loaded }
 
 pub fn add_routes(edit router: http.Router<Text>) {
   router.read("GET /stores", list_stores)
@@ -67,4 +67,27 @@ fn load_products(_: SignedIn<Text>, edit tx: Tx, products: List<Product>) -> Loa
   )
 
   Loaded { rows }
+}
+
+// ## Finding the stores and products that a file names
+
+pub type Ids { by_code: Map<Text, Int>, noun: Literal }
+
+data Coded is Row { code: Text, id: Int }
+
+pub fn store_ids(edit tx: Tx, codes: Set<Text>) -> Ids {
+  found = tx.all<Coded>("select code, id from {access.stores()} where code = any({codes})")
+  Ids { by_code: Map.of(found, each => (each.code, each.id)), noun: "store" }
+}
+
+pub fn product_ids(edit tx: Tx, skus: Set<Text>) -> Ids {
+  found = tx.all<Coded>("select sku as code, id from {access.products()} where sku = any({skus})")
+  Ids { by_code: Map.of(found, each => (each.code, each.id)), noun: "product" }
+}
+
+pub fn Ids.all(self) -> List<Int> { @by_code.values() }
+
+// Refuses the file if the code on this line isn't known.
+pub fn Ids.find<T>(self, code: Str, line: Line<T>) -> Int {
+  @by_code.get(code) else fail line.refusal("there's no such {@noun}")
 }

@@ -36,5 +36,33 @@ pub Migrations is db.Schema {
           category text not null)
         """,
     ),
+    db.step(
+      "create_margin",
+      """
+        create table margin (
+          product_id bigint not null references product,
+          starts date not null,
+          unit_margin numeric(12, 2) not null,
+          primary key (product_id, starts))
+        """,
+    ),
+    // store_week lists the weeks that each store has reported. In those, a product with no row sold
+    // nothing. The week comes first in the keys, so that each week's load adds to the index's end.
+    db.step(
+      "create_sale",
+      """
+        create table store_week (
+          week date not null check (extract(isodow from week) = 1),
+          store_id bigint not null references store,
+          primary key (week, store_id));
+        create table sale (
+          week date not null,
+          units integer not null,
+          product_id bigint not null references product,
+          store_id bigint not null,
+          primary key (week, product_id, store_id),
+          foreign key (week, store_id) references store_week)
+        """,
+    ),
   ]
 }

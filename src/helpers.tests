@@ -43,3 +43,13 @@ pub fn refusal_of(path: Str, lines: [Text]) -> Text {
   expect reply.status() == 400
   reply.text_at("error")
 }
+
+// The stores n1 and n2 in the north and s1 in the south, and four products that earn 1.00 a unit.
+pub fn load_catalog() {
+  must_load("/stores", ["store,region", "n1,north", "n2,north", "s1,south"])
+  must_load("/products", [
+    "sku,name,category", "tea,Tea,food", "jam,Jam,food", "oats,Oats,food", "mop,Mop,home",
+  ])
+  margins = ["tea", "jam", "oats", "mop"].map(sku => "{sku},2020-01-01,1.00")
+  must_load("/margins", ["sku,starts,unit_margin"] + margins)
+}

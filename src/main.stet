@@ -13,10 +13,14 @@ import ./access { Role }
 import ./accounts
 import ./catalog
 import ./database
+import ./margins
+import ./sales
 
 fn add_routes(edit router: http.Router<Text>) {
   accounts.add_routes(edit router)
   catalog.add_routes(edit router)
+  margins.add_routes(edit router)
+  sales.add_routes(edit router)
   router.health("/healthz", () => true)
 }
 

@@ -1,0 +1,83 @@
+// What each product earns for each unit that's sold, from a given date until its next margin.
+import csv { Csv }
+import json { Json }
+import sql { Row }
+import time { Date }
+import server/db { Page, Tx }
+import server/http { Body, CallKey, Request, SignedIn }
+import server/verbs { Verbs }
+import ./access
+import ./catalog
+import ./paging { Paging }
+import ./uploads { Code, FileRow, Line, Loaded }
+
+pub fn add_routes(edit router: http.Router<Text>) {
+  router.read("GET /margins", list)
+  router.with(uploads.limits, group => group.change_after("POST /margins", read_file, load))
+}
+
+pub type Money = Decimal(2)
+pub type UnitMargin = Money where -1_000_000_000 <= it <= 1_000_000_000
+
+data Margin is Csv, Json, Row { sku: Code, starts: Date, unit_margin: UnitMargin }
+
+Margin is FileRow {
+  fn key(self) -> (Text, Date) { (@sku, @starts) }
+}
+
+data Filter is http.Query { sku: Code }
+
+fn list(_: SignedIn<Text>, filter: Filter, paging: Paging) -> Page<Margin> {
+  rows: sql.Rows<Margin> = """
+    select sku, starts, unit_margin
+    from {access.margins()} join {access.products()} on product.id = product_id
+    where sku = {filter.sku}
+    """
+  db.page<Margin>(rows, "starts", paging.page())
+}
+
+fn read_file(
+  _: SignedIn<Text>,
+  take _key: CallKey,
+  request: Request,
+  body: Body,
+) -> List<Line<Margin>> {
+  uploads.read<Margin>(request, body)
+}
+
+pub data Stored is Row { product_id: Int, starts: Date, unit_margin: UnitMargin }
+
+fn load(_: SignedIn<Text>, edit tx: Tx, lines: List<Line<Margin>>) -> Loaded {
+  products = catalog.product_ids(edit tx, Set.of(lines.map(line => line.row.sku)))
+  margins = lines.map(line => Stored {
+    product_id: products.find(line.row.sku, line),
+    starts: line.row.starts,
+    unit_margin: line.row.unit_margin,
+  })
+
+  rows = tx.insert_all(
+    access.margins(),
+    margins,
+    "(product_id, starts) do update set unit_margin = excluded.unit_margin",
+  )
+
+  Loaded { rows }
+}
+
+// Some products' margins, each in order of date.
+pub type Margins { by_product: Map<Int, List<Stored>> }
+
+pub fn of_products(edit tx: Tx, ids: [Int]) -> Margins {
+  found = tx.all<Stored>(
+    "select * from {access.margins()} where product_id = any({ids}) order by product_id, starts"
+  )
+
+  Margins { by_product: found.group_by(margin => margin.product_id) }
+}
+
+// A week goes by its Sunday, so that a product that's launched in midweek has a margin for it.
+pub fn Margins.in_week(self, product_id: Int, monday: Date) -> UnitMargin? {
+  margins = try @by_product.get(product_id)
+  sunday = monday.day_number() + 6
+  margins.last_where(margin => margin.starts.day_number() <= sunday)?.unit_margin
+}

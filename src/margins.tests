@@ -1,0 +1,34 @@
+import keys
+import server/scenarios
+import ./helpers { admin, load_catalog, must_load, refusal_of, test_keys, with_server }
+
+with Keys, keys.KeyChecks = test_keys()
+
+test "a margin is added for a new date, and replaced for the same one" with scenarios {
+  with_server(() => {
+    load_catalog()
+    must_load("/margins", ["sku,starts,unit_margin", "tea,2026-06-01,-0.25", "tea,2020-01-01,2"])
+    listed = admin().get("/margins?sku=tea")
+    expect listed.int_at("items.size") == 2
+    expect listed.json_at("items.0") == `{"sku":"tea","starts":"2020-01-01","unit_margin":2.00}`
+    expect listed.json_at("items.1.unit_margin") == "-0.25"
+
+    expect refusal_of("/margins", ["sku,starts,unit_margin", "ale,2026-06-01,1"])
+      == "there's no such product, on line 2"
+    _ = refusal_of("/margins", ["sku,starts,unit_margin", "tea,2026-06-01,0.125"])
+    _ = refusal_of("/margins", ["sku,starts,unit_margin", "tea,0000-06-01,1"])
+  })
+}
+
+fn june(day: Int) -> Date { Date.of(2026, 6, day) else panic("a day in June") }
+
+test "a week takes the margin of its Sunday" {
+  changes = [
+    Stored { product_id: 1, starts: june(14), unit_margin: 1 },
+    Stored { product_id: 1, starts: june(22), unit_margin: 2 },
+  ]
+
+  margins = Margins { by_product: changes.group_by(margin => margin.product_id) }
+  expect [1, 8, 15, 22].map(day => margins.in_week(1, june(day))) == [none, 1, 1, 2]
+  expect margins.in_week(2, june(22)) is none
+}
