@@ -70,3 +70,11 @@ pub fn store_weeks() -> Table<StoreWeeks> { StoreWeeks.rows() }
 pub type Sales {}
 Sales is tables.Shared { name = "sale" }
 pub fn sales() -> Table<Sales> { Sales.rows() }
+
+pub type Listings {}
+Listings is tables.Shared { name = "listing" }
+pub fn listings() -> Table<Listings> { Listings.rows() }
+
+pub type Promotions {}
+Promotions is tables.Shared { name = "promotion" }
+pub fn promotions() -> Table<Promotions> { Promotions.rows() }

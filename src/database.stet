@@ -64,5 +64,29 @@ pub Migrations is db.Schema {
           foreign key (week, store_id) references store_week)
         """,
     ),
+    db.step(
+      "create_listing",
+      """
+        create table listing (
+          id bigserial primary key,
+          product_id bigint not null references product,
+          store_id bigint not null references store,
+          starts date not null,
+          ends date check (ends >= starts),
+          unique (product_id, store_id, starts))
+        """,
+    ),
+    db.step(
+      "create_promotion",
+      """
+        create table promotion (
+          id bigserial primary key,
+          product_id bigint not null references product,
+          store_id bigint references store,
+          starts date not null,
+          ends date not null check (ends >= starts));
+        create unique index promotion_once on promotion (product_id, ends, starts, coalesce(store_id, 0))
+        """,
+    ),
   ]
 }

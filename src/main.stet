@@ -13,7 +13,9 @@ import ./access { Role }
 import ./accounts
 import ./catalog
 import ./database
+import ./listings
 import ./margins
+import ./promotions
 import ./sales
 
 fn add_routes(edit router: http.Router<Text>) {
@@ -21,6 +23,8 @@ fn add_routes(edit router: http.Router<Text>) {
   catalog.add_routes(edit router)
   margins.add_routes(edit router)
   sales.add_routes(edit router)
+  listings.add_routes(edit router)
+  promotions.add_routes(edit router)
   router.health("/healthz", () => true)
 }
 
