@@ -5,7 +5,7 @@ import json { Json }
 import keys
 import sql { Row }
 import server/auth
-import server/http { Staff }
+import server/http { SignedIn, Staff }
 import server/tables
 
 // ## Callers
@@ -34,6 +34,10 @@ pub fn sign_in(request: http.SignInRequest, admin_token: keys.Key) -> auth.SignI
     owner = Accounts.whole().find_by_token<TokenOwner>("token_hash", hash) else return :unknown
     :found("{owner.id}", Int(owner.role))
   })
+}
+
+pub fn account_id(caller: SignedIn<Text>) -> Int {
+  caller.id.to_int() else panic("sign_in returns an account's id")
 }
 
 // ## Tables
@@ -78,3 +82,31 @@ pub fn listings() -> Table<Listings> { Listings.rows() }
 pub type Promotions {}
 Promotions is tables.Shared { name = "promotion" }
 pub fn promotions() -> Table<Promotions> { Promotions.rows() }
+
+// These can only be read, apart from the rows that a new review adds.
+
+pub type Reviews {}
+Reviews is tables.Shared { name = "review" }
+pub fn reviews() -> sql.Rows<Reviews> { Reviews.rows().read_only() }
+
+pub type Standings {}
+Standings is tables.Shared { name = "standing" }
+pub fn standings() -> sql.Rows<Standings> { Standings.rows().read_only() }
+
+pub type NewProducts {}
+NewProducts is tables.Shared { name = "new_product" }
+
+pub data ReviewTables {
+  reviews: Table<Reviews>,
+  standings: Table<Standings>,
+  new_products: Table<NewProducts>,
+}
+
+// package.stet lets only reviews.stet call this.
+pub fn review_tables() -> ReviewTables {
+  ReviewTables {
+    reviews: Reviews.rows(),
+    standings: Standings.rows(),
+    new_products: NewProducts.rows(),
+  }
+}

@@ -47,7 +47,7 @@ fn next_standing(last: Standing?, band: Band, grade: Grade?) -> Standing {
 
 // What a review has found out about one product in one region.
 pub data Item {
-  product_id: Int,
+  sku: Text,
   first_carried: DayNumber?,
   stores: Int,  // How many carry it on the window's last day.
   margin: Cents,

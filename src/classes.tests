@@ -29,18 +29,20 @@ test "with too few weeks to grade, the band moves and the grade stays" {
 // The window's last day is 363.
 const window: Window = Window { first_day: 0 }
 
-fn item(product_id: Int, first_carried: DayNumber?, margin: Cents) -> Item {
+fn item(sku: Str, first_carried: DayNumber?, margin: Cents) -> Item {
   demand = Demand { ordinary_weeks: 13, grade: :steady }
-  Item { product_id, first_carried, stores: 1, margin, demand, last: none }
+  Item { sku, first_carried, stores: 1, margin, demand, last: none }
 }
 
 test "a product is new for 13 weeks, and doesn't compete until then" {
-  outcome = classify([item(1, 273, 10), item(2, 274, 9000), item(3, none, 9000)], window)
-  expect outcome.classed.map(each => (each.item.product_id, each.standing.held)) == [(1, :a_steady)]
-  expect outcome.new.map(each => each.product_id) == [2, 3]
+  outcome =
+    classify([item("tea", 273, 10), item("jam", 274, 9000), item("oats", none, 9000)], window)
+  expect outcome.classed.map(each => (each.item.sku, each.standing.held)) == [("tea", :a_steady)]
+  expect outcome.new.map(each => each.sku) == ["jam", "oats"]
 }
 
 test "a product that has had a class is never new again" {
   last = Standing { held: :b_steady, qualified: :b_steady }
-  expect classify([Item { ..item(1, none, 0), last }], window).classed[0].standing.held == :b_steady
+  expect classify([Item { ..item("tea", none, 0), last }], window).classed[0].standing.held
+    == :b_steady
 }

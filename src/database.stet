@@ -88,5 +88,48 @@ pub Migrations is db.Schema {
         create unique index promotion_once on promotion (product_id, ends, starts, coalesce(store_id, 0))
         """,
     ),
+    // The reviews form one chain, since no two can follow the same one. A month is written 2027-02.
+    db.step(
+      "create_review",
+      """
+        create table review (
+          month text collate "C" primary key,
+          previous text collate "C" references review check (previous < month),
+          first_day date not null,
+          last_day date not null,
+          run_by bigint not null references account,
+          run_at timestamptz not null);
+        create unique index review_chain on review (coalesce(previous, ''));
+        create table standing (
+          month text collate "C" not null references review,
+          sku text not null references product (sku),
+          region text not null,
+          category text not null,
+          stores integer not null,
+          margin numeric(15, 2) not null,
+          rank integer not null,
+          share_ahead numeric(5, 2),
+          ordinary_weeks integer not null,
+          variation numeric(9, 3),
+          idle_share numeric(4, 3),
+          held text not null,
+          qualified text not null,
+          last_held text,
+          last_qualified text check ((last_qualified is null) = (last_held is null)),
+          constraint one_class_per_region primary key (sku, region, month),
+          constraint changes_after_two_reviews
+            check (held = last_held or (held = qualified and held = last_qualified)));
+        create index standing_by_rank on standing (month, region, category, rank, sku);
+        create table new_product (
+          month text collate "C" not null references review,
+          sku text not null references product (sku),
+          region text not null,
+          category text not null,
+          stores integer not null,
+          margin numeric(15, 2) not null,
+          first_carried date,
+          primary key (month, region, sku))
+        """,
+    ),
   ]
 }

@@ -2,6 +2,7 @@
 // and a clock that starts on Monday 2027-03-01.
 import json
 import keys { FakeKeys }
+import time { Date }
 import server/db { Schema }
 import server/scenarios { Reply, TestClient, as_user }
 import server/test_db
@@ -53,3 +54,36 @@ pub fn load_catalog() {
   margins = ["tea", "jam", "oats", "mop"].map(sku => "{sku},2020-01-01,1.00")
   must_load("/margins", ["sku,starts,unit_margin"] + margins)
 }
+
+// Week 0 begins on 2025-12-01. The reviews for 2026-11, 2026-12, 2027-01 and 2027-02 end with weeks
+// 51, 55, 60 and 64.
+pub fn monday_of(week: Int) -> Date { Date.from_day_number(20_423 + 7 * week) }
+
+pub fn carry(sku: Str, store: Str, starts: Str = "2025-01-01", ends: Str = "") {
+  must_load("/listings", ["sku,store,starts,ends", "{sku},{store},{starts},{ends}"])
+}
+
+// Loads this pattern of units, over and over, for the weeks from `first` to 64.
+pub fn sell(sku: Str, store: Str, pattern: [Int], first: Int = 0) {
+  var lines: List<Text> = ["week,sku,store,units"]
+  for week in first..=64 {
+    lines.push("{monday_of(week)},{sku},{store},{pattern[week % pattern.size]}")
+  }
+
+  must_load("/sales", lines)
+}
+
+// In n1, tea is a steady A, jam a variable B and oats an occasional C.
+pub fn load_north() {
+  load_catalog()
+  for sku in ["tea", "jam", "oats"] { carry(sku, "n1") }
+  sell("tea", "n1", [85])
+  sell("jam", "n1", [2, 20])
+  sell("oats", "n1", [0, 8])
+}
+
+pub fn ask_for_review(month: Str) -> Reply {
+  admin().post("/reviews", json.object().text("month", month).finish())
+}
+
+pub fn run_review(month: Str) { expect ask_for_review(month).status() == 201 }

@@ -16,6 +16,7 @@ import ./database
 import ./listings
 import ./margins
 import ./promotions
+import ./reviews
 import ./sales
 
 fn add_routes(edit router: http.Router<Text>) {
@@ -25,6 +26,7 @@ fn add_routes(edit router: http.Router<Text>) {
   sales.add_routes(edit router)
   listings.add_routes(edit router)
   promotions.add_routes(edit router)
+  reviews.add_routes(edit router)
   router.health("/healthz", () => true)
 }
 

@@ -18,6 +18,8 @@ pub fn Window.last_day(self) -> Int { @monday(weeks_per_review) - 1 }
 pub fn Window.first_date(self) -> Date { Date.from_day_number(@first_day) }
 pub fn Window.last_date(self) -> Date { Date.from_day_number(@last_day()) }
 
+pub fn Window.week_of(self, date: Date) -> Int { (date.day_number() - @first_day).floor_div(7) }
+
 pub fn Window.mondays(self) -> List<Date> {
   List.filled_by(weeks_per_review, week => Date.from_day_number(@monday(week)))
 }

@@ -1,0 +1,192 @@
+// Runs a month's review, and saves its result, which never changes afterward.
+import error
+import json { Json }
+import sql { Row }
+import tasks
+import time { Date, YearMonth }
+import server/db { Page, Tx }
+import server/http { CallKey, Created, SignedIn }
+import server/verbs { Verbs }
+import ./access
+import ./bands { Percent }
+import ./classes { Class, Classed, Item, Outcome, Standing }
+import ./demand { Ratio }
+import ./evidence { Group, Standings }
+import ./margins { Money }
+import ./paging { Paging }
+import ./weeks { Window }
+
+pub fn add_routes(edit router: http.Router<Text>) {
+  router.read("GET /reviews", list)
+  limits = http.Options { time_limit: 1h, cpu: 10s, memory: 4 << 30 }
+  router.with(limits, group => group.change_after("POST /reviews", work_out, save))
+}
+
+pub data Review is Row {
+  month: YearMonth,
+  previous: YearMonth?,
+  first_day: Date,
+  last_day: Date,
+  run_by: Int,
+  run_at: Moment,
+}
+
+Review is Json { writes_null = true }
+
+fn list(_: SignedIn<Text>, paging: Paging) -> Page<Review> {
+  db.page<Review>(access.reviews(), "month desc", paging.page())
+}
+
+pub fn latest(edit tx: Tx) -> Review? {
+  tx.one<Review>("select * from {access.reviews()} order by month desc limit 1")
+}
+
+// ## Working it out
+
+data NewReview is Json { month: YearMonth }
+
+data Draft {
+  month: YearMonth,
+  previous: YearMonth?,
+  window: Window,
+  outcomes: List<(Group, Outcome)>,
+}
+
+// This may take minutes, so it reads one snapshot and locks nothing. Loads go on meanwhile, and
+// each is either wholly in the review or wholly out of it.
+fn work_out(_: SignedIn<Text>, take _key: CallKey, new: NewReview) -> Draft {
+  window = Window.of(new.month) else fail error.bad_request("that month is too long ago")
+  if window.last_date() >= time.date(Clock.now()) {
+    fail error.conflict("that month's last week isn't over", code: "too_early")
+  }
+
+  var draft = Draft { month: new.month, previous: none, window, outcomes: [] }
+  db.long_snapshot(edit draft, (tx, out) => out.fill(edit tx))
+  draft
+}
+
+fn Draft.fill(edit self, edit tx: Tx) {
+  @previous = latest(edit tx)?.month
+
+  // Otherwise the same sales could be reviewed twice, and count as qualifying twice.
+  if @previous is some(previous) and previous >= @month {
+    fail error.conflict("that month or a later one has been reviewed", code: "already_reviewed")
+  }
+
+  last_monday = Date.from_day_number(@window.last_day() - 6)
+  if tx.one<Int>("select store_id from {access.store_weeks()} where week = {last_monday} limit 1")
+      is none {
+    fail error.conflict("no sales have been loaded for that month's last week", code: "no_sales")
+  }
+
+  last = standings_of(edit tx, @previous)
+  for group, items in evidence.gather(edit tx, @window, last, evidence.store_products_per_batch) {
+    if not tasks.yield_now() { fail error.unavailable("the review was stopped") }
+    @outcomes.push((group, classes.classify(items, @window)))
+  }
+}
+
+data Held is Row { sku: Text, region: Text, held: Class, qualified: Class }
+
+fn standings_of(edit tx: Tx, month: YearMonth?) -> Standings {
+  var standings = Standings()
+  found = tx.all<Held>(
+    "select sku, region, held, qualified from {access.standings()} where month = {month}"
+  )
+
+  for each in found {
+    edit regions = standings.get_or_insert(each.sku, Map())
+    regions[each.region] = Standing { held: each.held, qualified: each.qualified }
+  }
+
+  standings
+}
+
+// ## Saving it
+
+fn save(caller: SignedIn<Text>, edit tx: Tx, draft: Draft) -> Created<Review> {
+  if latest(edit tx)?.month != draft.previous {
+    fail error.conflict("another review was saved while this one ran", code: "already_reviewed")
+  }
+
+  review = Review {
+    month: draft.month,
+    previous: draft.previous,
+    first_day: draft.window.first_date(),
+    last_day: draft.window.last_date(),
+    run_by: access.account_id(caller),
+    run_at: Clock.now(),
+  }
+
+  tables = access.review_tables()
+  tx.insert(tables.reviews, review)
+  for (group, outcome) in draft.outcomes {
+    _ = tx.insert_all(
+      tables.standings,
+      outcome.classed.map(each => standing_row(draft.month, group, each)),
+    )
+    _ = tx.insert_all(
+      tables.new_products,
+      outcome.new.map(item => new_row(draft.month, group, item)),
+    )
+  }
+
+  Created(review)
+}
+
+// The columns that established and new products both have.
+data Summary is Row {
+  month: YearMonth,
+  sku: Text,
+  region: Text,
+  category: Text,
+  stores: Int,
+  margin: Money,
+}
+
+fn summary(month: YearMonth, group: Group, item: Item) -> Summary {
+  Summary {
+    month,
+    sku: item.sku,
+    region: group.region,
+    category: group.category,
+    stores: item.stores,
+    margin: Money.units(item.margin),
+  }
+}
+
+data StandingRow is Row {
+  summary: Summary,
+  rank: Int,
+  share_ahead: Percent?,
+  ordinary_weeks: Int,
+  variation: Ratio?,
+  idle_share: Ratio?,
+  held: Class,
+  qualified: Class,
+  last_held: Class?,
+  last_qualified: Class?,
+}
+
+fn standing_row(month: YearMonth, group: Group, classed: Classed) -> StandingRow {
+  Classed { item, place, standing } = classed
+  StandingRow {
+    summary: summary(month, group, item),
+    rank: place.rank,
+    share_ahead: place.share_ahead,
+    ordinary_weeks: item.demand.ordinary_weeks,
+    variation: item.demand.variation,
+    idle_share: item.demand.idle_share,
+    held: standing.held,
+    qualified: standing.qualified,
+    last_held: item.last?.held,
+    last_qualified: item.last?.qualified,
+  }
+}
+
+data NewRow is Row { summary: Summary, first_carried: Date? }
+
+fn new_row(month: YearMonth, group: Group, item: Item) -> NewRow {
+  first_carried = item.first_carried.map(day => Date.from_day_number(day))
+  NewRow { summary: summary(month, group, item), first_carried }
+}

@@ -1,0 +1,82 @@
+import keys
+import server/scenarios
+import server/test_db
+import ./helpers {
+  admin, ask_for_review, carry, load_north, must_load, run_review, sell, test_keys, with_server,
+}
+
+with scenarios
+with Keys, keys.KeyChecks = test_keys()
+
+fn saved(month: Str) -> List<Text> {
+  rows = test_db.rows("select region, sku, held from standing where month = {month} order by 1, 2")
+  rows.map(cells => cells.filter_map(cell => cell).join(" "))
+}
+
+test "a review classes each category in each region" {
+  with_server(() => {
+    load_north()
+    for (sku, store) in [("mop", "n2"), ("oats", "s1")] {
+      carry(sku, store)
+      sell(sku, store, [1])
+    }
+
+    reply = ask_for_review("2027-02")
+    expect (reply.text_at("first_day"), reply.text_at("last_day")) == ("2026-03-02", "2027-02-28")
+    expect saved("2027-02") == [
+      "north jam b_variable",
+      "north mop a_steady",
+      "north oats c_occasional",
+      "north tea a_steady",
+      "south oats a_steady",
+    ]
+  })
+}
+
+test "a review has to be later than the last, and to have its last week's sales" {
+  with_server(() => {
+    expect ask_for_review("2026-12").text_at("code") == "no_sales"
+    expect ask_for_review("0000-01").status() == 400
+    load_north()
+    run_review("2027-01")
+    expect ask_for_review(each("2026-12", "2027-01")).text_at("code") == "already_reviewed"
+    expect ask_for_review(each("2027-03", "9999-12")).text_at("code") == "too_early"
+    expect admin().get("/reviews").int_at("items.size") == 1
+  })
+}
+
+test "a margin that's too large to keep stops the review, and names the product" {
+  with_server(() => {
+    load_north()
+    must_load("/margins", ["sku,starts,unit_margin", "tea,2020-01-01,1000000000"])
+    expect ask_for_review("2027-02").text_at("field") == "tea"
+  })
+}
+
+test "reviews that run at once still form one chain" {
+  with_server(() => {
+    load_north()
+    months = ["2027-01", "2027-01", "2027-02"]
+    statuses = tasks.map_index(3, i => ask_for_review(months[i]).status())
+    expect statuses.has(201) and statuses.all(status => status is 201 | 409)
+    expect test_db.rows("""
+      select count(*), bool_and(previous is not distinct from before and classed = 3)
+      from (
+        select previous, lag(month) over (order by month) as before,
+          (select count(*) from standing where month = review.month) as classed
+        from review) chain
+      """)
+      == [["{statuses.count(status => status == 201)}", "t"]]
+  })
+}
+
+test "a review that's sent again after a lost reply is saved once, and whole" {
+  set_time_limit(120s)
+  with_server(() => {
+    load_north()
+    client = admin().with_header("idempotency-key", "k")
+    _ = simulate(only: [:lost_reply], () => client.post("/reviews", `{"month":"2027-02"}`))
+    expect client.post("/reviews", `{"month":"2027-02"}`).status() == 201
+    expect saved("2027-02").size == 3
+  })
+}
