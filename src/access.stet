@@ -95,6 +95,7 @@ pub fn standings() -> sql.Rows<Standings> { Standings.rows().read_only() }
 
 pub type NewProducts {}
 NewProducts is tables.Shared { name = "new_product" }
+pub fn new_products() -> sql.Rows<NewProducts> { NewProducts.rows().read_only() }
 
 pub data ReviewTables {
   reviews: Table<Reviews>,

@@ -87,3 +87,11 @@ pub fn ask_for_review(month: Str) -> Reply {
 }
 
 pub fn run_review(month: Str) { expect ask_for_review(month).status() == 201 }
+
+// Returns these fields of each item in a list, with spaces between them.
+pub fn listed(path: Str, fields: [Str]) -> List<Text> {
+  reply = admin().get(path)
+  List.filled_by(reply.int_at("items.size"), at => {
+    fields.map(field => reply.json_at("items.{at}.{field}").replace(`"`, "")).join(" ")
+  })
+}

@@ -16,6 +16,7 @@ import ./database
 import ./listings
 import ./margins
 import ./promotions
+import ./reports
 import ./reviews
 import ./sales
 
@@ -27,6 +28,7 @@ fn add_routes(edit router: http.Router<Text>) {
   listings.add_routes(edit router)
   promotions.add_routes(edit router)
   reviews.add_routes(edit router)
+  reports.add_routes(edit router)
   router.health("/healthz", () => true)
 }
 

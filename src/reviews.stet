@@ -41,6 +41,13 @@ pub fn latest(edit tx: Tx) -> Review? {
   tx.one<Review>("select * from {access.reviews()} order by month desc limit 1")
 }
 
+// `name` is a month, or "latest".
+pub fn find(edit tx: Tx, name: Str) -> Review {
+  if name == "latest" { return error.found(latest(edit tx)) }
+  month = error.found(YearMonth.parse(name))
+  error.found(tx.one<Review>("select * from {access.reviews()} where month = {month}"))
+}
+
 // ## Working it out
 
 data NewReview is Json { month: YearMonth }

@@ -1,0 +1,109 @@
+// What planners see of a review.
+import json { Json }
+import sql { Row }
+import time { Date }
+import server/db { Page, Tx }
+import server/http { SignedIn }
+import server/verbs { Verbs }
+import ./access
+import ./bands { Percent }
+import ./classes { Class }
+import ./demand { Ratio }
+import ./margins { Money }
+import ./paging { Paging }
+import ./reviews { Review }
+import ./uploads { Code }
+
+pub fn add_routes(edit router: http.Router<Text>) {
+  router.query("GET /reviews/:month/classes", list_classes)
+  router.query("GET /reviews/:month/new-products", list_new_products)
+}
+
+data Scope is http.Query { region: Code? = none, category: Code? = none, sku: Code? = none }
+
+fn Scope.narrow<R: Row + sql.Named>(self, take all: sql.Rows<R>) -> sql.Rows<R> {
+  var rows = all
+  if @region is some(region) { rows = rows.where("region = {region}") }
+  if @category is some(category) { rows = rows.where("category = {category}") }
+  if @sku is some(sku) { rows = rows.where("sku = {sku}") }
+  rows
+}
+
+// ## Classes
+
+data Entry is Row {
+  region: Text,
+  category: Text,
+  rank: Int,
+  sku: Text,
+  name: Text,
+  class: Class,
+  held: Class,
+  qualified: Class,
+  margin: Money,
+  share_ahead: Percent?,
+  ordinary_weeks: Int,
+  variation: Ratio?,
+  idle_share: Ratio?,
+  stores: Int,
+}
+
+Entry is Json { writes_null = true }
+
+fn entries(review: Review) -> sql.Rows<Entry> {
+  """
+    select standing.*, name, held as class
+    from {access.standings()} join {access.products()} on product.sku = standing.sku
+    where month = {review.month}
+    """
+}
+
+// A product is pending if it has qualified for another class once.
+data ClassFilter is http.Query { class: Class? = none, pending: Bool? = none }
+
+fn list_classes(
+  _: SignedIn<Text>,
+  edit tx: Tx,
+  month: Str,
+  scope: Scope,
+  filter: ClassFilter,
+  paging: Paging,
+) -> Page<Entry> {
+  var rows = scope.narrow(entries(reviews.find(edit tx, month)))
+  if filter.class is some(class) { rows = rows.where("class = {class}") }
+  if filter.pending is some(pending) { rows = rows.where("(qualified <> held) = {pending}") }
+  tx.page<Entry>(rows, "region, category, rank, sku", paging.page())
+}
+
+// ## New products
+
+data NewProduct is Row {
+  region: Text,
+  category: Text,
+  sku: Text,
+  name: Text,
+  first_carried: Date?,
+  margin: Money,
+  stores: Int,
+}
+
+NewProduct is Json { writes_null = true }
+
+fn new_products(review: Review) -> sql.Rows<NewProduct> {
+  """
+    select new_product.*, name
+    from {access.new_products()} join {access.products()} on product.sku = new_product.sku
+    where month = {review.month}
+    """
+}
+
+fn list_new_products(
+  _: SignedIn<Text>,
+  edit tx: Tx,
+  month: Str,
+  scope: Scope,
+  paging: Paging,
+) -> Page<NewProduct> {
+  rows = scope.narrow(new_products(reviews.find(edit tx, month)))
+  tx.page<NewProduct>(rows, "region, sku", paging.page())
+}

@@ -1,0 +1,90 @@
+import keys
+import server/scenarios
+import ./helpers {
+  admin, carry, listed, load_catalog, load_north, monday_of, must_load, run_review, sell, test_keys,
+  with_server,
+}
+
+with scenarios
+with Keys, keys.KeyChecks = test_keys()
+
+fn classes_in(query: Str) -> List<Text> {
+  listed("/reviews/latest/classes?{query}", ["sku", "class"])
+}
+
+test "classes are listed by rank, with the figures behind them" {
+  with_server(() => {
+    expect admin().get("/reviews/latest/classes").status() == 404
+    load_north()
+    run_review("2027-02")
+    fields = ["rank", "sku", "class", "margin", "share_ahead", "variation", "idle_share", "stores"]
+    expect listed("/reviews/2027-02/classes", fields) == [
+      "1 tea a_steady 4420.00 0.00 0.000 0.000 1",
+      "2 jam b_variable 572.00 85.00 0.818 0.000 1",
+      "3 oats c_occasional 208.00 96.00 1.000 0.500 1",
+    ]
+
+    next = admin().get("/reviews/latest/classes?limit=2").text_at("next")
+    expect classes_in("after={next}") == ["oats c_occasional"]
+    expect classes_in("region=north&category=food&class=b_variable") == ["jam b_variable"]
+    expect classes_in(each("region=south", "category=home", "sku=mop", "pending=true")).is_empty()
+    expect admin().get("/reviews/{each("2027-01", "soon")}/classes").status() == 404
+  })
+}
+
+test "a new product is held apart in each region, however much it earns" {
+  with_server(() => {
+    load_north()
+    carry("tea", "s1", "{monday_of(48)}")
+    sell("tea", "s1", [9000], first: 48)
+    sell("jam", "s1", [1])  // Nobody has said when this was carried.
+    run_review("2026-12")
+    expect classes_in("region=south").is_empty()
+    expect listed("/reviews/latest/new-products", ["region", "sku", "first_carried"])
+      == ["south jam null", "south tea 2026-11-02"]
+
+    run_review("2027-01")
+    expect classes_in("region=south") == ["tea a_steady"]
+    expect listed("/reviews/latest/new-products", ["sku"]) == ["jam"]
+  })
+}
+
+test "promotions, days off the shelf and weeks with no file don't unsettle demand" {
+  with_server(() => {
+    load_catalog()
+    carry("tea", "n1", ends: "{monday_of(50)}")
+    carry("tea", "n2")
+    sell("tea", "n1", [100], first: 30)
+    sell("tea", "n2", [10], first: 30)
+    must_load("/sales", [
+      "week,sku,store,units",
+      "{monday_of(35)},tea,n1,5000",
+      "{monday_of(40)},tea,n2,700",
+      "{monday_of(50)},tea,n1,3",
+    ])
+
+    sell("tea", "n1", [0], first: 51)
+    must_load("/promotions", [
+      "sku,store,starts,ends",
+      "tea,n1,{monday_of(35)},{monday_of(35)}",
+      "tea,,{monday_of(40)},{monday_of(40)}",
+    ])
+
+    run_review("2027-02")
+    expect listed("/reviews/latest/classes", [
+      "class", "variation", "ordinary_weeks", "margin", "stores",
+    ]) == ["a_steady 0.000 34 7943.00 1"]
+  })
+}
+
+test "a product keeps a class in a region that has lost its stores" {
+  with_server(() => {
+    load_north()
+    run_review("2026-12")
+    must_load("/stores", ["store,region", "n1,south"])
+    run_review("2027-01")
+    expect classes_in("sku=tea") == ["tea a_steady", "tea a_steady"]
+    run_review("2027-02")
+    expect classes_in("sku=tea") == ["tea c_steady", "tea a_steady"]
+  })
+}
