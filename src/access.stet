@@ -1,12 +1,14 @@
 // Who is calling, and which tables they may change. Everyone works for one retailer, so anyone who
 // is signed in may read its planning data.
 
+import error
 import json { Json }
 import keys
 import sql { Row }
 import server/auth
 import server/http { SignedIn, Staff }
 import server/tables
+import server/verbs
 
 // ## Callers
 
@@ -38,6 +40,18 @@ pub fn sign_in(request: http.SignInRequest, admin_token: keys.Key) -> auth.SignI
 
 pub fn account_id(caller: SignedIn<Text>) -> Int {
   caller.id.to_int() else panic("sign_in returns an account's id")
+}
+
+// An admin isn't a lead, although the library ranks that role higher.
+pub check Lead { pub readonly id: Int }
+
+pub Lead is verbs.Caller<Text> {
+  checks = ["lead"]
+
+  fn admit(take by: SignedIn<Text>, _: (), edit _tx: verbs.NoDatabase) -> Lead {
+    if by.role != Int(Role.lead) { fail error.forbidden("only a lead may do that") }
+    Lead { id: account_id(by) }
+  }
 }
 
 // ## Tables
@@ -111,3 +125,15 @@ pub fn review_tables() -> ReviewTables {
     new_products: NewProducts.rows(),
   }
 }
+
+// Only a lead changes these.
+
+pub type Targets {}
+
+Targets is tables.Shared {
+  name = "target"
+  fixed = ["class"]
+}
+
+pub fn targets() -> sql.Rows<Targets> { Targets.rows().read_only() }
+pub fn targets_for_lead(_: Lead) -> Table<Targets> { Targets.rows() }

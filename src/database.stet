@@ -131,5 +131,18 @@ pub Migrations is db.Schema {
           primary key (month, region, sku))
         """,
     ),
+    db.step(
+      "create_target",
+      """
+        create table target (
+          class text primary key,
+          service_level numeric(4, 1) not null,
+          weeks_of_cover numeric(4, 1) not null);
+        insert into target values
+          ('a_steady', 99, 2), ('a_variable', 97, 3), ('a_occasional', 95, 4),
+          ('b_steady', 97, 3), ('b_variable', 95, 4), ('b_occasional', 90, 5),
+          ('c_steady', 95, 4), ('c_variable', 90, 5), ('c_occasional', 85, 6)
+        """,
+    ),
   ]
 }

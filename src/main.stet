@@ -19,6 +19,7 @@ import ./promotions
 import ./reports
 import ./reviews
 import ./sales
+import ./targets
 
 fn add_routes(edit router: http.Router<Text>) {
   accounts.add_routes(edit router)
@@ -29,6 +30,7 @@ fn add_routes(edit router: http.Router<Text>) {
   promotions.add_routes(edit router)
   reviews.add_routes(edit router)
   reports.add_routes(edit router)
+  targets.add_routes(edit router)
   router.health("/healthz", () => true)
 }
 

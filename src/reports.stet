@@ -1,9 +1,10 @@
 // What planners see of a review.
 import json { Json }
 import sql { Row }
-import time { Date }
+import time { Date, YearMonth }
 import server/db { Page, Tx }
 import server/http { SignedIn }
+import server/row
 import server/verbs { Verbs }
 import ./access
 import ./bands { Percent }
@@ -12,11 +13,13 @@ import ./demand { Ratio }
 import ./margins { Money }
 import ./paging { Paging }
 import ./reviews { Review }
+import ./targets { Target }
 import ./uploads { Code }
 
 pub fn add_routes(edit router: http.Router<Text>) {
   router.query("GET /reviews/:month/classes", list_classes)
   router.query("GET /reviews/:month/new-products", list_new_products)
+  router.query("GET /reviews/:month/grid", show_grid)
 }
 
 data Scope is http.Query { region: Code? = none, category: Code? = none, sku: Code? = none }
@@ -106,4 +109,29 @@ fn list_new_products(
 ) -> Page<NewProduct> {
   rows = scope.narrow(new_products(reviews.find(edit tx, month)))
   tx.page<NewProduct>(rows, "region, sku", paging.page())
+}
+
+// ## The grid
+
+data Total is Row { class: Class, products: Int, margin: Money }
+data Cell is Json { class: Class, products: Int, margin: Money, target: Target }
+
+// A product counts once for each region.
+data Grid is Json { month: YearMonth, cells: List<Cell>, new_products: Int }
+
+fn show_grid(_: SignedIn<Text>, edit tx: Tx, month: Str, scope: Scope) -> Grid {
+  review = reviews.find(edit tx, month)
+  totals = tx.all<Total>("""
+    select class, count(*) as products, sum(margin) as margin
+    from {scope.narrow(entries(review))} group by class
+    """)
+
+  cells = targets.of_each_class(edit tx).map(each => {
+    total = totals.first_where(found => found.class == each.class)
+      else Total { class: each.class, products: 0, margin: 0 }
+    Cell { class: each.class, products: total.products, margin: total.margin, target: each.target }
+  })
+
+  new = row.required(tx.one<Int>("select count(*) from {scope.narrow(new_products(review))}"))
+  Grid { month: review.month, cells, new_products: new }
 }

@@ -88,3 +88,23 @@ test "a product keeps a class in a region that has lost its stores" {
     expect classes_in("sku=tea") == ["tea c_steady", "tea a_steady"]
   })
 }
+
+test "the grid has all nine classes, with their totals and targets" {
+  with_server(() => {
+    load_north()
+    carry("tea", "s1")
+    sell("tea", "s1", [1])
+    carry("mop", "s1", "2027-02-01")
+    run_review("2027-02")
+    grid = admin().get("/reviews/latest/grid")
+    expect grid.int_at("cells.size") == 9 and grid.int_at("new_products") == 1
+    expect grid.json_at("cells.0")
+      == `{"class":"a_steady","products":2,"margin":4472.00,`
+        + `"target":{"service_level":99.0,"weeks_of_cover":2.0}}`
+
+    north = admin().get("/reviews/latest/grid?region=north")
+    expect List.filled_by(9, at => north.int_at("cells.{at}.products"))
+      == [1, 0, 0, 0, 1, 0, 0, 0, 1]
+    expect north.int_at("new_products") == 0
+  })
+}
