@@ -137,3 +137,18 @@ Targets is tables.Shared {
 
 pub fn targets() -> sql.Rows<Targets> { Targets.rows().read_only() }
 pub fn targets_for_lead(_: Lead) -> Table<Targets> { Targets.rows() }
+
+pub type Overrides {}
+
+Overrides is tables.Shared {
+  name = "override"
+  fixed = ["sku", "region", "class", "reason", "requested_by"]
+}
+
+pub fn overrides() -> sql.Rows<Overrides> { Overrides.rows().read_only() }
+pub fn overrides_for_lead(_: Lead) -> Table<Overrides> { Overrides.rows() }
+
+// Anyone may add a request, but can't give it another status.
+pub fn pending_overrides() -> Table<Overrides> {
+  Overrides.rows().restrict_to("status = 'pending'")
+}

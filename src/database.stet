@@ -1,5 +1,6 @@
 // The tables, and the rules that the database itself keeps.
 import server/db
+import server/db_rules
 import server/idempotency_sql
 
 pub type Migrations {}
@@ -142,6 +143,41 @@ pub Migrations is db.Schema {
           ('a_steady', 99, 2), ('a_variable', 97, 3), ('a_occasional', 95, 4),
           ('b_steady', 97, 3), ('b_variable', 95, 4), ('b_occasional', 90, 5),
           ('c_steady', 95, 4), ('c_variable', 90, 5), ('c_occasional', 85, 6)
+        """,
+    ),
+    db.step(
+      "create_override",
+      """
+        create table override (
+          id bigserial primary key,
+          sku text not null references product (sku),
+          region text not null,
+          class text not null references target,
+          reason text not null,
+          status text not null default 'pending',
+          requested_by bigint not null references account,
+          requested_at timestamptz not null default now(),
+          decided_by bigint references account,
+          decided_at timestamptz,
+          from_month text collate "C" references review,
+          ended_by bigint references account,
+          ended_at timestamptz,
+          until_month text collate "C" references review check (until_month >= from_month),
+          check ((from_month is not null) = (status in ('approved', 'ended'))),
+          check ((until_month is not null) = (status = 'ended')));
+        create index override_by_product on override (sku, region);
+        create unique index one_override_in_force on override (sku, region) where status = 'approved';
+        create index override_by_decider on override (decided_by)
+        """,
+    ),
+    db_rules.always(
+      "override_needs_a_lead",
+      "override",
+      """
+        (from_month is null or exists (
+          select 1 from account
+          where account.id = override.decided_by
+            and account.role = 'lead' and account.id <> override.requested_by))
         """,
     ),
   ]

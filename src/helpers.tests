@@ -95,3 +95,8 @@ pub fn listed(path: Str, fields: [Str]) -> List<Text> {
     fields.map(field => reply.json_at("items.{at}.{field}").replace(`"`, "")).join(" ")
   })
 }
+
+pub fn ask_for_override(client: TestClient, sku: Str, class: Str, region: Str = "north") -> Reply {
+  body = json.object().text("sku", sku).text("region", region).text("class", class)
+  client.post("/overrides", body.text("reason", "a contract").finish())
+}

@@ -15,6 +15,7 @@ import ./catalog
 import ./database
 import ./listings
 import ./margins
+import ./overrides
 import ./promotions
 import ./reports
 import ./reviews
@@ -31,6 +32,7 @@ fn add_routes(edit router: http.Router<Text>) {
   reviews.add_routes(edit router)
   reports.add_routes(edit router)
   targets.add_routes(edit router)
+  overrides.add_routes(edit router)
   router.health("/healthz", () => true)
 }
 

@@ -11,6 +11,7 @@ import ./bands { Percent }
 import ./classes { Class }
 import ./demand { Ratio }
 import ./margins { Money }
+import ./overrides
 import ./paging { Paging }
 import ./reviews { Review }
 import ./targets { Target }
@@ -34,6 +35,7 @@ fn Scope.narrow<R: Row + sql.Named>(self, take all: sql.Rows<R>) -> sql.Rows<R> 
 
 // ## Classes
 
+// `class` is the override's if there is one, and otherwise `held`.
 data Entry is Row {
   region: Text,
   category: Text,
@@ -41,6 +43,7 @@ data Entry is Row {
   sku: Text,
   name: Text,
   class: Class,
+  override_id: Int?,
   held: Class,
   qualified: Class,
   margin: Money,
@@ -55,8 +58,11 @@ Entry is Json { writes_null = true }
 
 fn entries(review: Review) -> sql.Rows<Entry> {
   """
-    select standing.*, name, held as class
-    from {access.standings()} join {access.products()} on product.sku = standing.sku
+    select standing.*, name, coalesce(chosen.class, held) as class, chosen.id as override_id
+    from {access.standings()}
+      join {access.products()} on product.sku = standing.sku
+      left join {overrides.in_force(review.month)} chosen
+        on chosen.sku = standing.sku and chosen.region = standing.region
     where month = {review.month}
     """
 }

@@ -1,0 +1,141 @@
+// A planner asks for a product to have another class in a region, and a lead decides. An approved
+// override is shown in place of the class that the reviews give, which they go on tracking.
+import error
+import json { Json }
+import sql { Row }
+import time { YearMonth }
+import server/db { Page, Tx }
+import server/http { Created, SignedIn }
+import server/row
+import server/verbs { Verbs }
+import ./access { Lead }
+import ./classes { Class }
+import ./paging { Paging }
+import ./reviews
+import ./uploads { Code }
+
+pub fn add_routes(edit router: http.Router<Text>) {
+  router.read("GET /overrides", list)
+  router.change("POST /overrides", request)
+  router.change("POST /overrides/:id/approve", approve)
+  router.change("POST /overrides/:id/reject", reject)
+  router.change("POST /overrides/:id/end", end)
+}
+
+type Status = pending | approved | rejected | ended
+Status is Json
+Status is Row
+
+// `from_month` and `until_month` are the reviews that were the latest when it was approved and when
+// it was ended. It applies to the first and not to the second, so an older review stays as it was.
+data Override is Row {
+  id: Int,
+  sku: Text,
+  region: Text,
+  class: Class,
+  reason: Text,
+  status: Status,
+  requested_by: Int,
+  requested_at: Moment,
+  decided_by: Int?,
+  decided_at: Moment?,
+  from_month: YearMonth?,
+  ended_by: Int?,
+  ended_at: Moment?,
+  until_month: YearMonth?,
+}
+
+Override is Json { writes_null = true }
+
+// There's at most one for each product and region, since an approval ends the one before it.
+pub fn in_force(month: YearMonth?) -> sql.Rows<access.Overrides> {
+  access.overrides()
+    .where("from_month <= {month} and (until_month is null or until_month > {month})")
+}
+
+data Filter is http.Query { status: Status? = none, sku: Code? = none, region: Code? = none }
+
+fn list(_: SignedIn<Text>, filter: Filter, paging: Paging) -> Page<Override> {
+  var rows = access.overrides()
+  if filter.status is some(status) { rows = rows.where("status = {status}") }
+  if filter.sku is some(sku) { rows = rows.where("sku = {sku}") }
+  if filter.region is some(region) { rows = rows.where("region = {region}") }
+  db.page<Override>(rows, "id", paging.page())
+}
+
+type Reason = Text
+  where not it.is_blank() and it.char_count() <= 2000, "must be 1 to 2000 characters"
+
+data NewOverride is Json { sku: Code, region: Code, class: Class, reason: Reason }
+data Receipt is Json, Row { id: Int, status: Status }
+
+fn request(caller: SignedIn<Text>, edit tx: Tx, new: NewOverride) -> Created<Receipt> {
+  // A product that has had a class always has one, so the approval needn't look again.
+  classed = tx.one<Text>(
+    "select month from {access.standings()} where sku = {new.sku} and region = {new.region} limit 1"
+  )
+
+  if classed is none {
+    fail error.conflict("that product has no class in that region", code: "not_established")
+  }
+
+  Created(row.required(tx.execute_one<Receipt>("""
+    insert into {access.pending_overrides()} (sku, region, class, reason, requested_by)
+    values ({new.sku}, {new.region}, {new.class}, {new.reason}, {access.account_id(caller)})
+    returning *
+    """)))
+}
+
+fn approve(lead: Lead, edit tx: Tx, id: Int) -> Receipt {
+  wanted = find(edit tx, lead, id, :pending)
+  if wanted.requested_by == lead.id {
+    fail error.forbidden("another lead has to approve your own request", code: "own_request")
+  }
+
+  replaced = tx.one<Override>("""
+    select * from {access.overrides()}
+    where sku = {wanted.sku} and region = {wanted.region} and status = 'approved'
+    """)
+
+  if replaced is some(earlier) { _ = end(lead, edit tx, earlier.id) }
+
+  from_month = reviews.latest(edit tx)?.month
+  save(edit tx, lead, wanted, Override { ..wanted.decided(lead, :approved), from_month })
+}
+
+fn reject(lead: Lead, edit tx: Tx, id: Int) -> Receipt {
+  wanted = find(edit tx, lead, id, :pending)
+  save(edit tx, lead, wanted, wanted.decided(lead, :rejected))
+}
+
+fn end(lead: Lead, edit tx: Tx, id: Int) -> Receipt {
+  approved = find(edit tx, lead, id, :approved)
+  until_month = reviews.latest(edit tx)?.month
+  ended = Override {
+    ..approved,
+    status: :ended,
+    ended_by: lead.id,
+    ended_at: Clock.now(),
+    until_month,
+  }
+
+  save(edit tx, lead, approved, ended)
+}
+
+fn Override.decided(self, lead: Lead, status: Status) -> Override {
+  Override { ..self, status, decided_by: lead.id, decided_at: Clock.now() }
+}
+
+fn find(edit tx: Tx, lead: Lead, id: Int, needed: Status) -> Override {
+  found = error.found(tx.find_for_update<Override>(access.overrides_for_lead(lead), id))
+  if found.status != needed {
+    fail error.conflict("that override is {found.status}", code: "wrong_status")
+  }
+
+  found
+}
+
+fn save(edit tx: Tx, lead: Lead, before: Override, after: Override) -> Receipt {
+  tx.save(access.overrides_for_lead(lead), before, after)
+  Receipt { id: after.id, status: after.status }
+}

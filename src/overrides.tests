@@ -1,0 +1,118 @@
+import keys
+import tasks
+import server/scenarios
+import server/test_db
+import ./helpers {
+  admin, ask_for_override, ask_for_review, carry, listed, load_north, new_user, run_review,
+  test_keys, with_server,
+}
+
+with scenarios
+with Keys, keys.KeyChecks = test_keys()
+
+fn oats_in(month: Str) -> Text {
+  listed("/reviews/{month}/classes?sku=oats", ["class"]).join(", ")
+}
+
+test "an override does nothing until a lead approves it" {
+  with_server(() => {
+    (ann, lee) = (new_user("ann", "planner"), new_user("lee", "lead"))
+    load_north()
+    run_review("2026-11")
+    expect ask_for_override(ann, "oats", "a_steady").body == `{"id":1,"status":"pending"}`
+    expect ann.post("/overrides/1/approve", "").status() == 403
+    expect admin().post("/overrides/1/approve", "").status() == 403
+    expect oats_in("latest") == "c_occasional"
+
+    expect lee.post("/overrides/1/approve", "").text_at("status") == "approved"
+    expect listed("/reviews/latest/classes?sku=oats", ["class", "held", "override_id"])
+      == ["a_steady c_occasional 1"]
+    expect ann.get("/reviews/latest/grid").int_at("cells.0.products") == 2
+    expect listed("/overrides?status=approved", ["requested_by", "decided_by"]) == ["2 3"]
+  })
+}
+
+test "a rejection is final, and a lead can't approve their own request" {
+  with_server(() => {
+    lee = new_user("lee", "lead")
+    load_north()
+    run_review("2026-11")
+    _ = ask_for_override(lee, "oats", "a_steady")
+    expect lee.post("/overrides/1/approve", "").text_at("code") == "own_request"
+    expect lee.post("/overrides/1/end", "").status() == 409
+    expect lee.post("/overrides/1/reject", "").text_at("status") == "rejected"
+    expect new_user("max", "lead").post("/overrides/1/approve", "").status() == 409
+    expect lee.post("/overrides/2/approve", "").status() == 404
+    expect oats_in("latest") == "c_occasional"
+  })
+}
+
+test "an override can't give a class to a new product" {
+  with_server(() => {
+    load_north()
+    carry("mop", "n1", "2026-11-01")
+    run_review("2026-11")
+    for (sku, region) in [("mop", "north"), ("tea", "south"), ("ale", "north")] {
+      expect ask_for_override(admin(), sku, "a_steady", region).text_at("code") == "not_established"
+    }
+  })
+}
+
+test "an override lasts until it's replaced or ended, and earlier reviews stay as they were" {
+  with_server(() => {
+    lee = new_user("lee", "lead")
+    load_north()
+    run_review("2026-11")
+    run_review("2026-12")
+    for class in ["a_steady", "b_steady"] { _ = ask_for_override(admin(), "oats", class) }
+    _ = lee.post("/overrides/1/approve", "")
+    run_review("2027-01")
+    expect oats_in("latest") == "a_steady"
+    _ = lee.post("/overrides/2/approve", "")
+    run_review("2027-02")
+    expect lee.post("/overrides/2/end", "").text_at("status") == "ended"
+    expect ["2026-11", "2026-12", "2027-01", "2027-02"].map(month => oats_in(month))
+      == ["c_occasional", "a_steady", "b_steady", "c_occasional"]
+  })
+}
+
+test "when two leads approve rival overrides during a review, the product still has one class" {
+  with_server(() => {
+    leads = [new_user("lee", "lead"), new_user("max", "lead")]
+    load_north()
+    run_review("2026-11")
+    for class in ["a_steady", "b_steady"] { _ = ask_for_override(admin(), "oats", class) }
+    statuses = tasks.map_index(3, i => {
+      if i == 2 { return ask_for_review("2026-12").status() }
+      leads[i].post("/overrides/{i + 1}/approve", "").status()
+    })
+
+    expect statuses == [200, 200, 201]
+    expect listed("/overrides?status=approved", ["class"]) == [oats_in("2026-12")]
+    expect listed("/reviews/2026-11/classes?sku=oats", ["class"]).size == 1
+  })
+}
+
+fn approve_behind_the_routes(account: Int) -> Int {
+  with db.Pool = db.new_pool(), db.Db = test_db.of_scene() {
+    db.execute(
+      "update override set status = 'approved', from_month = '2026-11', decided_by = {account}"
+    )
+  }
+}
+
+test "the database itself refuses an approval by an admin, a planner or the lead who asked" {
+  with_server(() => {
+    lee = new_user("lee", "lead")
+    for role in ["planner", "lead"] { _ = new_user(role, role) }
+    load_north()
+    run_review("2026-11")
+    _ = ask_for_override(lee, "oats", "a_steady")
+    for account in 1..=3 {
+      expect approve_behind_the_routes(account) fails error.Error { .. }
+    }
+
+    expect oats_in("latest") == "c_occasional"
+    expect approve_behind_the_routes(4) == 1
+  })
+}
