@@ -21,6 +21,7 @@ pub fn add_routes(edit router: http.Router<Text>) {
   router.query("GET /reviews/:month/classes", list_classes)
   router.query("GET /reviews/:month/new-products", list_new_products)
   router.query("GET /reviews/:month/grid", show_grid)
+  router.query("GET /reviews/:month/movements", list_movements)
 }
 
 data Scope is http.Query { region: Code? = none, category: Code? = none, sku: Code? = none }
@@ -140,4 +141,59 @@ fn show_grid(_: SignedIn<Text>, edit tx: Tx, month: Str, scope: Scope) -> Grid {
 
   new = row.required(tx.one<Int>("select count(*) from {scope.narrow(new_products(review))}"))
   Grid { month: review.month, cells, new_products: new }
+}
+
+// ## Movements
+
+type Cause = established | requalified | override | override_ended
+Cause is Json
+Cause is Row
+
+data Movement is Row {
+  region: Text,
+  category: Text,
+  rank: Int,
+  sku: Text,
+  name: Text,
+  from_class: Class?,
+  to_class: Class,
+  cause: Cause,
+  margin: Money,
+}
+
+Movement is Json { writes_null = true }
+
+// Compares the classes that this review shows with those that the one before it shows, so each
+// change is in one review's table.
+fn movements(review: Review) -> sql.Rows<Movement> {
+  """
+    select standing.*, name,
+      coalesce(earlier.class, last_held) as from_class,
+      coalesce(chosen.class, held) as to_class,
+      case
+        when last_held is null then 'established'
+        when chosen.id is not null then 'override'
+        when earlier.id is not null then 'override_ended'
+        else 'requalified'
+      end as cause
+    from {access.standings()}
+      join {access.products()} on product.sku = standing.sku
+      left join {overrides.in_force(review.month)} chosen
+        on chosen.sku = standing.sku and chosen.region = standing.region
+      left join {overrides.in_force(review.previous)} earlier
+        on earlier.sku = standing.sku and earlier.region = standing.region
+    where month = {review.month}
+      and coalesce(earlier.class, last_held) is distinct from coalesce(chosen.class, held)
+    """
+}
+
+fn list_movements(
+  _: SignedIn<Text>,
+  edit tx: Tx,
+  month: Str,
+  scope: Scope,
+  paging: Paging,
+) -> Page<Movement> {
+  rows = scope.narrow(movements(reviews.find(edit tx, month)))
+  tx.page<Movement>(rows, "region, category, rank, sku", paging.page())
 }

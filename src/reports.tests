@@ -1,8 +1,8 @@
 import keys
 import server/scenarios
 import ./helpers {
-  admin, carry, listed, load_catalog, load_north, monday_of, must_load, run_review, sell, test_keys,
-  with_server,
+  admin, ask_for_override, carry, listed, load_catalog, load_north, monday_of, must_load, new_user,
+  run_review, sell, test_keys, with_server,
 }
 
 with scenarios
@@ -106,5 +106,45 @@ test "the grid has all nine classes, with their totals and targets" {
     expect List.filled_by(9, at => north.int_at("cells.{at}.products"))
       == [1, 0, 0, 0, 1, 0, 0, 0, 1]
     expect north.int_at("new_products") == 0
+  })
+}
+
+fn moves_in(month: Str) -> List<Text> {
+  listed("/reviews/{month}/movements", ["sku", "from_class", "to_class", "cause"])
+}
+
+test "a product is pending after one review, and moves after the second" {
+  with_server(() => {
+    load_north()
+    run_review("2026-11")
+    expect moves_in("2026-11").size == 3
+      and moves_in("2026-11")[0] == "tea null a_steady established"
+
+    // Jam now earns enough to rank first, and tea is still within the top 80%.
+    must_load("/margins", ["sku,starts,unit_margin", "jam,2026-11-30,120"])
+    run_review("2026-12")
+    expect moves_in("2026-12").is_empty()
+    expect classes_in("pending=true") == ["jam b_variable"]
+
+    run_review("2027-01")
+    expect moves_in("2027-01") == ["jam b_variable a_variable requalified"]
+    expect classes_in("pending=true").is_empty()
+  })
+}
+
+test "an override's start and its end are each a movement, once" {
+  with_server(() => {
+    lee = new_user("lee", "lead")
+    load_north()
+    run_review("2026-11")
+    run_review("2026-12")
+    _ = ask_for_override(admin(), "oats", "a_steady")
+    _ = lee.post("/overrides/1/approve", "")
+    run_review("2027-01")
+    run_review("2027-02")
+    _ = lee.post("/overrides/1/end", "")
+    expect moves_in("2026-12") == ["oats c_occasional a_steady override"]
+    expect moves_in("2027-01").is_empty()
+    expect moves_in("2027-02") == ["oats a_steady c_occasional override_ended"]
   })
 }
