@@ -21,18 +21,13 @@ pub type Standings = Map<Text, Map<Text, Standing>>
 data Product is Row { id: Int, sku: Text, category: Text }
 
 // With 52 weeks for each, this is about a million sales.
-pub const store_products_per_batch = 20_000
+const store_products_per_batch = 20_000
 
-pub fn gather(
-  edit tx: Tx,
-  window: Window,
-  last: Standings,
-  batch_size: Int,
-) -> Map<Group, List<Item>> {
+pub fn gather(edit tx: Tx, window: Window, last: Standings) -> Map<Group, List<Item>> {
   stores = read_stores(edit tx, window)
   products = tx.all<Product>("select * from {access.products()} order by id")
   var groups = Map<Group, List<Item>>()
-  for some_products in products.chunks(max(batch_size / max(stores.size, 1), 1)) {
+  for some_products in products.chunks(max(store_products_per_batch / max(stores.size, 1), 1)) {
     batch = read_batch(edit tx, some_products.map(product => product.id), window)
     for product in some_products {
       regions = by_region(batch.trading_of(product.id, stores, window), last.get(product.sku))

@@ -87,7 +87,7 @@ fn Draft.fill(edit self, edit tx: Tx) {
   }
 
   last = standings_of(edit tx, @previous)
-  for group, items in evidence.gather(edit tx, @window, last, evidence.store_products_per_batch) {
+  for group, items in evidence.gather(edit tx, @window, last) {
     if not tasks.yield_now() { fail error.unavailable("the review was stopped") }
     @outcomes.push((group, classes.classify(items, @window)))
   }

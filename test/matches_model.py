@@ -1,0 +1,147 @@
+#!/usr/bin/env python3
+"""Runs eight reviews of a random retailer, and compares them with a slow model in exact fractions."""
+import calendar
+import random
+import sys
+from collections import defaultdict
+from datetime import date, timedelta
+from fractions import Fraction
+
+sys.dont_write_bytecode = True
+import service
+
+rng = random.Random(1)
+WEEKS = [date(2024, 1, 1) + timedelta(weeks=n) for n in range(88)]
+
+
+def some_day():
+    return WEEKS[0] + timedelta(days=rng.randrange(7 * len(WEEKS)))
+
+
+# The stores that sell nothing are there so that a review reads the products in several batches.
+region_of = {f"s{n}": ["north", "south", "west"][n % 3] for n in range(1000)}
+stores = list(region_of)[:9]
+category_of = {f"p{n}": ["food", "home"][n % 2] for n in range(70)}
+margins, listings, promotions, sales = {}, defaultdict(list), defaultdict(list), {}
+unreported = {(rng.choice(stores), rng.choice(WEEKS)) for _ in range(30)}
+
+for sku in category_of:
+    margins[sku] = {WEEKS[0]: rng.randrange(-50, 400), some_day(): rng.randrange(-50, 400)}
+    launch = rng.choice([WEEKS[0], some_day()])
+    rate, spread, idle = rng.choice([1, 5, 40]), rng.uniform(0, 2), rng.choice([0, 0, 0.3, 0.6])
+    for store in rng.sample(stores, rng.randrange(1, 10)):
+        gap = launch + timedelta(days=rng.randrange(500))
+        listings[sku, store] = [(launch, gap), (gap + timedelta(days=rng.choice([1, 3, 90, 900])), None)]
+        for week in WEEKS:
+            if week >= launch - timedelta(days=20) and (store, week) not in unreported:
+                if rng.random() >= idle:
+                    sales[sku, store, week] = round(rate * rng.uniform(1 - spread, 1 + spread))
+    for start in {some_day() for _ in range(rng.randrange(8))}:
+        length = timedelta(days=rng.choice([0, 6, 20, 20, 400]))
+        promotions[sku, rng.choice([None, rng.choice(stores)])].append((start, start + length))
+
+reported = {(store, week) for _, store, week in sales}
+
+
+def within(day, periods):
+    return any(start <= day and (end is None or day <= end) for start, end in periods)
+
+
+def is_ordinary(sku, store, week):
+    days = [week + timedelta(days=n) for n in range(7)]
+    offers = promotions.get((sku, store), []) + promotions.get((sku, None), [])
+    carried = listings.get((sku, store), [])
+    return (store, week) in reported and all(within(d, carried) and not within(d, offers) for d in days)
+
+
+def grade(sku, region_stores, window):
+    sold, usual = defaultdict(int), defaultdict(int)
+    for store in region_stores:
+        units = {w: max(sales.get((sku, store, w), 0), 0) for w in window if is_ordinary(sku, store, w)}
+        for week in units:
+            sold[week] += units[week]
+            usual[week] += Fraction(sum(units.values()), len(units))
+    if len(sold) < 8:
+        return None
+    if not any(sold.values()) or sum(usual[w] for w in sold if sold[w] == 0) > sum(usual.values()) / 4:
+        return "occasional"
+    variance = sum((sold[w] - usual[w]) ** 2 for w in sold) / sum(u * u for u in usual.values())
+    return "steady" if variance <= Fraction(1, 4) else "variable"
+
+
+def cents(sku, region_stores, window):
+    def unit(week):
+        return margins[sku][max(day for day in margins[sku] if day <= week + timedelta(days=6))]
+    return sum(sales.get((sku, store, w), 0) * unit(w) for store in region_stores for w in window)
+
+
+def band(margin, rivals):
+    if margin <= 0:
+        return "c"
+    ahead = Fraction(sum(m for m in rivals if m > margin), sum(m for m in rivals if m > 0))
+    return "a" if ahead < Fraction(80, 100) else "b" if ahead < Fraction(95, 100) else "c"
+
+
+def model_review(month, last):
+    """Returns (held, qualified, cents) for each established SKU and region, and the new ones."""
+    month_end = date(2025, month, calendar.monthrange(2025, month)[1])
+    window = [w for w in WEEKS if w + timedelta(days=6) <= month_end][-52:]
+    end = window[-1] + timedelta(days=6)
+    standings, new = {}, set()
+    for region in set(region_of.values()):
+        here = [store for store in stores if region_of[store] == region]
+        earned = {}
+        for sku in category_of:
+            starts = [s for store in here for s, _ in listings.get((sku, store), []) if s <= end]
+            if starts and (end - min(starts)).days + 1 >= 91:
+                earned[sku] = cents(sku, here, window)
+            elif starts or any(sales.get((sku, store, w)) for store in here for w in window):
+                new.add((sku, region))
+        for sku, margin in earned.items():
+            held, before, _ = last.get((sku, region), (None, None, None))
+            rivals = [m for other, m in earned.items() if category_of[other] == category_of[sku]]
+            steadiness = grade(sku, here, window) or (held[2:] if held else "steady")
+            qualified = f"{band(margin, rivals)}_{steadiness}"
+            if held is None or qualified == before:
+                held = qualified
+            standings[sku, region] = (held, qualified, margin)
+    return standings, new
+
+
+def fetch(month, report, fields):
+    items = service.every_item(f"/reviews/2025-{month:02}/{report}")
+    found = {(item["sku"], item["region"]): fields(item) for item in items}
+    assert len(found) == len(items), "a product is listed twice in a region"
+    return found
+
+
+with service.running():
+    service.load("/stores", "store,region", region_of.items())
+    service.load("/products", "sku,name,category", [(s, s, c) for s, c in category_of.items()])
+    service.load("/margins", "sku,starts,unit_margin",
+                 [(sku, day, f"{m / 100:.2f}") for sku in margins for day, m in margins[sku].items()])
+    for path, periods in [("/listings", listings), ("/promotions", promotions)]:
+        service.load(path, "sku,store,starts,ends", [key + p for key in periods for p in periods[key]])
+    service.load("/sales", "sku,store,week,units", [key + (units,) for key, units in sales.items()])
+
+    last, classes_seen, requalified, held_back = {}, set(), 0, 0
+    for month in range(1, 9):
+        service.review(f"2025-{month:02}")
+        standings, new = model_review(month, last)
+        moves = {key: (last[key][0] if key in last else None, now[0])
+                 for key, now in standings.items() if key not in last or last[key][0] != now[0]}
+        found = fetch(month, "classes", lambda i: (i["class"], i["qualified"], round(i["margin"] * 100)))
+        assert found == standings, (month, set(found.items()) ^ set(standings.items()))
+        assert set(fetch(month, "new-products", lambda _: None)) == new, month
+        assert fetch(month, "movements", lambda i: (i["from_class"], i["to_class"])) == moves, month
+        for cell in service.call("GET", "/reviews/latest/grid")[1]["cells"]:
+            members = [margin for held, _, margin in standings.values() if held == cell["class"]]
+            assert (cell["products"], round(cell["margin"] * 100)) == (len(members), sum(members))
+
+        classes_seen |= {held for held, _, _ in standings.values()}
+        requalified += sum(before is not None for before, _ in moves.values())
+        held_back += sum(held != qualified for held, qualified, _ in standings.values())
+        last = standings
+
+    # The data has to be varied enough for the comparison to mean something.
+    assert len(classes_seen) == 9 and requalified > 20 and held_back > 20, (classes_seen, requalified)

@@ -1,0 +1,62 @@
+"""Starts the built program for a script, and calls it."""
+import contextlib
+import json
+import os
+import subprocess
+import time
+import urllib.error
+import urllib.request
+
+TOKEN = "the-admin-token-for-scripts"
+URL = os.environ["URL"]
+
+
+def call(method, path, body=None):
+    """Sends text as CSV and anything else as JSON. Returns the status and the decoded reply."""
+    kind = "text/csv" if isinstance(body, str) else "application/json"
+    data = None if body is None else (body if isinstance(body, str) else json.dumps(body)).encode()
+    headers = {"Authorization": f"Bearer {TOKEN}", "Content-Type": kind}
+    try:
+        reply = urllib.request.urlopen(urllib.request.Request(URL + path, data, headers, method=method))
+    except urllib.error.HTTPError as refusal:
+        reply = refusal
+    return reply.status, json.loads(reply.read())
+
+
+def load(path, header, rows):
+    lines = [",".join("" if cell is None else str(cell) for cell in row) for row in rows]
+    reply = call("POST", path, "\n".join([header] + lines))
+    assert reply == (200, {"rows": len(lines)}), (path, reply)
+
+
+def review(month):
+    reply = call("POST", "/reviews", {"month": month})
+    assert reply[0] == 201, reply
+
+
+def every_item(path):
+    items, after = [], ""
+    while after is not None:
+        status, page = call("GET", f"{path}?after={after}")
+        assert status == 200, page
+        items += page["items"]
+        after = page.get("next")
+    return items
+
+
+@contextlib.contextmanager
+def running():
+    server = subprocess.Popen([os.environ["PROGRAM"]], env={**os.environ, "ADMIN_TOKEN": TOKEN})
+    try:
+        deadline = time.monotonic() + 60
+        while True:
+            try:
+                urllib.request.urlopen(URL + "/healthz")
+                break
+            except OSError:
+                assert server.poll() is None and time.monotonic() < deadline, "it didn't start"
+                time.sleep(0.1)
+        yield server
+    finally:
+        server.terminate()
+        server.wait()
