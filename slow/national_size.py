@@ -1,0 +1,61 @@
+#!/usr/bin/env python3
+"""Times a year of a large retailer's data. It takes several minutes.
+
+Set PROGRAM, PORT and URL, and point DATABASE_URL at an empty database. The optional arguments are
+the numbers of stores, regions and products.
+"""
+import itertools
+import os
+import random
+import sys
+import time
+from datetime import date, timedelta
+
+sys.dont_write_bytecode = True
+sys.path.insert(0, os.path.join(os.path.dirname(__file__), "..", "test"))
+import service
+
+stores, regions, products = map(int, sys.argv[1:] or [100, 10, 2000])
+weeks = [date(2024, 1, 1) + timedelta(weeks=n) for n in range(56)]
+rng = random.Random(1)
+
+
+def timed(name, work):
+    start = time.monotonic()
+    result = work()
+    print(f"{time.monotonic() - start:7.2f} s  {name}", flush=True)
+    return result
+
+
+def load_in_files(path, header, rows):
+    while part := list(itertools.islice(rows, 500_000)):
+        service.load(path, header, part)
+
+
+def every_pair():
+    return ((f"p{p}", f"s{s}") for p in range(products) for s in range(stores))
+
+
+with service.running() as server:
+    service.load("/stores", "store,region", [(f"s{s}", f"r{s % regions}") for s in range(stores)])
+    service.load("/products", "sku,name,category", [(f"p{p}", "A product", f"c{p % 40}") for p in range(products)])
+    service.load("/margins", "sku,starts,unit_margin", [(f"p{p}", weeks[0], 1 + p % 97) for p in range(products)])
+    service.load("/promotions", "sku,store,starts,ends",
+                 [(f"p{p}", None, week, week) for p in range(products) for week in rng.sample(weeks, 6)])
+    timed("listings", lambda: load_in_files(
+        "/listings", "sku,store,starts,ends", (pair + (weeks[0], None) for pair in every_pair())))
+    timed(f"{len(weeks) * stores * products:,} sales", lambda: load_in_files(
+        "/sales", "sku,store,week,units",
+        (pair + (week, rng.getrandbits(4)) for week in map(str, weeks) for pair in every_pair())))
+
+    for month in ["2024-12", "2025-01"]:
+        timed(f"review of {month}", lambda: service.review(month))
+        for report in ["classes", "classes?pending=true", "classes?sku=p7", "movements", "grid"]:
+            status, reply = timed(report, lambda: service.call("GET", f"/reviews/latest/{report}"))
+            assert status == 200, reply
+        assert sum(cell["products"] for cell in reply["cells"]) == regions * products
+
+    items = timed("every page of classes", lambda: service.every_item("/reviews/latest/classes"))
+    assert len(items) == regions * products
+    with open(f"/proc/{server.pid}/status") as status:
+        print(next(line for line in status if line.startswith("VmHWM")), end="")
