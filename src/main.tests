@@ -1,0 +1,71 @@
+import error
+import keys
+import server/scenarios { anonymous, kill, start }
+import server/test_db
+import ./helpers {
+  admin, ask_for_review, listed, load_north, must_load, new_user, run_review, test_keys,
+  with_server,
+}
+
+with scenarios
+with Keys, keys.KeyChecks = test_keys()
+
+test "a stranger, or someone whose token was revoked, can't read or change anything" {
+  with_server(() => {
+    leaver = new_user("lee", "lead")
+    _ = admin().delete("/accounts/2/token")
+    for client in [anonymous(), leaver] {
+      for table in [
+        "stores", "products", "margins", "sales", "listings", "promotions", "reviews", "overrides",
+      ] {
+        expect client.get("/{table}").status() == 401
+          and client.post("/{table}", "").status() == 401
+      }
+
+      for report in ["classes", "new-products", "grid", "movements"] {
+        expect client.get("/reviews/latest/{report}").status() == 401
+      }
+
+      for step in ["approve", "reject", "end"] {
+        expect client.post("/overrides/1/{step}", "").status() == 401
+      }
+
+      for table in ["listings", "promotions"] { expect client.delete("/{table}/1").status() == 401 }
+      expect client.get("/targets").status() == 401
+      expect client.put("/targets/a_steady", "").status() == 401
+    }
+  })
+}
+
+test "a pending change outlasts a restart, and doesn't come early" {
+  with_server(() => {
+    load_north()
+    run_review("2026-11")
+    must_load("/margins", ["sku,starts,unit_margin", "jam,2026-11-30,120"])
+    run_review("2026-12")
+    kill()
+    start([])
+    expect ask_for_review("2026-12").status() == 409
+    expect listed("/reviews/latest/classes?sku=jam", ["class"]) == ["b_variable"]
+    run_review("2027-01")
+    expect listed("/reviews/latest/classes?sku=jam", ["class"]) == ["a_variable"]
+  })
+}
+
+test "the database itself refuses a second class, and a change after one review" {
+  with_server(() => {
+    load_north()
+    run_review("2026-11")
+    run_review("2026-12")
+    with db.Pool = db.new_pool(), db.Db = test_db.of_scene() {
+      expect db.execute("update standing set sku = 'tea' where sku = 'jam'") fails error.Error {
+        cause: :duplicate("one_class_per_region"),
+        ..,
+      }
+
+      expect db.execute(
+        "update standing set held = 'c_steady', qualified = 'c_steady'"
+      ) fails error.Error { cause: :constraint("changes_after_two_reviews"), .. }
+    }
+  })
+}
