@@ -72,13 +72,13 @@ pub data Outcome { classed: List<Classed>, new: List<Item> }
 // `items` are all of the products in one category and region.
 pub fn classify(items: [Item], window: Window) -> Outcome {
   // Each established product gets exactly one class, and each new one none.
-  claim result.classed.map(each => each.item) == established(items, window)
+  claim result.classed.map(each => each.item) == items.filter(item => item.is_established(window))
   claim result.new == items.filter(item => not item.is_established(window))
 
   // Only established products compete for a band.
   claim every each in result.classed {
-    each.standing.qualified.band
-      == bands.band_by_share(margins_of(established(items, window)), each.item.margin)
+    rivals = items.filter(item => item.is_established(window)).map(item => item.margin)
+    each.standing.qualified.band == bands.band_by_share(rivals, each.item.margin)
   }
 
   claim every each in result.classed {
@@ -86,8 +86,8 @@ pub fn classify(items: [Item], window: Window) -> Outcome {
       and is_graded_fairly(each.item.last, each.item.demand.grade, each.standing)
   }
 
-  ranked = established(items, window)
-  places = bands.rank(margins_of(ranked))
+  ranked = items.filter(item => item.is_established(window))
+  places = bands.rank(ranked.map(item => item.margin))
   classed = List.filled_by(ranked.size, at => {
     item = ranked[at]
     standing = next_standing(item.last, places[at].band, item.demand.grade)
@@ -96,12 +96,6 @@ pub fn classify(items: [Item], window: Window) -> Outcome {
 
   Outcome { classed, new: items.filter(item => not item.is_established(window)) }
 }
-
-fn established(items: [Item], window: Window) -> List<Item> {
-  items.filter(item => item.is_established(window))
-}
-
-fn margins_of(items: [Item]) -> List<Cents> { items.map(item => item.margin) }
 
 // ## What's proved
 
