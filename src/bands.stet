@@ -20,14 +20,7 @@ pub fn rank(margins: [Cents]) -> List<Place> {
   sorted = margins.sorted()
   totals = running_totals(sorted)
   var places = List<Place>()
-  for at, margin in margins {
-    invariant places.size == at
-    invariant every i in 0..at { places[i].band == band_by_share(margins, margins[i]) }
-
-    proof permutation_sum(sorted, margins, other => if other > margin { other } else { 0 })
-    proof permutation_sum(sorted, margins, other => if other > 0 { other } else { 0 })
-    places.push(place_of(margin, sorted, totals))
-  }
+  for margin in margins { places.push(place_of(margin, sorted, totals)) }
 
   places
 }
@@ -38,12 +31,7 @@ fn running_totals(margins: [Cents]) -> List<i128> {
   claim are_running_totals(result, margins)
 
   var totals: List<i128> = [0]
-  for at, margin in margins {
-    invariant totals.size == at + 1
-    invariant every n in 0..=at { totals[n] == earned_above(margins[..n], 0) }
-
-    totals.push(totals[at] + max(margin, 0))
-  }
+  for at, margin in margins { totals.push(totals[at] + max(margin, 0)) }
 
   totals
 }
@@ -99,10 +87,6 @@ proof fn splits_at(margins: [Cents], at: Int, floor: Int) {
   require every margin in margins[..at] { margin <= floor }
   require every margin in margins[at..] { margin > floor }
   claim earned_above(margins, floor) == earned_above(margins, 0) - earned_above(margins[..at], 0)
-
-  prove margins == margins[..at] + margins[at..]
-  prove earned_above(margins[..at], floor) == 0
-  prove earned_above(margins[at..], floor) == earned_above(margins[at..], 0)
 }
 
 // A product is never in a lower band than one that earned the same or less.

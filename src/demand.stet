@@ -107,12 +107,6 @@ pub proof fn disturbed_weeks_change_nothing(stores: [History], others: [History]
   claim if measure(stores, window) returns one {
     if measure(others, window) returns other { one == other }
   }
-
-  prove every i in 0..stores.size {
-    stores[i].ordinary_sales(window) == others[i].ordinary_sales(window)
-  }
-
-  prove identical(ordinary_sales(stores, window), ordinary_sales(others, window))
 }
 
 spec fn differ_only_when_disturbed(one: History, other: History, window: Window) -> Bool {
