@@ -25,3 +25,39 @@ SPEC.md is a short brief, so these were decided without the owner.
 5. A product never qualifies for a lower band than one that earned less in its category and region.
 6. No override takes effect unless a lead approved it.
 7. A file is loaded whole or not at all, and loading it again doesn't count its sales twice.
+
+## Other rules that a user would notice
+Loading
+- A file with a bad row, an unknown store or product, or the same key twice gets 400, with the line.
+- Cells are trimmed, extra columns are ignored, and codes are case-sensitive.
+- A sale is refused if its week hasn't begun, or if it isn't 0 and the product has no margin then.
+- A week's units in one store are within a million either way, and a unit margin within a billion.
+- Stores, products, margins and sales can be corrected by loading them again, but not deleted.
+- A store or a product that's moved takes all of its history to its new region or category.
+
+Measuring
+- A week takes the margin that applies on its Sunday. All sales earn margin, even on promotion.
+- Returns may make a week's units negative. They reduce margin, and the week has no demand.
+- If a store has no sales rows at all for a week, that week doesn't count there. If it has any, a
+  product with no row sold nothing. So finish loading a week before you run its review.
+- A week in which only some stores count weighs less in the grade, by their usual sales.
+- Equal margins share a rank and a band. A product that earned nothing or lost money qualifies as a
+  C, and a loss isn't taken off its category's total.
+- A young product's margin isn't scaled up to a year.
+- A product that has sold in a region, but has no listing there, is held apart as new.
+
+Reviews
+- A review is final. Data that's corrected afterward only affects later ones.
+- It has to be for a later month than the last, whose final week is over (in UTC) and has some sales
+  loaded. Months may be skipped, and the reviews on either side are then consecutive.
+- It's refused if one product's margin in a region is over a trillion, and stops after an hour.
+- A product's first class applies at once, and is a movement with the cause `established`.
+- A product is pending while the class that it last qualified for isn't the one that it holds.
+- A grid counts a product once per region, and shows today's targets, even for an old review.
+
+Overrides and accounts
+- Only an established product can be overridden, and a lead can't approve their own request.
+- An override lasts until a lead ends it, or approves another for that product and region.
+- Approving or ending one changes the latest review's reports, and not those of earlier reviews.
+- An admin can do what a planner can, but not what a lead can. An account's role never changes.
+- `ADMIN_TOKEN` signs in as account 1, and is revoked only by changing that setting.

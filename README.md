@@ -1,4 +1,112 @@
 # Stock Classes That Hold Steady
 
-An HTTP service on Postgres that classes a retailer's products by their share of margin and the
-steadiness of their demand. SPEC.md says what it's for.
+An HTTP service on Postgres that classes a retailer's products in each region, by their share of
+margin (A, B or C) and the steadiness of their demand (steady, variable or occasional). A product
+changes class only after it qualifies for the new one in two reviews in a row.
+
+## Running it
+Build it with `stet build`. It needs Postgres 14 or later, and creates its own tables.
+
+    export ADMIN_TOKEN=$(openssl rand -hex 16)
+    sh kit/bin/with-database tmp/main &
+
+That serves http://127.0.0.1:8080 on a development database. For a real one, set `DATABASE_URL` and
+run the program by itself. `HOST` and `PORT` say where it listens, and `HOSTS` lists its names.
+
+Once it's up, load some data and run a review:
+
+    api() { curl -s "127.0.0.1:8080$@" -H "Authorization: Bearer ${TOKEN:-$ADMIN_TOKEN}"; echo; }
+    load() { to=$1; shift; printf '%s\n' "$@" | api "$to" -H 'Content-Type: text/csv' --data-binary @-; }
+
+    load /stores store,region leeds,north
+    load /products sku,name,category tea,Tea,food jam,Jam,food
+    load /margins sku,starts,unit_margin tea,2026-01-01,1.20 jam,2026-01-01,0.80
+    load /listings sku,store,starts,ends tea,leeds,2026-01-01, jam,leeds,2026-01-01,
+    load /promotions sku,store,starts,ends tea,,2026-10-05,2026-10-11
+    for week in 09-21 09-28 10-12 10-19 10-26 11-02 11-09 11-16 11-23; do
+      load /sales week,sku,store,units 2026-$week,tea,leeds,40
+    done
+    load /sales week,sku,store,units 2026-10-05,tea,leeds,300 2026-10-05,jam,leeds,6
+
+    api /reviews --json '{"month": "2026-11"}'
+    api /reviews/latest/classes     # Tea is a_steady in spite of its promotion.
+    api /reviews/latest/grid
+
+Then add a lead, who approves an override:
+
+    api /overrides --json '{"sku": "jam", "region": "north", "class": "b_steady", "reason": "A contract"}'
+    api /accounts --json '{"name": "Lee", "role": "lead"}'
+    lead=$(api /accounts/2/token -X POST | cut -d '"' -f 4)
+    TOKEN=$lead api /overrides/1/approve -X POST
+    api /reviews/latest/movements
+
+## How a class is decided
+A month's review covers the 52 weeks, Monday to Sunday, that end on its last Sunday.
+
+- **New or established.** A product is new in a region until 13 weeks after a store there first
+  carried it. New products are listed apart, and aren't ranked.
+- **Band.** Established products are ranked by margin within their category and region. One is an A
+  if those above it earn under 80% of the total, a B if under 95%, and otherwise a C.
+- **Grade.** A store's week counts only if it carried the product on all seven days and promoted it
+  on none. Each week's sales in the region are compared with what the stores that count usually
+  sell, so a large store's promotion leaves no dip. Demand is occasional if nothing sells for over a
+  quarter of the time, variable if its coefficient of variation is over 0.5, and otherwise steady.
+  It takes eight weeks that count to measure it.
+- **Class.** The band and grade are the class that it `qualified` for, such as `b_variable`. The one
+  that's `held` changes when it qualifies for the same one twice in a row. The `class` that planners
+  use is that, unless a lead has approved an override.
+
+## Routes
+All but `GET /healthz` need a bearer token. A list has `items`, up to `limit` (1,000) of them. If it
+has a `next`, send that as `after` for more. A write may have an `Idempotency-Key` header.
+
+`POST` a CSV file of up to 16 MiB to each of these, in this order. A row replaces an earlier one with
+the same key, which is in bold. Dates are written 2026-11-23, and `ends` is the last day included.
+
+| Path | Columns | To read it back |
+|-|-|-|
+| `/stores` | **store**, region | `GET` |
+| `/products` | **sku**, name, category | `GET` |
+| `/margins` | **sku**, **starts**, unit_margin | `GET ?sku=` |
+| `/listings` | **sku**, **store**, **starts**, ends (blank if it's still carried) | `GET ?sku=` |
+| `/promotions` | **sku**, **store** (blank for all), **starts**, **ends** | `GET ?sku=` |
+| `/sales` | **week** (its Monday), **sku**, **store**, units | `GET ?sku=&week=` |
+
+| Route | What it does | Who |
+|-|-|-|
+| `DELETE /listings/:id`, `/promotions/:id` | Removes a mistaken one | Any account |
+| `POST /reviews`, `GET /reviews` | Runs the review for a `month`, or lists them | Any account |
+| `GET /reviews/:month/grid` | The nine classes, with counts, margins and targets | Any account |
+| `GET /reviews/:month/classes` | Each product's class and figures. Takes `class` and `pending` | Any account |
+| `GET /reviews/:month/movements` | What has changed class since the review before, and why | Any account |
+| `GET /reviews/:month/new-products` | The products that are held apart | Any account |
+| `GET /targets` | Each class's `service_level` (a percentage) and `weeks_of_cover` | Any account |
+| `PUT /targets/:class` | Sets both | Lead |
+| `POST /overrides`, `GET /overrides` | Asks for one, or lists them by `status`, `sku` and `region` | Any account |
+| `POST /overrides/:id/approve`, `/reject`, `/end` | Decides one, or ends it | Lead |
+| `POST /accounts`, `GET /accounts` | Adds a `planner`, `lead` or `admin`, or lists them | Admin |
+| `POST`, `DELETE /accounts/:id/token` | Issues a new token, or revokes it | Admin |
+
+`:month` may be `latest`, and those four reports take `region`, `category` and `sku`.
+
+On four cores shared with Postgres, sales load at about 40,000 rows a second. A review took 9 s for
+a year of 10 million sales (slow/national_size.py), and 28 s for 50,000 products in each of 10 regions.
+
+## What's proved, and what's tested
+Proved, for the code that decides one category in one region:
+- Each established product gets exactly one class. A new one gets none, and affects nobody's band.
+- A product qualifies for its band by the 80% and 95% lines. Earning more never means a lower band,
+  and the best earner qualifies as an A if it earned anything.
+- A held class changes when, and only when, the product qualifies for the new one twice in a row. So
+  it never changes in two reviews running.
+- What a store sold in a week when it promoted the product, or didn't carry it, has no effect on the
+  measured grade. If there are too few weeks to measure, the held grade stays as it is.
+
+Checked by the database on every write: a product has at most one class per region and review, a
+held class agrees with the two reviews recorded beside it, and an override in force was approved by
+a lead other than the one who asked.
+
+Only tested: the arithmetic of the grades, including that a week which doesn't count is left out and
+isn't taken as zero; finding each product's sales, margins, dates and last class; saving and showing
+the results; loading files; overrides; and who may do what. test/matches_model.py compares eight
+reviews by the built program with a separate, slow model.
