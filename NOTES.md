@@ -12,7 +12,8 @@ SPEC.md is a short brief, so these were decided without the owner.
    that a store there first carries it. It isn't listed in a region that has never had it.
 4. **What's the grade of an item that was nearly always promoted or not carried?** Those weeks
    mustn't count against it, so it keeps the grade that it has. If it has none it's steady, which
-   may be generous. Its row shows that demand wasn't measured.
+   may be generous. Its row shows that demand wasn't measured. That's also the grade that it
+   qualifies for, so a change of grade that was pending, for better or worse, has to start again.
 5. **Does a discontinued product leave the grid?** No. It's still established, so it keeps a class,
    which falls to C as its margin does. Its row shows that no store carries it.
 6. **Are the thresholds right?** The brief gives none. README.md lists the usual ones that we chose.

@@ -106,10 +106,12 @@ spec fn follows(last: Standing?, next: Standing) -> Bool {
   before.qualified != next.qualified or next.qualified == next.held
 }
 
-// A product qualifies for the grade that was measured. If none was, its grade can't get worse.
+// A product qualifies for the grade that was measured. If none was, it both holds and qualifies for
+// the grade that it had, so the next review has no change of grade to confirm.
 spec fn is_graded_fairly(last: Standing?, measured: Grade?, next: Standing) -> Bool {
   if measured is some(grade) { return next.qualified.grade == grade }
-  next.held.grade == if last is some(before) { before.held.grade } else { :steady }
+  kept: Grade = if last is some(before) { before.held.grade } else { :steady }
+  next.held.grade == kept and next.qualified.grade == kept
 }
 
 // Whatever a product sells, its class doesn't change in two reviews running.
@@ -120,4 +122,15 @@ pub proof fn never_changes_twice_running(
 ) {
   spec middle = next_standing(start, first.0, first.1)
   claim middle.held == start.held or next_standing(middle, second.0, second.1).held == middle.held
+}
+
+// A held grade only changes to one that was measured in that review and in the one before it.
+pub proof fn a_new_grade_was_measured_twice(
+  start: Standing?,
+  first: (Band, Grade?),
+  second: (Band, Grade?),
+) {
+  spec middle = next_standing(start, first.0, first.1)
+  spec grade = next_standing(middle, second.0, second.1).held.grade
+  claim grade == middle.held.grade or (first.1 == some(grade) and second.1 == some(grade))
 }

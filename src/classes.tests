@@ -26,6 +26,13 @@ test "with too few weeks to grade, the band moves and the grade stays" {
   expect held_after([(:c, none)]) == [:c_steady]
 }
 
+test "a review that can't measure demand is neither of the two that change a grade" {
+  expect held_after([(:a, :steady), (:a, none), (:a, :variable), (:a, none), (:a, :variable)])
+    .all(class => class == :a_steady)
+  expect held_after([(:a, :variable), (:a, :steady), (:a, none), (:a, :steady), (:a, :steady)])
+    == [:a_variable, :a_variable, :a_variable, :a_variable, :a_steady]
+}
+
 // The window's last day is 363.
 const window: Window = Window { first_day: 0 }
 
