@@ -22,6 +22,9 @@ pub data Demand {
 pub type Ratio = Decimal(3)
 
 pub fn measure(stores: [History], window: Window) -> Demand {
+  claim result.ordinary_weeks == weeks_that_count(ordinary_sales(stores, window)).size
+  claim result.grade == grade_by_rule(weeks_that_count(ordinary_sales(stores, window)))
+
   demand_of(regional_weeks(ordinary_sales(stores, window)))
 }
 
@@ -39,16 +42,31 @@ const millionths = 1_000_000
 
 // Returns the totals for each week in which any store counts.
 fn regional_weeks(stores: [List<Units?>]) -> List<Week> {
+  claim result.map(week => week.exact()) == weeks_that_count(stores)
+
   var totals = List.filled<Week?>(weeks_per_review, none)
-  for sales in stores {
+  for at, sales in stores {
+    invariant totals.size == 52
+    invariant every week in 0..52 { is_total(totals[week], stores[..at], week) }
+
     usual = average_demand(sales) else continue
     for week, counted in sales {
+      invariant totals.size == 52
+      invariant every other in 0..52 {
+        if other < week {
+          is_total(totals[other], stores[..at + 1], other)
+        } else {
+          is_total(totals[other], stores[..at], other)
+        }
+      }
+
       units = counted else continue
       so_far = totals[week] else Week { sold: 0, usual: 0 }
       totals[week] = Week { sold: so_far.sold + demand_in(units), usual: so_far.usual + usual }
     }
   }
 
+  proof keeps_the_weeks_that_count(totals, stores)
   totals.filter_map(week => week)
 }
 
@@ -56,7 +74,12 @@ fn regional_weeks(stores: [List<Units?>]) -> List<Week> {
 fn demand_in(units: Units) -> Int { max(units, 0) * millionths }
 
 fn average_demand(sales: [Units?]) -> Int? {
+  claim (result is none) == (every units in sales { units is none })
+  claim if result is some(average) { average == usual_demand(sales) }
+
   counted = sales.filter_map(units => units)
+  prove counted.size == sales.count(units => units is not none)
+  prove counted.sum(units => demand_in(units)) == sales.sum(units => exact_demand(units))
   if counted.is_empty() { return none }
   counted.sum(units => demand_in(units)) / counted.size
 }
@@ -64,6 +87,9 @@ fn average_demand(sales: [Units?]) -> Int? {
 // Each week is weighted by its usual sales, since a week in which only a few stores count is
 // noisier. If the same stores count in every week, these are the textbook measures.
 fn demand_of(totals: [Week]) -> Demand {
+  claim result.ordinary_weeks == totals.size
+  claim result.grade == grade_by_rule(totals.map(week => week.exact()))
+
   ordinary_weeks = totals.size
   if ordinary_weeks < fewest_weeks_to_grade { return Demand { ordinary_weeks } }
 
@@ -98,6 +124,72 @@ fn rounded(ratio: F64) -> Ratio {
 }
 
 // ## What's proved
+
+// The grade as README.md defines it, in exact numbers. Below, a store is its ordinary sales, which
+// have none for each week that doesn't count there.
+spec data ExactWeek { sold: Int, usual: Int }
+
+spec fn Week.exact(self) -> ExactWeek { ExactWeek { sold: @sold, usual: @usual } }
+
+spec fn grade_by_rule(weeks: [ExactWeek]) -> Grade? {
+  if weeks.size < 8 { return none }
+  usual = weeks.sum(week => week.usual)
+  idle = weeks.sum(week => if week.sold == 0 { week.usual } else { 0 })
+  if usual == 0 or 4 * idle > usual { return :occasional }
+
+  errors = weeks.sum(week => (week.sold - week.usual) * (week.sold - week.usual))
+  if 4 * errors > weeks.sum(week => week.usual * week.usual) { :variable } else { :steady }
+}
+
+// A week in which no store counts isn't among these.
+spec fn weeks_that_count(stores: [List<Units?>]) -> [ExactWeek] {
+  range_list(0, 52)
+    .filter(week => counts_anywhere(stores, week))
+    .map(week => total_in(stores, week))
+}
+
+// A store that doesn't count adds nothing to what was sold, and nothing to what's expected either.
+spec fn total_in(stores: [List<Units?>], week: Int) -> ExactWeek {
+  ExactWeek {
+    sold: stores.sum(sales => if counts(sales, week) { exact_demand(sales[week]) } else { 0 }),
+    usual: stores.sum(sales => if counts(sales, week) { usual_demand(sales) } else { 0 }),
+  }
+}
+
+// The average is over the weeks that count.
+spec fn usual_demand(sales: [Units?]) -> Int {
+  weeks = sales.count(units => units is not none)
+  if weeks == 0 { 0 } else { sales.sum(units => exact_demand(units)) / weeks }
+}
+
+spec fn exact_demand(counted: Units?) -> Int {
+  if counted is some(units) and units > 0 { units * 1_000_000 } else { 0 }
+}
+
+spec fn counts(sales: [Units?], week: Int) -> Bool {
+  0 <= week < sales.size and sales[week] is not none
+}
+
+spec fn counts_anywhere(stores: [List<Units?>], week: Int) -> Bool {
+  any sales in stores { counts(sales, week) }
+}
+
+spec fn is_total(total: Week?, stores: [List<Units?>], week: Int) -> Bool {
+  (total is not none) == counts_anywhere(stores, week)
+    and (total else Week { sold: 0, usual: 0 }).exact() == total_in(stores, week)
+}
+
+proof fn keeps_the_weeks_that_count(totals: [Week?], stores: [List<Units?>]) {
+  require every week in 0..totals.size { is_total(totals[week], stores, week) }
+  claim totals.filter_map(week => week).map(week => week.exact())
+    == range_list(0, totals.size)
+      .filter(week => counts_anywhere(stores, week))
+      .map(week => total_in(stores, week))
+
+  if totals.size > 0 {
+    keeps_the_weeks_that_count(totals[..totals.size - 1], stores)
+  }
+}
 
 // Whatever was sold in the weeks when a store promoted the product or didn't carry it, the grade
 // and the measures are the same.
