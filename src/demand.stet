@@ -5,6 +5,8 @@
 // per store, would jump whenever a large store ran a promotion or dropped the product.
 import ./weeks { History, Units, Window, weeks_per_review }
 
+part even_sales
+
 pub type Grade = steady | variable | occasional
 
 const fewest_weeks_to_grade = 8
@@ -208,4 +210,41 @@ spec fn differ_only_when_disturbed(one: History, other: History, window: Window)
     and every week in 0..one.sales.size {
       one.is_disturbed(window, week) or one.sales[week] == other.sales[week]
     }
+}
+
+// If each store sells its own number of units in every ordinary week, and any sells something, the
+// product is steady. That's so however many weeks were promoted or not carried, in whichever
+// stores.
+pub proof fn even_sales_are_steady(stores: [History], rates: [Units], window: Window) {
+  require rates.size == stores.size
+  require every i in 0..stores.size {
+    every week in 0..stores[i].sales.size {
+      if shows_demand(stores[i], window, week) { stores[i].sales[week] == some(rates[i]) }
+    }
+  }
+
+  require any i in 0..stores.size {
+    rates[i] > 0 and any week in 0..52 { shows_demand(stores[i], window, week) }
+  }
+
+  claim if measure(stores, window) returns found {
+    found.grade == if found.ordinary_weeks < 8 { none } else { some(Grade.steady) }
+  }
+
+  if ordinary_sales(stores, window) returns sales { even_stores_are_steady(sales, rates) }
+}
+
+// The weeks that go toward the eight are those when some store reported its sales, carried the
+// product throughout and didn't promote it.
+pub proof fn only_ordinary_weeks_are_measured(stores: [History], window: Window) {
+  claim if measure(stores, window) returns found {
+    found.ordinary_weeks
+      == range_list(0, 52).count(week => any store in stores { shows_demand(store, window, week) })
+  }
+}
+
+spec fn shows_demand(store: History, window: Window, week: Int) -> Bool {
+  0 <= week < store.sales.size
+    and store.sales[week] is not none
+    and not store.is_disturbed(window, week)
 }
