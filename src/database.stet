@@ -180,5 +180,57 @@ pub Migrations is db.Schema {
             and account.role = 'lead' and account.id <> override.requested_by))
         """,
     ),
+    // changes_after_two_reviews is null, and so passes, for a row that has no last class.
+    db.step(
+      "check_standing",
+      """
+        alter table standing
+          add constraint first_class_applies_at_once
+            check (last_held is not null or held = qualified) not valid,
+          add constraint second_review_confirms
+            check (qualified is distinct from last_qualified or held = qualified) not valid,
+          add constraint is_one_of_nine_classes
+            check (qualified ~ '^[abc]_(steady|variable|occasional)$') not valid
+        """,
+    ),
+    db.step(
+      "validate_standing",
+      """
+        alter table standing
+          validate constraint first_class_applies_at_once,
+          validate constraint second_review_confirms,
+          validate constraint is_one_of_nine_classes
+        """,
+    ),
+    // These three compare whole reviews, once, as the new one is committed. As `always` rules they
+    // would add a trigger for each row, and a third to the time of a large review.
+    db_rules.on_insert(
+      "last_classes_carry_over",
+      "review",
+      """
+        not exists (
+          select sku, region, held, qualified from standing where month = new.previous
+          except
+          select sku, region, last_held, last_qualified from standing where month = new.month)
+        """,
+    ),
+    db_rules.on_insert(
+      "no_last_class_is_made_up",
+      "review",
+      """
+        (select count(last_held) from standing where month = new.month)
+          = (select count(*) from standing where month = new.previous)
+        """,
+    ),
+    db_rules.on_insert(
+      "classed_or_new",
+      "review",
+      """
+        not exists (
+          select sku, region from standing where month = new.month
+          intersect
+          select sku, region from new_product where month = new.month)
+        """,
+    ),
   ]
 }

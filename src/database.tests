@@ -1,0 +1,105 @@
+// The database's own rules, tried with plain SQL, as a faulty build might send it.
+import error
+import keys
+import server/scenarios
+import server/test_db
+import ./helpers { carry, load_north, run_review, test_keys, with_server }
+
+with scenarios
+with Keys, keys.KeyChecks = test_keys()
+
+// In November tea is a steady A, jam a variable B and oats an occasional C, and mop is new.
+fn after_november(scene: fn()) {
+  with_server(() => {
+    load_north()
+    carry("mop", "n1", "2026-11-01")
+    run_review("2026-11")
+    scene()
+  })
+}
+
+fn broken_rule(refusal: error.Error) -> Text {
+  if refusal.cause is :constraint(name) { return name }
+  "{refusal}".trim_prefix("it broke the rule ")
+}
+
+// `last` is the held and the qualified class that the row says were November's.
+data Line { sku: Str, held: Str, qualified: Str, last: (Str, Str)?, region: Str = "north" }
+
+fn unchanged(sku: Str, class: Str) -> Line {
+  Line { sku, held: class, qualified: class, last: (class, class) }
+}
+
+fn first_class(sku: Str, class: Str) -> Line { Line { ..unchanged(sku, class), last: none } }
+
+// Jam and oats are always saved as they were.
+fn add_december(edit tx: db.Tx, lines: [Line], new: [Str]) {
+  tx.execute("insert into review values ('2026-12', '2026-11', now(), now(), 1, now())")
+  for line in [unchanged("jam", "b_variable"), unchanged("oats", "c_occasional")] + lines {
+    tx.execute("""
+      insert into standing (month, sku, region, category, stores, margin, rank, ordinary_weeks,
+        held, qualified, last_held, last_qualified)
+      values ('2026-12', {line.sku}, {line.region}, 'food', 1, 0, 1, 52, {line.held},
+        {line.qualified}, {line.last.map(last => last.0)}, {line.last.map(last => last.1)})
+      """)
+  }
+
+  for sku in new {
+    tx.execute("insert into new_product values ('2026-12', {sku}, 'north', 'home', 1, 0)")
+  }
+}
+
+// Returns "saved", or the name of the rule that refused it.
+fn save_december(lines: [Line], new: [Str] = ["mop"]) -> Text {
+  with db.Pool = db.new_pool(), db.Db = test_db.of_scene() {
+    db.transaction(tx => add_december(edit tx, lines, new)) catch e { return broken_rule(e) }
+  }
+
+  "saved"
+}
+
+test "a review can't lose a product's class, or misstate what it was" {
+  after_november(() => {
+    tea = unchanged("tea", "a_steady")
+    for lines in [
+      List<Line>(),
+      [Line { ..tea, region: "south" }],
+      [unchanged("mop", "a_steady")],
+      [unchanged("tea", "c_steady")],
+      [Line { ..tea, held: "c_steady", qualified: "c_steady", last: ("a_steady", "c_steady") }],
+      [first_class("tea", "c_steady")],
+    ] {
+      expect save_december(lines, new: []) == "last_classes_carry_over"
+    }
+
+    expect save_december([], new: ["tea"]) == "last_classes_carry_over"
+    expect save_december([tea, unchanged("mop", "a_steady")], new: []) == "no_last_class_is_made_up"
+    expect save_december([Line { ..tea, qualified: "c_steady" }]) == "saved"
+  })
+}
+
+test "a product can't be both classed and new in one region" {
+  after_november(() => {
+    (tea, mop) = (unchanged("tea", "a_steady"), first_class("mop", "a_steady"))
+    expect save_december([tea], new: ["tea"]) == "classed_or_new"
+    expect save_december([tea, mop]) == "classed_or_new"
+    expect save_december([tea, Line { ..mop, region: "south" }]) == "saved"
+  })
+}
+
+test "a held class has to follow from the classes that were qualified for" {
+  after_november(() => {
+    tea = unchanged("tea", "a_steady")
+    for (line, rule) in [
+      (Line { ..tea, held: "c_steady", qualified: "c_steady" }, "changes_after_two_reviews"),
+      (Line { ..tea, held: "c_steady", last: none }, "first_class_applies_at_once"),
+      (
+        Line { ..tea, qualified: "c_steady", last: ("a_steady", "c_steady") },
+        "second_review_confirms",
+      ),
+      (Line { ..tea, qualified: "d_steady" }, "is_one_of_nine_classes"),
+    ] {
+      expect save_december([line]) == rule
+    }
+  })
+}
