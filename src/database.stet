@@ -232,5 +232,34 @@ pub Migrations is db.Schema {
           select sku, region from new_product where month = new.month)
         """,
     ),
+    // A review is final, so what those three found stays true.
+    db_rules.on_update("review_is_final", "review", "false"),
+    db_rules.on_delete("review_is_kept", "review", "false"),
+    db_rules.on_update("standing_is_final", "standing", "false"),
+    db_rules.on_delete("standing_is_kept", "standing", "false"),
+    db_rules.on_update("new_product_is_final", "new_product", "false"),
+    db_rules.on_delete("new_product_is_kept", "new_product", "false"),
+
+    // Only the transaction that adds a review may add its rows. This runs once for each statement.
+    // A review that's added inside a savepoint has another xmin, so its rows would be refused.
+    db.step(
+      "review_is_saved_whole",
+      """
+        create function review_is_saved_whole() returns trigger language plpgsql as $$
+        begin
+          if exists (
+            select 1 from review
+            where month in (select month from added) and not xmin = pg_current_xact_id()::xid)
+          then
+            raise check_violation using constraint = 'review_is_saved_whole';
+          end if;
+          return null;
+        end $$;
+        create trigger saved_whole after insert on standing referencing new table as added
+          for each statement execute function review_is_saved_whole();
+        create trigger saved_whole after insert on new_product referencing new table as added
+          for each statement execute function review_is_saved_whole()
+        """,
+    ),
   ]
 }

@@ -1,6 +1,7 @@
 // The database's own rules, tried with plain SQL, as a faulty build might send it.
 import error
 import keys
+import sql
 import server/scenarios
 import server/test_db
 import ./helpers { carry, load_north, run_review, test_keys, with_server }
@@ -101,5 +102,40 @@ test "a held class has to follow from the classes that were qualified for" {
     ] {
       expect save_december([line]) == rule
     }
+  })
+}
+
+fn send(statement: sql.Statement) -> Text {
+  with db.Pool = db.new_pool(), db.Db = test_db.of_scene() {
+    _ = db.execute(statement) catch e { return broken_rule(e) }
+  }
+
+  "saved"
+}
+
+test "nothing in a saved review can be changed, removed or added" {
+  after_november(() => {
+    expect send("update review set run_at = now()") == "review_is_final"
+    expect send("update standing set held = 'c_steady', qualified = 'c_steady'")
+      == "standing_is_final"
+    expect send("delete from standing where sku = 'tea'") == "standing_is_kept"
+    expect send("truncate standing") == "it failed"  // The library refuses this without a name.
+    expect send("update new_product set sku = 'tea'") == "new_product_is_final"
+    expect send("delete from new_product") == "new_product_is_kept"
+    expect send("insert into new_product values ('2026-11', 'tea', 'north', 'food', 1, 0)")
+      == "review_is_saved_whole"
+    expect send("""
+      insert into standing (month, sku, region, category, stores, margin, rank, ordinary_weeks,
+        held, qualified)
+      values ('2026-11', 'mop', 'north', 'home', 1, 0, 1, 52, 'a_steady', 'a_steady')
+      """)
+      == "review_is_saved_whole"
+  })
+}
+
+test "a review can't be removed, even if it's empty" {
+  with_server(() => {
+    expect send("insert into review values ('2026-11', null, now(), now(), 1, now())") == "saved"
+    expect send("delete from review") == "review_is_kept"
   })
 }
