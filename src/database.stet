@@ -261,5 +261,30 @@ pub Migrations is db.Schema {
           for each statement execute function review_is_saved_whole()
         """,
     ),
+    // Two in force for one review would give a product two classes in its reports.
+    db_rules.always(
+      "overrides_never_overlap",
+      "override",
+      """
+        (from_month is null or from_month = until_month or not exists (
+          select 1 from override other
+          where other.sku = override.sku and other.region = override.region
+            and other.id <> override.id
+            and other.from_month <= override.from_month
+            and (other.until_month is null or other.until_month > override.from_month)))
+        """,
+    ),
+    // Otherwise one approval could be turned to a class, a product or a time that no lead chose.
+    db_rules.on_update(
+      "override_stays_as_decided",
+      "override",
+      """
+        (new.sku, new.region, new.class, new.requested_by)
+            = (old.sku, old.region, old.class, old.requested_by)
+          and (old.status = 'pending'
+            or (old.status = 'approved' and new.status = 'ended'
+              and new.from_month = old.from_month and new.decided_by = old.decided_by))
+        """,
+    ),
   ]
 }

@@ -4,7 +4,9 @@ import keys
 import sql
 import server/scenarios
 import server/test_db
-import ./helpers { carry, load_north, run_review, test_keys, with_server }
+import ./helpers {
+  admin, ask_for_override, new_user, carry, load_north, run_review, test_keys, with_server,
+}
 
 with scenarios
 with Keys, keys.KeyChecks = test_keys()
@@ -137,5 +139,50 @@ test "a review can't be removed, even if it's empty" {
   with_server(() => {
     expect send("insert into review values ('2026-11', null, now(), now(), 1, now())") == "saved"
     expect send("delete from review") == "review_is_kept"
+  })
+}
+
+// Account 2 is a lead, who approved override 1 for oats in November. Override 2 is its rival.
+fn with_an_override(scene: fn()) {
+  after_november(() => {
+    lee = new_user("lee", "lead")
+    for class in ["a_steady", "b_steady"] { _ = ask_for_override(admin(), "oats", class) }
+    expect lee.post("/overrides/1/approve", "").status() == 200
+    run_review("2026-12")
+    scene()
+  })
+}
+
+fn approve_rival(from_month: Str) -> Text {
+  send("""
+    update override set status = 'approved', decided_by = 2, from_month = {from_month} where id = 2
+    """)
+}
+
+test "an override can't begin until the one before it has ended" {
+  with_an_override(() => {
+    expect send("update override set status = 'ended', until_month = '2026-12' where id = 1")
+      == "saved"
+    expect approve_rival("2026-11") == "overrides_never_overlap"
+    expect approve_rival("2026-12") == "saved"
+  })
+}
+
+test "an override can't be altered, moved or revived" {
+  with_an_override(() => {
+    _ = send("update override set status = 'rejected' where id = 2")
+    expect send("update override set class = 'c_steady' where id = 1")
+      == "override_stays_as_decided"
+    expect send("update override set from_month = '2026-12' where id = 1")
+      == "override_stays_as_decided"
+    expect send("""
+      update override set status = 'ended', until_month = '2026-12', sku = 'tea' where id = 1
+      """)
+      == "override_stays_as_decided"
+    expect send("update override set status = 'ended', until_month = '2026-12' where id = 1")
+      == "saved"
+    expect send("update override set status = 'approved', until_month = null where id = 1")
+      == "override_stays_as_decided"
+    expect approve_rival("2026-12") == "override_stays_as_decided"
   })
 }
