@@ -22,6 +22,11 @@ import ./reviews
 import ./sales
 import ./targets
 
+// Every route but the health check needs a token. access.tests checks which roles may call each.
+claim before http.Router.adds(_, route, _) {
+  route.entry is :credential | :staff or (route.text == "GET /healthz" and not route.writes)
+}
+
 fn add_routes(edit router: http.Router<Text>) {
   accounts.add_routes(edit router)
   catalog.add_routes(edit router)
