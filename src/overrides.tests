@@ -1,9 +1,9 @@
 import keys
 import tasks
-import server/scenarios
+import server/scenarios { TestClient }
 import server/test_db
 import ./helpers {
-  admin, ask_for_override, ask_for_review, carry, listed, load_north, new_user, run_review,
+  admin, ask_for_override, ask_for_review, carry, sell, listed, load_north, new_user, run_review,
   test_keys, with_server,
 }
 
@@ -115,4 +115,129 @@ test "the database itself refuses an approval by an admin, a planner or the lead
     expect oats_in("latest") == "c_occasional"
     expect approve_behind_the_routes(4) == 1
   })
+}
+
+// ## Against a plain model
+
+// The first shares its product with the second, and its region with the third. Their sales never
+// change, so neither do the classes that the reviews give them.
+table Spot   | sku: Str | region: Str | held: Class {
+  oats_north | "oats"   | "north"     | :c_occasional
+  oats_south | "oats"   | "south"     | :a_steady
+  jam_north  | "jam"    | "north"     | :b_variable
+}
+
+type Person = lee | max | ann  // Ann is a planner, and the others are leads.
+type Verb = approve | reject | end
+
+// A decision is on the request that has this many after it, going round if there are fewer.
+type Action = ask(Person, Spot, Class) | decide(Person, Verb, u8) | review
+
+data Asked { by: Person, spot: Spot, class: Class, status: Status = :pending }
+
+// `shown` has each spot's class in each review so far.
+data Model { requests: List<Asked> = [], shown: List<List<Class>> = [] }
+
+// Returns the status of the reply.
+fn Model.decide(edit self, person: Person, verb: Verb, at: Int) -> Int {
+  wanted = @requests[at]
+  if person == :ann { return 403 }
+  if wanted.status != (if verb == :end { Status.approved } else { :pending }) { return 409 }
+  if verb == :approve and wanted.by == person { return 403 }
+
+  for edit other in @requests {
+    if verb == :approve and other.spot == wanted.spot and other.status == :approved {
+      other.status = :ended
+    }
+  }
+
+  @requests[at].status = match verb {
+    :approve => :approved
+    :reject => :rejected
+    :end => :ended
+  }
+
+  @shown[@shown.size - 1] = @classes()
+  200
+}
+
+fn Model.classes(self) -> List<Class> {
+  Spot.all.map(spot => {
+    @requests.first_where(each => each.spot == spot and each.status == :approved)?.class
+      else spot.held
+  })
+}
+
+const months: [Str] = ["2026-11", "2026-12", "2027-01", "2027-02"]
+
+fn Model.expect_reports(self) {
+  expect listed("/overrides", ["status"]) == @requests.map(each => "{each.status.name}")
+  for at, classes in @shown {
+    var rows: List<Text> = ["tea north a_steady"], moves = List<Text>()
+    if at == 0 { moves.push("tea north null a_steady") }
+    for i, spot in Spot.all {
+      (before, now) = (if at == 0 { "null" } else { @shown[at - 1][i].name }, classes[i].name)
+      rows.push("{spot.sku} {spot.region} {now}")
+      if before != now { moves.push("{spot.sku} {spot.region} {before} {now}") }
+    }
+
+    expect listed("/reviews/{months[at]}/classes", ["sku", "region", "class"]).sorted()
+      == rows.sorted()
+    expect listed("/reviews/{months[at]}/movements", ["sku", "region", "from_class", "to_class"])
+        .sorted()
+      == moves.sorted()
+  }
+}
+
+fn compare_with_model(actions: [Action]) {
+  with_server(() => {
+    clients = [new_user("lee", "lead"), new_user("max", "lead"), new_user("ann", "planner")]
+    load_north()
+    carry("oats", "s1")
+    sell("oats", "s1", [1])
+    var model = Model {}
+    for action in [Action.review] + actions {
+      match action {
+        :ask(by, spot, class) => {
+          expect ask_for_override(clients[Int(by)], spot.sku, class.name, spot.region).status()
+            == 201
+          model.requests.push(Asked { by, spot, class })
+        }
+        :decide(person, verb, back) => if not model.requests.is_empty() {
+          id = model.requests.size - Int(back) % model.requests.size
+          expect clients[Int(person)].post("/overrides/{id}/{verb.name}", "").status()
+            == model.decide(person, verb, id - 1)
+        }
+        :review => if months.get(model.shown.size) is some(month) {
+          run_review(month)
+          model.shown.push(model.classes())
+        }
+      }
+    }
+
+    model.expect_reports()
+  })
+}
+
+type Actions = List<Action> where it.size <= 24
+
+test "overrides agree with a plain model" (actions: Actions) {
+  set_time_limit(120s)
+  compare_with_model(actions)
+}
+
+test "an override leaves other regions and products alone, and can't be rejected once approved" {
+  compare_with_model([
+    :ask(:ann, :oats_north, :b_steady),
+    :decide(:lee, :approve, 0),
+    :review,
+    :ask(:ann, :jam_north, :c_steady),
+    :decide(:lee, :approve, 0),
+    :review,
+    :ask(:lee, :oats_south, :c_variable),
+    :decide(:max, :approve, 0),
+    :decide(:max, :reject, 0),
+    :review,
+    :decide(:max, :end, 2),
+  ])
 }
