@@ -77,6 +77,40 @@ test "promotions, days off the shelf and weeks with no file don't unsettle deman
   })
 }
 
+// February's window is from 2026-03-02 to 2027-02-28.
+test "a promotion on the window's first or last day leaves out that week" {
+  with_server(() => {
+    load_north()
+    must_load("/sales", [
+      "week,sku,store,units", "2026-03-02,tea,n1,9000", "2027-02-22,tea,n1,9000",
+    ])
+    must_load("/promotions", [
+      "sku,store,starts,ends",
+      "tea,,2026-02-01,2026-03-02",
+      "tea,n1,2027-02-28,2027-03-31",
+      "jam,,2026-02-01,2026-03-01",
+      "jam,n1,2027-03-01,2027-03-31",
+    ])
+
+    run_review("2027-02")
+    expect listed("/reviews/latest/classes", ["sku", "ordinary_weeks", "variation"])
+      == ["tea 50 0.000", "jam 52 0.818", "oats 52 1.000"]
+  })
+}
+
+test "a listing counts on the window's last day, whether it starts or ends then" {
+  with_server(() => {
+    load_north()
+    carry("tea", "n1", ends: "2027-02-27")
+    carry("tea", "n1", "2027-02-28", "2027-02-28")
+    carry("mop", "n1", "2027-02-28")
+    carry("mop", "s1", "2027-03-01")
+    run_review("2027-02")
+    expect listed("/reviews/latest/classes?sku=tea", ["ordinary_weeks", "stores"]) == ["52 1"]
+    expect listed("/reviews/latest/new-products", ["region", "sku"]) == ["north mop"]
+  })
+}
+
 test "a product keeps a class in a region that has lost its stores" {
   with_server(() => {
     load_north()
@@ -86,6 +120,20 @@ test "a product keeps a class in a region that has lost its stores" {
     expect classes_in("sku=tea") == ["tea a_steady", "tea a_steady"]
     run_review("2027-02")
     expect classes_in("sku=tea") == ["tea c_steady", "tea a_steady"]
+  })
+}
+
+test "a product that changes category, or loses its listing, still needs two reviews to move" {
+  with_server(() => {
+    load_north()
+    run_review("2026-12")
+    must_load("/products", ["sku,name,category", "oats,Oats,home"])
+    expect admin().delete("/listings/2").status() == 204  // Jam's demand can't be measured now.
+    run_review("2027-01")
+    expect listed("/reviews/latest/classes", ["sku", "class", "qualified"])
+      == ["tea a_steady a_steady", "jam b_variable b_variable", "oats c_occasional a_occasional"]
+    run_review("2027-02")
+    expect classes_in("") == ["tea a_steady", "jam b_variable", "oats a_occasional"]
   })
 }
 

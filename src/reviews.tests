@@ -1,5 +1,5 @@
 import keys
-import server/scenarios
+import server/scenarios { move_clock }
 import server/test_db
 import ./helpers {
   admin, ask_for_review, carry, load_north, must_load, run_review, sell, test_keys, with_server,
@@ -42,6 +42,17 @@ test "a review has to be later than the last, and to have its last week's sales"
     expect ask_for_review(each("2026-12", "2027-01")).text_at("code") == "already_reviewed"
     expect ask_for_review(each("2027-03", "9999-12")).text_at("code") == "too_early"
     expect admin().get("/reviews").int_at("items.size") == 1
+  })
+}
+
+test "a review waits until its last Sunday is over" {
+  with_server(() => {
+    load_north()
+    move_clock(27 * 24h + 14h)  // It's 23:00 on Sunday 2027-03-28.
+    must_load("/sales", ["week,sku,store,units", "2027-03-22,tea,n1,85"])
+    expect ask_for_review("2027-03").text_at("code") == "too_early"
+    move_clock(1h)
+    run_review("2027-03")
   })
 }
 

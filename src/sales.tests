@@ -42,6 +42,13 @@ test "one bad line keeps the whole file out" {
   })
 }
 
+test "a week's sales can be loaded from its Monday" {
+  with_server(() => {
+    load_catalog()
+    must_load("/sales", [header, "2027-03-01,tea,n1,1"])
+  })
+}
+
 fn file_of(units: Int) -> List<Text> {
   [header, "2027-02-22,tea,n1,{units}", "2027-02-22,tea,n2,{units}"]
 }
