@@ -71,3 +71,16 @@ test "a file that's sent again after a lost reply counts once" {
     expect test_db.rows("select sum(units) from sale") == [["10"]]
   })
 }
+
+// A week that was marked as reported, but whose sales were lost, would count as one with no demand.
+test "whatever fails, a file's sales and its reported weeks are saved together, or neither is" {
+  set_time_limit(120s)
+  with_server(() => {
+    load_catalog()
+    reply = simulate(() => upload(admin(), "/sales", file_of(5)))
+    saved = test_db.rows("select (select count(*) from sale), (select count(*) from store_week)")
+    expect saved == [["2", "2"]] or (saved == [["0", "0"]] and reply.end is not :status(200))
+    must_load("/sales", file_of(5))
+    expect test_db.rows("select sum(units) from sale") == [["10"]]
+  })
+}
