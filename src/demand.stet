@@ -48,12 +48,10 @@ fn regional_weeks(stores: [List<Units?>]) -> List<Week> {
 
   var totals = List.filled<Week?>(weeks_per_review, none)
   for at, sales in stores {
-    invariant totals.size == 52
     invariant every week in 0..52 { is_total(totals[week], stores[..at], week) }
 
     usual = average_demand(sales) else continue
     for week, counted in sales {
-      invariant totals.size == 52
       invariant every other in 0..52 {
         if other < week {
           is_total(totals[other], stores[..at + 1], other)
@@ -80,7 +78,6 @@ fn average_demand(sales: [Units?]) -> Int? {
   claim if result is some(average) { average == usual_demand(sales) }
 
   counted = sales.filter_map(units => units)
-  prove counted.size == sales.count(units => units is not none)
   prove counted.sum(units => demand_in(units)) == sales.sum(units => exact_demand(units))
   if counted.is_empty() { return none }
   counted.sum(units => demand_in(units)) / counted.size

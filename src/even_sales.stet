@@ -37,9 +37,6 @@ proof fn average_of_even_sales(sales: [Units?], rate: Units) {
   claim every week in 0..sales.size {
     if counts(sales, week) { usual_demand(sales) == exact_demand(rate) }
   }
-
-  prove sales.sum(units => exact_demand(units))
-    == exact_demand(rate) * sales.count(units => units is not none)
 }
 
 proof fn even_weeks_are_steady(weeks: [ExactWeek]) {
