@@ -22,7 +22,7 @@ fn after_november(scene: fn()) {
 }
 
 fn broken_rule(refusal: error.Error) -> Text {
-  if refusal.cause is :constraint(name) { return name }
+  if refusal.cause is :constraint(name) | :duplicate(name) { return name }
   "{refusal}".trim_prefix("it broke the rule ")
 }
 
@@ -132,6 +132,16 @@ test "nothing in a saved review can be changed, removed or added" {
       values ('2026-11', 'mop', 'north', 'home', 1, 0, 1, 52, 'a_steady', 'a_steady')
       """)
       == "review_is_saved_whole"
+  })
+}
+
+test "a review can't start afresh, or skip the one before it" {
+  after_november(() => {
+    run_review("2026-12")
+    for previous in [none, some("2026-11")] {
+      expect send("insert into review values ('2027-01', {previous}, now(), now(), 1, now())")
+        == "review_chain"
+    }
   })
 }
 
