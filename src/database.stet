@@ -202,37 +202,43 @@ pub Migrations is db.Schema {
           validate constraint is_one_of_nine_classes
         """,
     ),
-    // These three compare whole reviews, once, as the new one is committed. As `always` rules they
-    // would add a trigger for each row, and a third to the time of a large review.
-    db_rules.on_insert(
-      "last_classes_carry_over",
-      "review",
+    // This compares whole reviews, once, as the new one is committed. With db_rules, each of its
+    // rows would fire several triggers, which doubles the time of a large review. It needs no
+    // locks, since only one review can follow another, and a saved one never changes.
+    db.step(
+      "review_follows_the_last",
       """
-        not exists (
-          select sku, region, held, qualified from standing where month = new.previous
-          except
-          select sku, region, last_held, last_qualified from standing where month = new.month)
+        create function review_follows_the_last() returns trigger language plpgsql as $$
+        begin
+          if exists (
+            select sku, region, held, qualified from standing where month = new.previous
+            except
+            select sku, region, last_held, last_qualified from standing where month = new.month)
+          then
+            raise check_violation using constraint = 'last_classes_carry_over';
+          end if;
+
+          if (select count(last_held) from standing where month = new.month)
+            <> (select count(*) from standing where month = new.previous)
+          then
+            raise check_violation using constraint = 'no_last_class_is_made_up';
+          end if;
+
+          if exists (
+            select sku, region from standing where month = new.month
+            intersect
+            select sku, region from new_product where month = new.month)
+          then
+            raise check_violation using constraint = 'classed_or_new';
+          end if;
+
+          return null;
+        end $$;
+        create constraint trigger follows_the_last after insert on review
+          deferrable initially deferred for each row execute function review_follows_the_last()
         """,
     ),
-    db_rules.on_insert(
-      "no_last_class_is_made_up",
-      "review",
-      """
-        (select count(last_held) from standing where month = new.month)
-          = (select count(*) from standing where month = new.previous)
-        """,
-    ),
-    db_rules.on_insert(
-      "classed_or_new",
-      "review",
-      """
-        not exists (
-          select sku, region from standing where month = new.month
-          intersect
-          select sku, region from new_product where month = new.month)
-        """,
-    ),
-    // A review is final, so what those three found stays true.
+    // A review is final, so what was checked then stays true.
     db_rules.on_update("review_is_final", "review", "false"),
     db_rules.on_delete("review_is_kept", "review", "false"),
     db_rules.on_update("standing_is_final", "standing", "false"),
