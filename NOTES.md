@@ -17,6 +17,8 @@ SPEC.md is a short brief, so these were decided without the owner.
 5. **Does a discontinued product leave the grid?** No. It's still established, so it keeps a class,
    which falls to C as its margin does. Its row shows that no store carries it.
 6. **Are the thresholds right?** The brief gives none. README.md lists the usual ones that we chose.
+7. **Should an admin be kept from acting as a lead?** An admin can add a lead or issue a lead's
+   token, and approve an override with that. We trust admins not to.
 
 ## Rules that must always hold
 1. Every established product has exactly one class in each of its regions.
@@ -26,6 +28,8 @@ SPEC.md is a short brief, so these were decided without the owner.
 5. A product never qualifies for a lower band than one that earned less in its category and region.
 6. No override takes effect unless a lead approved it.
 7. A file is loaded whole or not at all, and loading it again doesn't count its sales twice.
+8. A saved review never changes.
+9. Every route but the health check needs a token, and refuses the roles that README.md doesn't list.
 
 ## Other rules that a user would notice
 Loading
@@ -48,7 +52,7 @@ Measuring
 - A product that has sold in a region, but has no listing there, is held apart as new.
 
 Reviews
-- A review is final. Data that's corrected afterward only affects later ones.
+- Data that's corrected after a review only affects later ones.
 - It has to be for a later month than the last, whose final week is over (in UTC) and has some sales
   loaded. Months may be skipped, and the reviews on either side are then consecutive.
 - It's refused if one product's margin in a region is over a trillion, and stops after an hour.

@@ -99,14 +99,33 @@ Proved, for the code that decides one category in one region:
   and the best earner qualifies as an A if it earned anything.
 - A held class changes when, and only when, the product qualifies for the new one twice in a row. So
   it never changes in two reviews running.
-- What a store sold in a week when it promoted the product, or didn't carry it, has no effect on the
-  measured grade. If there are too few weeks to measure, the held grade stays as it is.
+- The measured grade is the one that's described above, with a store's usual sales rounded down to a
+  millionth of a unit. A week when a store promoted the product, didn't carry it or reported nothing
+  is left out for that store. It isn't taken as a week of no sales, and what was sold has no effect.
+- If each store sells its own even amount in the weeks that count, and any sells something, demand is
+  steady or can't be measured. That's so whichever other weeks were promoted or not carried.
+- If there are too few weeks to measure, a product holds and qualifies for the grade that it had, or
+  steady if it had none. So a held grade only changes to one that was measured twice in a row.
 
-Checked by the database on every write: a product has at most one class per region and review, a
-held class agrees with the two reviews recorded beside it, and an override in force was approved by
-a lead other than the one who asked.
+Those proofs start from the margins, sales, dates and last classes that the code is given. Finding
+them in the database is only tested, and so is saving and showing the results.
 
-Only tested: the arithmetic of the grades, including that a week which doesn't count is left out and
-isn't taken as zero; finding each product's sales, margins, dates and last class; saving and showing
-the results; loading files; overrides; and who may do what. test/matches_model.py compares eight
-reviews by the built program with a separate, slow model.
+It's also proved that every route but `GET /healthz` needs a token, including any that's added later.
+Whether a token is valid, and which roles may call a route, are only tested.
+
+Checked by the database at run time, whichever route writes:
+- The reviews form one chain. A saved one can't be changed, added to or removed.
+- When a review is saved, every product that had a class in a region in the review before still has
+  one, and its row has exactly the classes that it held and qualified for then. No other row has any.
+- A product has at most one class per region and review, and is never both classed and new there.
+- A first class is the one that was qualified for, and a later one follows the two-review rule.
+- An override in force was approved by a lead other than the one who asked. It can't be altered
+  afterward, except to end it, and no two apply to one product, region and review.
+
+Only tested:
+- Reading the loaded data, and the figures that are shown beside a class, such as `rank` and
+  `variation`. test/matches_model.py compares the classes and margins of eight reviews by the built
+  program with a separate, slow model.
+- That a file is loaded whole or not at all. Sales files are tried with crashes and lost replies.
+- Which class the reports show under an override, against a model in src/overrides.tests.
+- Roles. src/access.tests tries every route, and fails if a planner may call one that it doesn't list.
