@@ -119,8 +119,8 @@ Checked by the database at run time, whichever route writes:
   one, and its row has exactly the classes that it held and qualified for then. No other row has any.
 - A product has at most one class per region and review, and is never both classed and new there.
 - A first class is the one that was qualified for, and a later one follows the two-review rule.
-- An override in force was approved by a lead other than the one who asked. It can't be altered
-  afterward, except to end it, and no two apply to one product, region and review.
+- An override in force was approved by a lead other than the one who asked. Its product, class
+  and start can't be altered afterward, and no two apply to one product, region and review.
 
 Only tested:
 - Reading the loaded data, and the figures that are shown beside a class, such as `rank` and
