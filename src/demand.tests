@@ -37,6 +37,20 @@ test "a small store's idle weeks weigh little while a large store is on promotio
   expect grade([large, selling([0, 0, 1])]) == :steady
 }
 
+test "a store that sells none doesn't make up for the weeks that were promoted or not carried" {
+  idle = selling([0])
+  shop = selling([4, 16, 10, 10])
+  expect grade([shop, idle]) == :steady
+  seldom_ordinary = each(
+    History { ..shop, promoted: [in_weeks(2, 51)] },
+    History { ..shop, promoted: [in_weeks(0, 51)] },
+    History { ..shop, carried: [in_weeks(0, 1)] },
+    History { ..shop, carried: [in_weeks(0, 0)] },
+  )
+
+  expect grade([seldom_ordinary, idle]) is none
+}
+
 test "the largest sales in thousands of stores don't overflow" {
   expect grade(List.filled(5000, selling([1, 1_000_000]))) == :variable
 }
