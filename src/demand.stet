@@ -240,6 +240,38 @@ pub proof fn only_ordinary_weeks_are_measured(stores: [History], window: Window)
   }
 }
 
+// A product that was nearly always promoted or off the shelf where it sells isn't graded, however
+// long other stores went without selling it. Any other product is.
+pub proof fn a_grade_takes_eight_weeks_of_evidence(stores: [History], window: Window) {
+  require every store in stores { store.sales.size == 52 }
+  claim if measure(stores, window) returns found {
+    (found.grade is not none) == (weeks_of_evidence(stores, window) >= 8)
+  }
+}
+
+// These are the ordinary weeks of the stores that sell it. If none does, they're the weeks when it
+// was on some shelf and on promotion nowhere.
+spec fn weeks_of_evidence(stores: [History], window: Window) -> Int {
+  if any store in stores { sells_ordinarily(store, window) } {
+    return range_list(0, 52).count(week => {
+      any store in stores {
+        sells_ordinarily(store, window) and shows_demand(store, window, week)
+      }
+    })
+  }
+
+  range_list(0, 52).count(week => {
+    (any store in stores { shows_demand(store, window, week) })
+      and not (any store in stores { store.has_promotion(window, week) })
+  })
+}
+
+spec fn sells_ordinarily(store: History, window: Window) -> Bool {
+  any week in 0..52 {
+    shows_demand(store, window, week) and (store.sales[week] else 0) > 0
+  }
+}
+
 spec fn shows_demand(store: History, window: Window, week: Int) -> Bool {
   0 <= week < store.sales.size
     and store.sales[week] is not none

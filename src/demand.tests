@@ -77,3 +77,16 @@ test "even sales are steady, whichever stores promote the product or take it on"
   found = measure(stores, window)
   expect found.ordinary_weeks < 8 or (found.grade == :steady and found.variation == some(0))
 }
+
+test "a store that sells none has no effect on the figures of those that do" (
+  sold: List<(WeekNumber, Rate)>,
+  idle_from: WeekNumber,
+) {
+  if sold.is_empty() { return }
+  stores = sold.map(((week, rate)) => {
+    History { ..selling([rate, 1]), carried: [in_weeks(week, week + 2)] }
+  })
+
+  idle = History { ..selling([0]), carried: [in_weeks(idle_from, 51)] }
+  expect measure(stores + [idle], window) == measure(stores, window)
+}

@@ -75,6 +75,11 @@ pub spec fn History.is_disturbed(self, window: Window, week: Int) -> Bool {
   any day in monday..monday + 7 { @is_disturbed_on(day) }
 }
 
+pub spec fn History.has_promotion(self, window: Window, week: Int) -> Bool {
+  monday = window.first_day + 7 * week
+  any period in @promoted { any day in monday..monday + 7 { is_within(day, period) } }
+}
+
 spec fn History.is_disturbed_on(self, day: Int) -> Bool {
   (any period in @promoted { is_within(day, period) })
     or not (any period in @carried { is_within(day, period) })
