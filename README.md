@@ -51,7 +51,8 @@ A month's review covers the 52 weeks, Monday to Sunday, that end on its last Sun
   on none. Each week's sales in the region are compared with what the stores that count usually
   sell, so a large store's promotion leaves no dip. Demand is occasional if nothing sells for over a
   quarter of the time, variable if its coefficient of variation is over 0.5, and otherwise steady.
-  It takes eight weeks that count to measure it.
+  It takes eight weeks that count to measure it, in stores that sold some in such a week. If none
+  did, it takes eight in which no store promoted it. A row's `ordinary_weeks` says how many it had.
 - **Class.** The band and grade are the class that it `qualified` for, such as `b_variable`. The one
   that's `held` changes when it qualifies for the same one twice in a row. The `class` that planners
   use is that, unless a lead has approved an override.

@@ -5,7 +5,7 @@
 // per store, would jump whenever a large store ran a promotion or dropped the product.
 import ./weeks { History, Units, Window, weeks_per_review }
 
-part even_sales
+part eight_weeks, even_sales
 
 pub type Grade = steady | variable | occasional
 
@@ -24,10 +24,30 @@ pub data Demand {
 pub type Ratio = Decimal(3)
 
 pub fn measure(stores: [History], window: Window) -> Demand {
-  claim result.ordinary_weeks == weeks_that_count(ordinary_sales(stores, window)).size
-  claim result.grade == grade_by_rule(weeks_that_count(ordinary_sales(stores, window)))
+  claim result.ordinary_weeks == weeks_by_rule(stores, ordinary_sales(stores, window), window)
+  claim (result.grade is none) == (result.ordinary_weeks < 8)
+  claim if result.grade is some(grade) {
+    grade == grade_by_rule(weeks_that_count(ordinary_sales(stores, window)))
+  }
 
-  demand_of(regional_weeks(ordinary_sales(stores, window)))
+  sales = ordinary_sales(stores, window)
+  totals = regional_weeks(sales)
+
+  // A week has no weight in the grade if the only stores that count then never sell the product.
+  weighted = totals.count(week => week.usual > 0)
+  proof counts_the_same_weeks(totals)
+  prove weighted == weeks_that_count(sales).count(week => week.usual > 0)
+  demand_of(totals, if weighted > 0 { weighted } else { unpromoted_weeks(stores, sales, window) })
+}
+
+// If nothing sold in an ordinary week, a store on promotion may be the one that has all the demand.
+fn unpromoted_weeks(stores: [History], ordinary: [List<Units?>], window: Window) -> Int {
+  claim result == unpromoted_by_rule(stores, ordinary, window)
+
+  List.filled_by(weeks_per_review, week => week).count(week => {
+    ordinary.any(sales => sales[week] is not none)
+      and not stores.any(store => store.is_promoted(window.monday(week)))
+  })
 }
 
 fn ordinary_sales(stores: [History], window: Window) -> List<List<Units?>> {
@@ -85,11 +105,11 @@ fn average_demand(sales: [Units?]) -> Int? {
 
 // Each week is weighted by its usual sales, since a week in which only a few stores count is
 // noisier. If the same stores count in every week, these are the textbook measures.
-fn demand_of(totals: [Week]) -> Demand {
-  claim result.ordinary_weeks == totals.size
-  claim result.grade == grade_by_rule(totals.map(week => week.exact()))
+fn demand_of(totals: [Week], ordinary_weeks: Int) -> Demand {
+  claim result.ordinary_weeks == ordinary_weeks
+  claim result.grade
+    == if ordinary_weeks < 8 { none } else { some(grade_by_rule(totals.map(week => week.exact()))) }
 
-  ordinary_weeks = totals.size
   if ordinary_weeks < fewest_weeks_to_grade { return Demand { ordinary_weeks } }
 
   var usual: i128 = 0, idle: i128 = 0, usual_squares: i128 = 0, error_squares: i128 = 0
@@ -130,14 +150,28 @@ spec data ExactWeek { sold: Int, usual: Int }
 
 spec fn Week.exact(self) -> ExactWeek { ExactWeek { sold: @sold, usual: @usual } }
 
-spec fn grade_by_rule(weeks: [ExactWeek]) -> Grade? {
-  if weeks.size < 8 { return none }
+spec fn grade_by_rule(weeks: [ExactWeek]) -> Grade {
   usual = weeks.sum(week => week.usual)
   idle = weeks.sum(week => if week.sold == 0 { week.usual } else { 0 })
   if usual == 0 or 4 * idle > usual { return :occasional }
 
   errors = weeks.sum(week => (week.sold - week.usual) * (week.sold - week.usual))
   if 4 * errors > weeks.sum(week => week.usual * week.usual) { :variable } else { :steady }
+}
+
+spec fn weeks_by_rule(stores: [History], ordinary: [List<Units?>], window: Window) -> Int {
+  weighted = weeks_that_count(ordinary).count(week => week.usual > 0)
+  if weighted > 0 { weighted } else { unpromoted_by_rule(stores, ordinary, window) }
+}
+
+spec fn unpromoted_by_rule(stores: [History], ordinary: [List<Units?>], window: Window) -> Int {
+  range_list(0, 52).count(week => {
+    counts_anywhere(ordinary, week) and not is_promoted_anywhere(stores, window, week)
+  })
+}
+
+spec fn is_promoted_anywhere(stores: [History], window: Window, week: Int) -> Bool {
+  any store in stores { store.has_promotion(window.first_day + 7 * week) }
 }
 
 // A week in which no store counts isn't among these.
@@ -198,6 +232,15 @@ pub proof fn disturbed_weeks_change_nothing(stores: [History], others: [History]
   claim if measure(stores, window) returns one {
     if measure(others, window) returns other { one == other }
   }
+
+  prove every week in 0..52 {
+    is_promoted_anywhere(stores, window, week) == is_promoted_anywhere(others, window, week)
+  }
+
+  if ordinary_sales(stores, window) returns sales {
+    prove if ordinary_sales(others, window) returns same { same == sales }
+    prove weeks_by_rule(stores, sales, window) == weeks_by_rule(others, sales, window)
+  }
 }
 
 spec fn differ_only_when_disturbed(one: History, other: History, window: Window) -> Bool {
@@ -231,22 +274,16 @@ pub proof fn even_sales_are_steady(stores: [History], rates: [Units], window: Wi
   if ordinary_sales(stores, window) returns sales { even_stores_are_steady(sales, rates) }
 }
 
-// The weeks that go toward the eight are those when some store reported its sales, carried the
-// product throughout and didn't promote it.
-pub proof fn only_ordinary_weeks_are_measured(stores: [History], window: Window) {
-  claim if measure(stores, window) returns found {
-    found.ordinary_weeks
-      == range_list(0, 52).count(week => any store in stores { shows_demand(store, window, week) })
-  }
-}
-
 // A product that was nearly always promoted or off the shelf where it sells isn't graded, however
 // long other stores went without selling it. Any other product is.
 pub proof fn a_grade_takes_eight_weeks_of_evidence(stores: [History], window: Window) {
   require every store in stores { store.sales.size == 52 }
   claim if measure(stores, window) returns found {
-    (found.grade is not none) == (weeks_of_evidence(stores, window) >= 8)
+    found.ordinary_weeks == weeks_of_evidence(stores, window)
+      and (found.grade is not none) == (found.ordinary_weeks >= 8)
   }
+
+  if ordinary_sales(stores, window) returns sales { evidence_has_weight(stores, sales, window) }
 }
 
 // These are the ordinary weeks of the stores that sell it. If none does, they're the weeks when it
@@ -262,7 +299,7 @@ spec fn weeks_of_evidence(stores: [History], window: Window) -> Int {
 
   range_list(0, 52).count(week => {
     (any store in stores { shows_demand(store, window, week) })
-      and not (any store in stores { store.has_promotion(window, week) })
+      and not is_promoted_anywhere(stores, window, week)
   })
 }
 

@@ -12,8 +12,7 @@ proof fn even_stores_are_steady(stores: [List<Units?>], rates: [Units]) {
     rates[i] > 0 and any week in 0..52 { counts(stores[i], week) }
   }
 
-  claim grade_by_rule(weeks_that_count(stores))
-    == if weeks_that_count(stores).size < 8 { none } else { some(Grade.steady) }
+  claim grade_by_rule(weeks_that_count(stores)) == :steady
 
   prove every i in 0..stores.size {
     every week in 0..52 {
@@ -42,5 +41,5 @@ proof fn average_of_even_sales(sales: [Units?], rate: Units) {
 proof fn even_weeks_are_steady(weeks: [ExactWeek]) {
   require every week in weeks { week.sold == week.usual >= 0 }
   require any week in weeks { week.sold > 0 }
-  claim grade_by_rule(weeks) == if weeks.size < 8 { none } else { some(Grade.steady) }
+  claim grade_by_rule(weeks) == :steady
 }

@@ -58,7 +58,7 @@ pub fn History.ordinary_sales(self, window: Window) -> List<Units?> {
 fn History.is_ordinary(self, monday: Int) -> Bool {
   claim result == every day in monday..monday + 7 { not @is_disturbed_on(day) }
 
-  if @promoted.any(period => period.touches_week(monday)) { return false }
+  if @is_promoted(monday) { return false }
 
   // This goes a day at a time, since one period may take over from another in the middle of a week.
   for day in monday..monday + 7 {
@@ -68,6 +68,12 @@ fn History.is_ordinary(self, monday: Int) -> Bool {
   true
 }
 
+pub fn History.is_promoted(self, monday: Int) -> Bool {
+  claim result == @has_promotion(monday)
+
+  @promoted.any(period => period.touches_week(monday))
+}
+
 // ## What's proved
 
 pub spec fn History.is_disturbed(self, window: Window, week: Int) -> Bool {
@@ -75,9 +81,10 @@ pub spec fn History.is_disturbed(self, window: Window, week: Int) -> Bool {
   any day in monday..monday + 7 { @is_disturbed_on(day) }
 }
 
-pub spec fn History.has_promotion(self, window: Window, week: Int) -> Bool {
-  monday = window.first_day + 7 * week
-  any period in @promoted { any day in monday..monday + 7 { is_within(day, period) } }
+pub spec fn History.has_promotion(self, monday: Int) -> Bool {
+  any period in @promoted {
+    any day in monday..monday + 7 { is_within(day, period) }
+  }
 }
 
 spec fn History.is_disturbed_on(self, day: Int) -> Bool {

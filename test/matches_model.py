@@ -47,11 +47,18 @@ def within(day, periods):
     return any(start <= day and (end is None or day <= end) for start, end in periods)
 
 
-def is_ordinary(sku, store, week):
-    days = [week + timedelta(days=n) for n in range(7)]
+def days_of(week):
+    return [week + timedelta(days=n) for n in range(7)]
+
+
+def is_promoted(sku, store, week):
     offers = promotions.get((sku, store), []) + promotions.get((sku, None), [])
-    carried = listings.get((sku, store), [])
-    return (store, week) in reported and all(within(d, carried) and not within(d, offers) for d in days)
+    return any(within(day, offers) for day in days_of(week))
+
+
+def is_ordinary(sku, store, week):
+    is_carried = all(within(day, listings.get((sku, store), [])) for day in days_of(week))
+    return (store, week) in reported and is_carried and not is_promoted(sku, store, week)
 
 
 def grade(sku, region_stores, window):
@@ -61,7 +68,14 @@ def grade(sku, region_stores, window):
         for week in units:
             sold[week] += units[week]
             usual[week] += Fraction(sum(units.values()), len(units))
-    if len(sold) < 8:
+    if any(sold.values()):
+        evidence = [w for w in sold if usual[w]]
+    else:
+        stockists = [store for store in region_stores
+                     if any(start <= days_of(window[-1])[6] for start, _ in listings.get((sku, store), []))
+                     or any(sales.get((sku, store, w)) for w in window)]
+        evidence = [w for w in sold if not any(is_promoted(sku, store, w) for store in stockists)]
+    if len(evidence) < 8:
         return None
     if not any(sold.values()) or sum(usual[w] for w in sold if sold[w] == 0) > sum(usual.values()) / 4:
         return "occasional"
