@@ -111,7 +111,7 @@ fn read_batch(edit tx: Tx, ids: [Int], window: Window) -> Batch {
     listings: listings.group_by(listing => listing.product_id),
     promotions: promotions.group_by(promotion => promotion.product_id),
     sales: sales.group_by(week => week.product_id),
-    margins: margins.of_products(edit tx, ids),
+    margins: margins.of_products(edit tx, ids, window.first_date(), window.last_monday()),
   }
 }
 

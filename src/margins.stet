@@ -68,10 +68,14 @@ fn load(_: SignedIn<Text>, edit tx: Tx, lines: List<Line<Margin>>) -> Loaded {
 // Some products' margins, each in order of date.
 pub type Margins { by_product: Map<Int, List<Stored>> }
 
-pub fn of_products(edit tx: Tx, ids: [Int]) -> Margins {
-  found = tx.all<Stored>(
-    "select * from {access.margins()} where product_id = any({ids}) order by product_id, starts"
-  )
+// Reads only the margins that apply to the weeks from `first_monday` to `last_monday`.
+pub fn of_products(edit tx: Tx, ids: [Int], first_monday: Date, last_monday: Date) -> Margins {
+  found = tx.all<Stored>("""
+    select distinct on (product_id, week) *, greatest(starts - {first_monday}::date, 0) / 7 as week
+    from {access.margins()}
+    where product_id = any({ids}) and starts < {last_monday}::date + 7
+    order by product_id, week, starts desc
+    """)
 
   Margins { by_product: found.group_by(margin => margin.product_id) }
 }
@@ -83,5 +87,6 @@ pub fn Margins.in_week(self, product_id: Int, monday: Date) -> UnitMargin? {
 
   margins = try @by_product.get(product_id)
   sunday = monday.day_number() + 6
-  margins.last_where(margin => margin.starts.day_number() <= sunday)?.unit_margin
+  begun = margins.partition_point(margin => margin.starts.day_number() <= sunday)
+  margins[..begun].last()?.unit_margin
 }

@@ -1,6 +1,7 @@
 import keys
 import server/scenarios
-import ./helpers { admin, load_catalog, must_load, refusal_of, test_keys, with_server }
+import server/test_db
+import ./helpers { admin, load_catalog, monday_of, must_load, refusal_of, test_keys, with_server }
 
 with Keys, keys.KeyChecks = test_keys()
 
@@ -31,4 +32,23 @@ test "a week takes the margin of its Sunday" {
   margins = Margins { by_product: changes.group_by(margin => margin.product_id) }
   expect [1, 8, 15, 22].map(day => margins.in_week(1, june(day))) == [none, 1, 1, 2]
   expect margins.in_week(2, june(22)) is none
+}
+
+type Day = Int where -10 <= it <= 30
+
+test "the margins that are read for some weeks are the latest by each Sunday" (days: Set<Day>)
+    with scenarios {
+  with_server(() => {
+    load_catalog()
+    must_load("/products", ["sku,name,category", "ale,Ale,food"])
+    lines = days.map(day => "ale,{Date.from_day_number(monday_of(0).day_number() + day)},{day}")
+    must_load("/margins", ["sku,starts,unit_margin", "tea,2025-12-02,99"] + lines)
+    with db.Pool = db.new_pool(), db.Db = test_db.of_scene() {
+      found = db.snapshot(tx => of_products(edit tx, [4, 5], monday_of(0), monday_of(2)))
+      for week in 0..=2 {
+        expect found.in_week(5, monday_of(week)).map(margin => margin.units / 100)
+          == days.filter(day => day < 7 * week + 7).map(day => Int(day)).max()
+      }
+    }
+  })
 }

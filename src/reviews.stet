@@ -80,7 +80,7 @@ fn Draft.fill(edit self, edit tx: Tx) {
     fail error.conflict("that month or a later one has been reviewed", code: "already_reviewed")
   }
 
-  last_monday = Date.from_day_number(@window.last_day() - 6)
+  last_monday = @window.last_monday()
   if tx.one<Int>("select store_id from {access.store_weeks()} where week = {last_monday} limit 1")
       is none {
     fail error.conflict("no sales have been loaded for that month's last week", code: "no_sales")

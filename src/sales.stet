@@ -60,7 +60,10 @@ pub data StoreWeek is Row { week: Date, store_id: Int }
 fn load(_: SignedIn<Text>, edit tx: Tx, lines: List<Line<Sale>>) -> Loaded {
   products = catalog.product_ids(edit tx, Set.of(lines.map(line => line.row.sku)))
   stores = catalog.store_ids(edit tx, Set.of(lines.map(line => line.row.store)))
-  known_margins = margins.of_products(edit tx, products.all())
+
+  // The lines are in order of week.
+  (first, last) = (lines[0].row.week, lines[lines.size - 1].row.week)
+  known_margins = margins.of_products(edit tx, products.all(), first, last)
   sales = lines.map(line => {
     sale = line.row
     product_id = products.find(sale.sku, line)

@@ -17,6 +17,7 @@ pub fn Window.monday(self, week: Int) -> Int { @first_day + 7 * week }
 pub fn Window.last_day(self) -> Int { @monday(weeks_per_review) - 1 }
 pub fn Window.first_date(self) -> Date { Date.from_day_number(@first_day) }
 pub fn Window.last_date(self) -> Date { Date.from_day_number(@last_day()) }
+pub fn Window.last_monday(self) -> Date { Date.from_day_number(@last_day() - 6) }
 
 pub fn Window.week_of(self, date: Date) -> Int { (date.day_number() - @first_day).floor_div(7) }
 
