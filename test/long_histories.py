@@ -22,6 +22,10 @@ with service.running():
     service.load("/sales", "week,sku,store,units",
                  [(day(7 * week), "tea", store, 1) for week in range(52) for store in STORES])
 
+    service.load("/promotions", "sku,store,starts,ends",
+                 [("tea", None, day(-n), day(n % 70)) for n in range(200_000)])
+
     service.review("2024-12")
     [tea] = service.every_item("/reviews/latest/classes")
     assert tea["margin"] == len(STORES) * sum(7 * week + 6 for week in range(52)), tea
+    assert (tea["class"], tea["ordinary_weeks"]) == ("a_steady", 42), tea
