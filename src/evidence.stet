@@ -84,19 +84,28 @@ data Batch {
   margins: Margins,
 }
 
+// Periods that overlap or adjoin are joined, since each is looked at for every store and week.
 fn read_batch(edit tx: Tx, ids: [Int], window: Window) -> Batch {
   (low, high) = (ids[0], ids[ids.size - 1])
 
   // Those that ended before the window still show when the product was first carried.
   listings = tx.all<Dates>("""
-    select * from {access.listings()}
-    where product_id between {low} and {high} and starts <= {window.last_date()}
+    select product_id, store_id, lower(days) as starts, upper(days) - 1 as ends
+    from (
+      select product_id, store_id, unnest(range_agg(daterange(starts, ends, '[]'))) as days
+      from {access.listings()}
+      where product_id between {low} and {high} and starts <= {window.last_date()}
+      group by product_id, store_id) joined
     """)
 
   promotions = tx.all<Dates>("""
-    select * from {access.promotions()}
-    where product_id between {low} and {high}
-      and starts <= {window.last_date()} and ends >= {window.first_date()}
+    select product_id, store_id, lower(days) as starts, upper(days) - 1 as ends
+    from (
+      select product_id, store_id, unnest(range_agg(daterange(starts, ends, '[]'))) as days
+      from {access.promotions()}
+      where product_id between {low} and {high}
+        and starts <= {window.last_date()} and ends >= {window.first_date()}
+      group by product_id, store_id) joined
     """)
 
   // Naming each week lets the index skip to these products within it.

@@ -111,6 +111,17 @@ test "a listing counts on the window's last day, whether it starts or ends then"
   })
 }
 
+test "a period may run from the first date that there is, or to the last" {
+  with_server(() => {
+    load_north()
+    carry("mop", "n1", "0001-01-01", "9999-12-31")
+    must_load("/promotions", ["sku,store,starts,ends", "tea,,0001-01-01,9999-12-31"])
+    run_review("2027-02")
+    expect listed("/reviews/latest/classes", ["sku", "ordinary_weeks"])
+      == ["tea 0", "jam 52", "oats 52", "mop 52"]
+  })
+}
+
 test "a product keeps a class in a region that has lost its stores" {
   with_server(() => {
     load_north()
