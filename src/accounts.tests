@@ -1,6 +1,6 @@
 import keys
 import server/scenarios { anonymous }
-import ./helpers { new_user, admin, test_keys, with_server }
+import ./helpers { new_user, admin, held_up, load_north, test_keys, with_server }
 
 with scenarios
 with Keys, keys.KeyChecks = test_keys()
@@ -22,5 +22,18 @@ test "a token stops working once it's replaced or revoked" {
     expect admin().post("/accounts/2/token", "").status() == 201
     expect admin().delete("/accounts/3/token").status() == 204
     expect ann.get("/accounts").status() == 401 and bo.get("/accounts").status() == 401
+  })
+}
+
+test "a review isn't saved if its token was revoked while it ran" {
+  with_server(() => {
+    ann = new_user("ann", "planner")
+    load_north()
+    reply = held_up(
+      () => ann.post("/reviews", `{"month":"2027-02"}`),
+      _ => { expect admin().delete("/accounts/2/token").status() == 204 },
+    )
+
+    expect reply.status() == 401 and admin().get("/reviews").int_at("items.size") == 0
   })
 }

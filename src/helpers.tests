@@ -2,9 +2,10 @@
 // and a clock that starts on Monday 2027-03-01.
 import json
 import keys { FakeKeys }
+import tasks
 import time { Date }
 import server/db { Schema }
-import server/scenarios { Reply, TestClient, as_user }
+import server/scenarios { Reply, TestClient, as_user, wait }
 import server/test_db
 import ./database
 import ./main
@@ -99,4 +100,23 @@ pub fn listed(path: Str, fields: [Str]) -> List<Text> {
 pub fn ask_for_override(client: TestClient, sku: Str, class: Str, region: Str = "north") -> Reply {
   body = json.object().text("sku", sku).text("region", region).text("class", class)
   client.post("/overrides", body.text("reason", "a contract").finish())
+}
+
+// Any of `send`'s requests that need the sales are kept waiting until `meanwhile` has ended.
+pub fn held_up<R: Owned>(send: concurrent fn() -> R, meanwhile: concurrent fn(edit db.Tx)) -> R {
+  (_, result) = tasks.all(
+    () => with db.Pool = db.new_pool(), db.Db = test_db.of_scene() {
+      db.transaction_no_retry(tx => {
+        tx.execute("lock table sale")
+        wait(1s)
+        meanwhile(edit tx)
+      })
+    },
+    () => {
+      wait(100ms)
+      send()
+    },
+  )
+
+  result
 }
