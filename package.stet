@@ -9,3 +9,6 @@ limits src/main.stet
   only src/access may use server/tables
   only src/reviews may use src/access.review_tables
   nobody may use db.unchecked
+
+  // Its callers check their token again inside the transaction, which the library's don't.
+  only src/access may use http.SignedIn.admit, http.Staff.admit, http.MaybeStaff.admit, verbs.HasRole.admit

@@ -1,5 +1,7 @@
 import keys
-import server/scenarios { anonymous }
+import tasks
+import server/scenarios { anonymous, fill_in_path, served_routes, wait }
+import server/test_db
 import ./helpers { new_user, admin, held_up, load_north, test_keys, with_server }
 
 with scenarios
@@ -25,7 +27,8 @@ test "a token stops working once it's replaced or revoked" {
   })
 }
 
-test "a review isn't saved if its token was revoked while it ran" {
+test "a review isn't saved if its token was revoked while it ran"
+    with db.Pool = db.new_pool(), db.Db = test_db.of_scene() {
   with_server(() => {
     ann = new_user("ann", "planner")
     load_north()
@@ -35,5 +38,27 @@ test "a review isn't saved if its token was revoked while it ran" {
     )
 
     expect reply.status() == 401 and admin().get("/reviews").int_at("items.size") == 0
+  })
+}
+
+test "every route that writes refuses a token that was revoked while it waited"
+    with db.Pool = db.new_pool(), db.Db = test_db.of_scene() {
+  with_server(() => {
+    (manager, lead) = (new_user("ann", "admin"), new_user("lee", "lead"))
+    writes = served_routes().filter(((method, _)) => method != "GET")
+    (_, statuses) = held_up(
+      () => tasks.all(
+        // These take every connection that a transaction can have.
+        () => tasks.map_index(16, _ => admin().get("/reviews/latest/grid").status()),
+        () => tasks.map(writes, ((method, pattern)) => {
+          wait(200ms)
+          caller = if pattern.starts_with("/accounts") { manager } else { lead }
+          (pattern, caller.call(method, fill_in_path(pattern, ["1"])[0], "").status())
+        }),
+      ),
+      tx => tx.execute("update account set token_hash = null"),
+    )
+
+    expect statuses.size > 10 and statuses.filter(((_, status)) => status != 401) == []
   })
 }

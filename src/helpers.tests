@@ -102,16 +102,14 @@ pub fn ask_for_override(client: TestClient, sku: Str, class: Str, region: Str = 
   client.post("/overrides", body.text("reason", "a contract").finish())
 }
 
-// Any of `send`'s requests that need the sales are kept waiting until `meanwhile` has ended.
+// Any of `send`'s requests that read the reviews are kept waiting until `meanwhile` has ended.
 pub fn held_up<R: Owned>(send: concurrent fn() -> R, meanwhile: concurrent fn(edit db.Tx)) -> R {
   (_, result) = tasks.all(
-    () => with db.Pool = db.new_pool(), db.Db = test_db.of_scene() {
-      db.transaction_no_retry(tx => {
-        tx.execute("lock table sale")
-        wait(1s)
-        meanwhile(edit tx)
-      })
-    },
+    () => db.transaction_no_retry(tx => {
+      tx.execute("lock table review")
+      wait(1s)
+      meanwhile(edit tx)
+    }),
     () => {
       wait(100ms)
       send()
