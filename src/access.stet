@@ -6,6 +6,7 @@ import json { Json }
 import keys
 import sql { Row }
 import server/auth
+import server/db { Tx }
 import server/http { SignedIn, Staff }
 import server/tables
 import server/verbs
@@ -18,39 +19,73 @@ pub Role is Json
 pub Role is Row
 
 // The first migration adds this account.
-const admin_id: Str = "1"
+const admin_id = 1
+
+// Whose token a request has. `token_hash` is none for ADMIN_TOKEN.
+pub type Bearer { account_id: Int, token_hash: [u8; 32]? }
+pub type Router = http.Router<Bearer>
 
 data TokenOwner is Row { id: Int, role: Role }
 
 // The first admin's token is a setting. Every other is stored, as its hash.
-pub fn sign_in(request: http.SignInRequest, admin_token: keys.Key) -> auth.SignIn<Text> {
+pub fn sign_in(request: http.SignInRequest, admin_token: keys.Key) -> auth.SignIn<Bearer> {
   proof = auth.verify_key("ADMIN_TOKEN", request.bearer(), admin_token) catch e {
     return auth.key_unavailable(e)
   }
 
   if proof is not none {
-    return auth.by_proof_lookup(proof, _ => :found(copy admin_id, Int(Role.admin)))
+    first_admin = Bearer { account_id: admin_id, token_hash: none }
+    return auth.by_proof_lookup_with_id(proof, _ => :found(first_admin, Int(Role.admin)), id_of)
   }
 
-  auth.by_hash(request.bearer(), hash => {
-    owner = Accounts.whole().find_by_token<TokenOwner>("token_hash", hash) else return :unknown
-    :found("{owner.id}", Int(owner.role))
-  })
+  auth.by_hash_with_id(request.bearer(), find_bearer, id_of)
 }
 
-pub fn account_id(caller: SignedIn<Text>) -> Int {
-  caller.id.to_int() else panic("sign_in returns an account's id")
+fn find_bearer(take hash: [u8; 32]) -> auth.LookupResult<Bearer> {
+  owner = Accounts.whole().find_by_token<TokenOwner>("token_hash", hash) else return :unknown
+  :found(Bearer { account_id: owner.id, token_hash: hash }, Int(owner.role))
+}
+
+fn id_of(bearer: Bearer) -> Text { "{bearer.account_id}" }
+
+// A request may wait or work for minutes after it has signed in, and lose its token meanwhile. The
+// account isn't locked, or a long write would hold up the admin who is revoking it.
+fn Bearer.confirmed_id(self, edit tx: Tx) -> Int {
+  hash = @token_hash else return @account_id
+  tx.one<Int>("select id from {Accounts.rows()} where token_hash = {hash}")
+    else fail error.new(401, "that token has been revoked")
+}
+
+// Any account.
+pub check User { pub readonly id: Int }
+
+pub User is verbs.Caller<Bearer> {
+  checks = ["token"]
+
+  fn admit(take by: SignedIn<Bearer>, _: (), edit tx: Tx) -> User {
+    User { id: by.id.confirmed_id(edit tx) }
+  }
 }
 
 // An admin isn't a lead, although the library ranks that role higher.
 pub check Lead { pub readonly id: Int }
 
-pub Lead is verbs.Caller<Text> {
-  checks = ["lead"]
+pub Lead is verbs.Caller<Bearer> {
+  checks = ["token", "lead"]
 
-  fn admit(take by: SignedIn<Text>, _: (), edit _tx: verbs.NoDatabase) -> Lead {
+  fn admit(take by: SignedIn<Bearer>, _: (), edit tx: Tx) -> Lead {
     if by.role != Int(Role.lead) { fail error.forbidden("only a lead may do that") }
-    Lead { id: account_id(by) }
+    Lead { id: by.id.confirmed_id(edit tx) }
+  }
+}
+
+pub check Admin { pub readonly id: Int }
+
+pub Admin is verbs.Caller<Bearer> {
+  checks = ["token"]
+
+  fn admit(take by: Staff<Bearer>, _: (), edit tx: Tx) -> Admin {
+    Admin { id: by.id.confirmed_id(edit tx) }
   }
 }
 
@@ -65,7 +100,7 @@ Accounts is tables.Shared {
   fixed = ["role"]
 }
 
-pub fn accounts(_: Staff<Text>) -> Table<Accounts> { Accounts.rows() }
+pub fn accounts(_: Admin) -> Table<Accounts> { Accounts.rows() }
 
 // Anyone who is signed in may load data into these.
 

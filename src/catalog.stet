@@ -3,13 +3,13 @@ import csv { Csv }
 import json { Json }
 import sql { Row }
 import server/db { Page, Tx }
-import server/http { Body, CallKey, Request, SignedIn }
+import server/http { Body, CallKey, Request }
 import server/verbs { Verbs }
-import ./access
+import ./access { User }
 import ./paging { Paging }
 import ./uploads { Code, FileRow, Line, Loaded }
 
-pub fn add_routes(edit router: http.Router<Text>) {
+pub fn add_routes(edit router: access.Router) {
   router.read("GET /stores", list_stores)
   router.read("GET /products", list_products)
   router.with(uploads.limits, group => {
@@ -25,15 +25,15 @@ Store is FileRow {
   fn key(self) -> Text { @store }
 }
 
-fn list_stores(_: SignedIn<Text>, paging: Paging) -> Page<Store> {
+fn list_stores(_: User, paging: Paging) -> Page<Store> {
   db.page<Store>(access.stores(), "code", paging.page())
 }
 
-fn read_stores(_: SignedIn<Text>, take _key: CallKey, request: Request, body: Body) -> List<Store> {
+fn read_stores(_: User, take _key: CallKey, request: Request, body: Body) -> List<Store> {
   uploads.read<Store>(request, body).map(line => line.row)
 }
 
-fn load_stores(_: SignedIn<Text>, edit tx: Tx, stores: List<Store>) -> Loaded {
+fn load_stores(_: User, edit tx: Tx, stores: List<Store>) -> Loaded {
   rows = tx.insert_all(access.stores(), stores, "(code) do update set region = excluded.region")
   Loaded { rows }
 }
@@ -46,20 +46,15 @@ Product is FileRow {
   fn key(self) -> Text { @sku }
 }
 
-fn list_products(_: SignedIn<Text>, paging: Paging) -> Page<Product> {
+fn list_products(_: User, paging: Paging) -> Page<Product> {
   db.page<Product>(access.products(), "sku", paging.page())
 }
 
-fn read_products(
-  _: SignedIn<Text>,
-  take _key: CallKey,
-  request: Request,
-  body: Body,
-) -> List<Product> {
+fn read_products(_: User, take _key: CallKey, request: Request, body: Body) -> List<Product> {
   uploads.read<Product>(request, body).map(line => line.row)
 }
 
-fn load_products(_: SignedIn<Text>, edit tx: Tx, products: List<Product>) -> Loaded {
+fn load_products(_: User, edit tx: Tx, products: List<Product>) -> Loaded {
   rows = tx.insert_all(
     access.products(),
     products,

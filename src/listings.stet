@@ -4,14 +4,14 @@ import json { Json }
 import sql { Row }
 import time { Date }
 import server/db { Page, Tx }
-import server/http { Body, CallKey, Request, SignedIn }
+import server/http { Body, CallKey, Request }
 import server/verbs { Verbs }
-import ./access
+import ./access { User }
 import ./catalog
 import ./paging { Paging }
 import ./uploads { Code, FileRow, Line, Loaded }
 
-pub fn add_routes(edit router: http.Router<Text>) {
+pub fn add_routes(edit router: access.Router) {
   router.read("GET /listings", list)
   router.with(uploads.limits, group => group.change_after("POST /listings", read_file, load))
   router.change("DELETE /listings/:id", remove)
@@ -22,7 +22,7 @@ Listing is Json { writes_null = true }
 
 data Filter is http.Query { sku: Code }
 
-fn list(_: SignedIn<Text>, filter: Filter, paging: Paging) -> Page<Listing> {
+fn list(_: User, filter: Filter, paging: Paging) -> Page<Listing> {
   rows: sql.Rows<Listing> = """
     select listing.id, sku, code as store, starts, ends
     from {access.listings()}
@@ -39,18 +39,13 @@ NewListing is FileRow {
   fn key(self) -> (Text, Text, Date) { (@sku, @store, @starts) }
 }
 
-fn read_file(
-  _: SignedIn<Text>,
-  take _key: CallKey,
-  request: Request,
-  body: Body,
-) -> List<Line<NewListing>> {
+fn read_file(_: User, take _key: CallKey, request: Request, body: Body) -> List<Line<NewListing>> {
   uploads.read<NewListing>(request, body)
 }
 
 data Stored is Row { product_id: Int, store_id: Int, starts: Date, ends: Date? }
 
-fn load(_: SignedIn<Text>, edit tx: Tx, lines: List<Line<NewListing>>) -> Loaded {
+fn load(_: User, edit tx: Tx, lines: List<Line<NewListing>>) -> Loaded {
   products = catalog.product_ids(edit tx, Set.of(lines.map(line => line.row.sku)))
   stores = catalog.store_ids(edit tx, Set.of(lines.map(line => line.row.store)))
   listings = lines.map(line => {
@@ -76,6 +71,6 @@ fn load(_: SignedIn<Text>, edit tx: Tx, lines: List<Line<NewListing>>) -> Loaded
   Loaded { rows }
 }
 
-fn remove(_: SignedIn<Text>, edit tx: Tx, id: Int) {
+fn remove(_: User, edit tx: Tx, id: Int) {
   tx.must_change("delete from {access.listings()} where id = {id}")
 }

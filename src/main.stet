@@ -27,7 +27,7 @@ claim before http.Router.adds(_, route, _) {
   route.entry is :credential | :staff or (route.text == "GET /healthz" and not route.writes)
 }
 
-fn add_routes(edit router: http.Router<Text>) {
+fn add_routes(edit router: access.Router) {
   accounts.add_routes(edit router)
   catalog.add_routes(edit router)
   margins.add_routes(edit router)

@@ -5,14 +5,14 @@ import json { Json }
 import sql { Row }
 import time { Date }
 import server/db { Page, Tx }
-import server/http { Body, CallKey, Request, SignedIn }
+import server/http { Body, CallKey, Request }
 import server/verbs { Verbs }
-import ./access
+import ./access { User }
 import ./catalog
 import ./paging { Paging }
 import ./uploads { Code, FileRow, Line, Loaded }
 
-pub fn add_routes(edit router: http.Router<Text>) {
+pub fn add_routes(edit router: access.Router) {
   router.read("GET /margins", list)
   router.with(uploads.limits, group => group.change_after("POST /margins", read_file, load))
 }
@@ -28,7 +28,7 @@ Margin is FileRow {
 
 data Filter is http.Query { sku: Code }
 
-fn list(_: SignedIn<Text>, filter: Filter, paging: Paging) -> Page<Margin> {
+fn list(_: User, filter: Filter, paging: Paging) -> Page<Margin> {
   rows: sql.Rows<Margin> = """
     select sku, starts, unit_margin
     from {access.margins()} join {access.products()} on product.id = product_id
@@ -37,18 +37,13 @@ fn list(_: SignedIn<Text>, filter: Filter, paging: Paging) -> Page<Margin> {
   db.page<Margin>(rows, "starts", paging.page())
 }
 
-fn read_file(
-  _: SignedIn<Text>,
-  take _key: CallKey,
-  request: Request,
-  body: Body,
-) -> List<Line<Margin>> {
+fn read_file(_: User, take _key: CallKey, request: Request, body: Body) -> List<Line<Margin>> {
   uploads.read<Margin>(request, body)
 }
 
 pub data Stored is Row { product_id: Int, starts: Date, unit_margin: UnitMargin }
 
-fn load(_: SignedIn<Text>, edit tx: Tx, lines: List<Line<Margin>>) -> Loaded {
+fn load(_: User, edit tx: Tx, lines: List<Line<Margin>>) -> Loaded {
   products = catalog.product_ids(edit tx, Set.of(lines.map(line => line.row.sku)))
   margins = lines.map(line => Stored {
     product_id: products.find(line.row.sku, line),

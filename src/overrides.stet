@@ -5,16 +5,16 @@ import json { Json }
 import sql { Row }
 import time { YearMonth }
 import server/db { Page, Tx }
-import server/http { Created, SignedIn }
+import server/http { Created }
 import server/row
 import server/verbs { Verbs }
-import ./access { Lead }
+import ./access { Lead, User }
 import ./classes { Class }
 import ./paging { Paging }
 import ./reviews
 import ./uploads { Code }
 
-pub fn add_routes(edit router: http.Router<Text>) {
+pub fn add_routes(edit router: access.Router) {
   router.read("GET /overrides", list)
   router.change("POST /overrides", request)
   router.change("POST /overrides/:id/approve", approve)
@@ -55,7 +55,7 @@ pub fn in_force(month: YearMonth?) -> sql.Rows<access.Overrides> {
 
 data Filter is http.Query { status: Status? = none, sku: Code? = none, region: Code? = none }
 
-fn list(_: SignedIn<Text>, filter: Filter, paging: Paging) -> Page<Override> {
+fn list(_: User, filter: Filter, paging: Paging) -> Page<Override> {
   var rows = access.overrides()
   if filter.status is some(status) { rows = rows.where("status = {status}") }
   if filter.sku is some(sku) { rows = rows.where("sku = {sku}") }
@@ -69,7 +69,7 @@ type Reason = Text
 data NewOverride is Json { sku: Code, region: Code, class: Class, reason: Reason }
 data Receipt is Json, Row { id: Int, status: Status }
 
-fn request(caller: SignedIn<Text>, edit tx: Tx, new: NewOverride) -> Created<Receipt> {
+fn request(caller: User, edit tx: Tx, new: NewOverride) -> Created<Receipt> {
   // A product that has had a class always has one, so the approval needn't look again.
   classed = tx.one<Text>(
     "select month from {access.standings()} where sku = {new.sku} and region = {new.region} limit 1"
@@ -81,7 +81,7 @@ fn request(caller: SignedIn<Text>, edit tx: Tx, new: NewOverride) -> Created<Rec
 
   Created(row.required(tx.execute_one<Receipt>("""
     insert into {access.pending_overrides()} (sku, region, class, reason, requested_by)
-    values ({new.sku}, {new.region}, {new.class}, {new.reason}, {access.account_id(caller)})
+    values ({new.sku}, {new.region}, {new.class}, {new.reason}, {caller.id})
     returning *
     """)))
 }

@@ -4,14 +4,14 @@ import json { Json }
 import sql { Row }
 import time { Date }
 import server/db { Page, Tx }
-import server/http { Body, CallKey, Request, SignedIn }
+import server/http { Body, CallKey, Request }
 import server/verbs { Verbs }
-import ./access
+import ./access { User }
 import ./catalog
 import ./paging { Paging }
 import ./uploads { Code, FileRow, Line, Loaded }
 
-pub fn add_routes(edit router: http.Router<Text>) {
+pub fn add_routes(edit router: access.Router) {
   router.read("GET /promotions", list)
   router.with(uploads.limits, group => group.change_after("POST /promotions", read_file, load))
   router.change("DELETE /promotions/:id", remove)
@@ -22,7 +22,7 @@ Promotion is Json { writes_null = true }
 
 data Filter is http.Query { sku: Code }
 
-fn list(_: SignedIn<Text>, filter: Filter, paging: Paging) -> Page<Promotion> {
+fn list(_: User, filter: Filter, paging: Paging) -> Page<Promotion> {
   rows: sql.Rows<Promotion> = """
     select promotion.id, sku, code as store, starts, ends
     from {access.promotions()}
@@ -41,7 +41,7 @@ NewPromotion is FileRow {
 }
 
 fn read_file(
-  _: SignedIn<Text>,
+  _: User,
   take _key: CallKey,
   request: Request,
   body: Body,
@@ -51,7 +51,7 @@ fn read_file(
 
 data Stored is Row { product_id: Int, store_id: Int?, starts: Date, ends: Date }
 
-fn load(_: SignedIn<Text>, edit tx: Tx, lines: List<Line<NewPromotion>>) -> Loaded {
+fn load(_: User, edit tx: Tx, lines: List<Line<NewPromotion>>) -> Loaded {
   products = catalog.product_ids(edit tx, Set.of(lines.map(line => line.row.sku)))
   stores = catalog.store_ids(edit tx, Set.of(lines.filter_map(line => line.row.store)))
   promotions = lines.map(line => {
@@ -69,6 +69,6 @@ fn load(_: SignedIn<Text>, edit tx: Tx, lines: List<Line<NewPromotion>>) -> Load
   Loaded { rows: promotions.size }
 }
 
-fn remove(_: SignedIn<Text>, edit tx: Tx, id: Int) {
+fn remove(_: User, edit tx: Tx, id: Int) {
   tx.must_change("delete from {access.promotions()} where id = {id}")
 }

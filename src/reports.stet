@@ -3,10 +3,10 @@ import json { Json }
 import sql { Row }
 import time { Date, YearMonth }
 import server/db { Page, Tx }
-import server/http { SignedIn }
+import server/http
 import server/row
 import server/verbs { Verbs }
-import ./access
+import ./access { User }
 import ./bands { Percent }
 import ./classes { Class }
 import ./demand { Ratio }
@@ -17,7 +17,7 @@ import ./reviews { Review }
 import ./targets { Target }
 import ./uploads { Code }
 
-pub fn add_routes(edit router: http.Router<Text>) {
+pub fn add_routes(edit router: access.Router) {
   router.query("GET /reviews/:month/classes", list_classes)
   router.query("GET /reviews/:month/new-products", list_new_products)
   router.query("GET /reviews/:month/grid", show_grid)
@@ -72,7 +72,7 @@ fn entries(review: Review) -> sql.Rows<Entry> {
 data ClassFilter is http.Query { class: Class? = none, pending: Bool? = none }
 
 fn list_classes(
-  _: SignedIn<Text>,
+  _: User,
   edit tx: Tx,
   month: Str,
   scope: Scope,
@@ -108,7 +108,7 @@ fn new_products(review: Review) -> sql.Rows<NewProduct> {
 }
 
 fn list_new_products(
-  _: SignedIn<Text>,
+  _: User,
   edit tx: Tx,
   month: Str,
   scope: Scope,
@@ -126,7 +126,7 @@ data Cell is Json { class: Class, products: Int, margin: Money, target: Target }
 // A product counts once for each region.
 data Grid is Json { month: YearMonth, cells: List<Cell>, new_products: Int }
 
-fn show_grid(_: SignedIn<Text>, edit tx: Tx, month: Str, scope: Scope) -> Grid {
+fn show_grid(_: User, edit tx: Tx, month: Str, scope: Scope) -> Grid {
   review = reviews.find(edit tx, month)
   totals = tx.all<Total>("""
     select class, count(*) as products, sum(margin) as margin
@@ -188,7 +188,7 @@ fn movements(review: Review) -> sql.Rows<Movement> {
 }
 
 fn list_movements(
-  _: SignedIn<Text>,
+  _: User,
   edit tx: Tx,
   month: Str,
   scope: Scope,

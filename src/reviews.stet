@@ -5,9 +5,9 @@ import sql { Row }
 import tasks
 import time { Date, YearMonth }
 import server/db { Page, Tx }
-import server/http { CallKey, Created, SignedIn }
+import server/http { CallKey, Created }
 import server/verbs { Verbs }
-import ./access
+import ./access { User }
 import ./bands { Percent }
 import ./classes { Class, Classed, Item, Outcome, Standing }
 import ./demand { Ratio }
@@ -16,7 +16,7 @@ import ./margins { Money }
 import ./paging { Paging }
 import ./weeks { Window }
 
-pub fn add_routes(edit router: http.Router<Text>) {
+pub fn add_routes(edit router: access.Router) {
   router.read("GET /reviews", list)
   limits = http.Options { time_limit: 1h, cpu: 10s, memory: 4 << 30 }
   router.with(limits, group => group.change_after("POST /reviews", work_out, save))
@@ -33,7 +33,7 @@ pub data Review is Row {
 
 Review is Json { writes_null = true }
 
-fn list(_: SignedIn<Text>, paging: Paging) -> Page<Review> {
+fn list(_: User, paging: Paging) -> Page<Review> {
   db.page<Review>(access.reviews(), "month desc", paging.page())
 }
 
@@ -61,7 +61,7 @@ data Draft {
 
 // This may take minutes, so it reads one snapshot and locks nothing. Loads go on meanwhile, and
 // each is either wholly in the review or wholly out of it.
-fn work_out(_: SignedIn<Text>, take _key: CallKey, new: NewReview) -> Draft {
+fn work_out(_: User, take _key: CallKey, new: NewReview) -> Draft {
   window = Window.of(new.month) else fail error.bad_request("that month is too long ago")
   if window.last_date() >= time.date(Clock.now()) {
     fail error.conflict("that month's last week isn't over", code: "too_early")
@@ -111,7 +111,7 @@ fn standings_of(edit tx: Tx, month: YearMonth?) -> Standings {
 
 // ## Saving it
 
-fn save(caller: SignedIn<Text>, edit tx: Tx, draft: Draft) -> Created<Review> {
+fn save(caller: User, edit tx: Tx, draft: Draft) -> Created<Review> {
   if latest(edit tx)?.month != draft.previous {
     fail error.conflict("another review was saved while this one ran", code: "already_reviewed")
   }
@@ -121,7 +121,7 @@ fn save(caller: SignedIn<Text>, edit tx: Tx, draft: Draft) -> Created<Review> {
     previous: draft.previous,
     first_day: draft.window.first_date(),
     last_day: draft.window.last_date(),
-    run_by: access.account_id(caller),
+    run_by: caller.id,
     run_at: Clock.now(),
   }
 

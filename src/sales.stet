@@ -4,16 +4,16 @@ import json { Json }
 import sql { Row }
 import time { Date }
 import server/db { Page, Tx }
-import server/http { Body, CallKey, Request, SignedIn }
+import server/http { Body, CallKey, Request }
 import server/verbs { Verbs }
-import ./access
+import ./access { User }
 import ./catalog
 import ./margins
 import ./paging { Paging }
 import ./uploads { Code, FileRow, Line, Loaded }
 import ./weeks { Units }
 
-pub fn add_routes(edit router: http.Router<Text>) {
+pub fn add_routes(edit router: access.Router) {
   router.read("GET /sales", list)
   router.with(uploads.limits, group => group.change_after("POST /sales", read_file, load))
 }
@@ -28,7 +28,7 @@ Sale is FileRow {
 
 data Filter is http.Query { sku: Code, week: Monday }
 
-fn list(_: SignedIn<Text>, filter: Filter, paging: Paging) -> Page<Sale> {
+fn list(_: User, filter: Filter, paging: Paging) -> Page<Sale> {
   rows: sql.Rows<Sale> = """
     select week, sku, code as store, units
     from {access.sales()}
@@ -39,12 +39,7 @@ fn list(_: SignedIn<Text>, filter: Filter, paging: Paging) -> Page<Sale> {
   db.page<Sale>(rows, "store", paging.page())
 }
 
-fn read_file(
-  _: SignedIn<Text>,
-  take _key: CallKey,
-  request: Request,
-  body: Body,
-) -> List<Line<Sale>> {
+fn read_file(_: User, take _key: CallKey, request: Request, body: Body) -> List<Line<Sale>> {
   lines = uploads.read<Sale>(request, body)
   today = time.date(Clock.now())
   if lines.first_where(line => line.row.week > today) is some(early) {
@@ -57,7 +52,7 @@ fn read_file(
 data Stored is Row { week: Date, product_id: Int, store_id: Int, units: Units }
 pub data StoreWeek is Row { week: Date, store_id: Int }
 
-fn load(_: SignedIn<Text>, edit tx: Tx, lines: List<Line<Sale>>) -> Loaded {
+fn load(_: User, edit tx: Tx, lines: List<Line<Sale>>) -> Loaded {
   products = catalog.product_ids(edit tx, Set.of(lines.map(line => line.row.sku)))
   stores = catalog.store_ids(edit tx, Set.of(lines.map(line => line.row.store)))
 

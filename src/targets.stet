@@ -2,12 +2,11 @@
 import json { Json }
 import sql { Row }
 import server/db { Tx }
-import server/http { SignedIn }
 import server/verbs { Verbs }
-import ./access { Lead }
+import ./access { Lead, User }
 import ./classes { Class }
 
-pub fn add_routes(edit router: http.Router<Text>) {
+pub fn add_routes(edit router: access.Router) {
   router.query("GET /targets", list)
   router.change("PUT /targets/:class", set_target)
 }
@@ -27,7 +26,7 @@ pub fn of_each_class(edit tx: Tx) -> List<ClassTarget> {
 
 data Listed is Json { items: List<ClassTarget> }
 
-fn list(_: SignedIn<Text>, edit tx: Tx) -> Listed { Listed { items: of_each_class(edit tx) } }
+fn list(_: User, edit tx: Tx) -> Listed { Listed { items: of_each_class(edit tx) } }
 
 fn set_target(lead: Lead, edit tx: Tx, class: Class, target: Target) {
   tx.must_change("""
