@@ -33,8 +33,9 @@ test "a review isn't saved if its token was revoked while it ran"
     ann = new_user("ann", "planner")
     load_north()
     reply = held_up(
+      "lock table review",
       () => ann.post("/reviews", `{"month":"2027-02"}`),
-      _ => { expect admin().delete("/accounts/2/token").status() == 204 },
+      _ => expect admin().delete("/accounts/2/token").status() == 204,
     )
 
     expect reply.status() == 401 and admin().get("/reviews").int_at("items.size") == 0
@@ -47,6 +48,7 @@ test "every route that writes refuses a token that was revoked while it waited"
     (manager, lead) = (new_user("ann", "admin"), new_user("lee", "lead"))
     writes = served_routes().filter(((method, _)) => method != "GET")
     (_, statuses) = held_up(
+      "lock table review",
       () => tasks.all(
         // These take every connection that a transaction can have.
         () => tasks.map_index(16, _ => admin().get("/reviews/latest/grid").status()),

@@ -2,6 +2,7 @@
 // and a clock that starts on Monday 2027-03-01.
 import json
 import keys { FakeKeys }
+import sql
 import tasks
 import time { Date }
 import server/db { Schema }
@@ -102,11 +103,11 @@ pub fn ask_for_override(client: TestClient, sku: Str, class: Str, region: Str = 
   client.post("/overrides", body.text("reason", "a contract").finish())
 }
 
-// Any of `send`'s requests that read the reviews are kept waiting until `meanwhile` has ended.
-pub fn held_up<R: Owned>(send: concurrent fn() -> R, meanwhile: concurrent fn(edit db.Tx)) -> R {
+// Any of `send`'s requests that need the locked tables are kept waiting until `meanwhile` has ended.
+pub fn held_up<R: Owned>(lock: sql.Statement, send: concurrent fn() -> R, meanwhile: concurrent fn(edit db.Tx)) -> R {
   (_, result) = tasks.all(
     () => db.transaction_no_retry(tx => {
-      tx.execute("lock table review")
+      tx.execute(lock)
       wait(1s)
       meanwhile(edit tx)
     }),
