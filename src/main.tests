@@ -1,9 +1,10 @@
 import error
 import keys
+import tasks
 import server/scenarios { anonymous, kill, start }
 import server/test_db
 import ./helpers {
-  admin, ask_for_review, listed, load_north, must_load, new_user, run_review, test_keys,
+  admin, ask_for_review, held_up, listed, load_north, must_load, new_user, run_review, test_keys,
   with_server,
 }
 
@@ -67,5 +68,31 @@ test "the database itself refuses a second class, and a change after one review"
         "update standing set held = 'c_steady', qualified = 'c_steady'"
       ) fails error.Error { cause: :constraint("changes_after_two_reviews"), .. }
     }
+  })
+}
+
+test "no flood of loads or reviews keeps out other callers, and each of them is answered"
+    with db.Pool = db.new_pool(), db.Db = test_db.of_scene() {
+  with_server(() => {
+    load_north()
+    writes: List<(Text, Text)> = [
+      ("/stores", "store,region\nn1,north"),
+      ("/products", "sku,name,category\ntea,Tea,food"),
+      ("/margins", "sku,starts,unit_margin\ntea,2026-01-01,1"),
+      ("/listings", "sku,store,starts,ends\ntea,n1,2026-01-01,"),
+      ("/promotions", "sku,store,starts,ends\ntea,,2026-01-01,2026-01-01"),
+      ("/sales", "week,sku,store,units\n2027-02-22,tea,n1,85"),
+      ("/reviews", `{"month":"2027-02"}`),
+    ]
+
+    (path, body) = writes[each(0..writes.size)]
+    statuses = held_up(
+      "lock table store, product, margin, listing, promotion, sale, review in share mode",
+      () => tasks.map_index(16, _ => admin().post(path, body).status()),
+      _ => expect admin().with_timeout(1s).get("/targets").end is :status(200),
+    )
+
+    expect statuses.sorted()
+      == if path == "/reviews" { [201] + List.filled(15, 409) } else { List.filled(16, 200) }
   })
 }
