@@ -38,6 +38,7 @@ Loading
 - A sale is refused if its week hasn't begun, or if it isn't 0 and the product has no margin then.
 - A week's units in one store are within a million either way, and a unit margin within a billion.
 - Stores, products, margins and sales can be corrected by loading them again, but not deleted.
+- A server loads four files at a time. The rest wait their turn, and each has 10 minutes in all.
 - A store or a product that's moved takes all of its history to its new region or category.
 
 Measuring
@@ -55,7 +56,8 @@ Reviews
 - Data that's corrected after a review only affects later ones.
 - It has to be for a later month than the last, whose final week is over (in UTC) and has some sales
   loaded. Months may be skipped, and the reviews on either side are then consecutive.
-- It's refused if one product's margin in a region is over a trillion, and stops after an hour.
+- It's refused if one product's margin in a region is over a trillion.
+- A server runs one at a time. Each stops after an hour, which includes its wait.
 - A product's first class applies at once, and is a movement with the cause `established`.
 - A product is pending while the class that it last qualified for isn't the one that it holds.
 - A grid counts a product once per region, and shows today's targets, even for an old review.

@@ -103,8 +103,13 @@ pub fn ask_for_override(client: TestClient, sku: Str, class: Str, region: Str = 
   client.post("/overrides", body.text("reason", "a contract").finish())
 }
 
-// Any of `send`'s requests that need the locked tables are kept waiting until `meanwhile` has ended.
-pub fn held_up<R: Owned>(lock: sql.Statement, send: concurrent fn() -> R, meanwhile: concurrent fn(edit db.Tx)) -> R {
+// Any of `send`'s requests that need the locked tables are kept waiting until `meanwhile` has
+// ended.
+pub fn held_up<R: Owned>(
+  lock: sql.Statement,
+  send: concurrent fn() -> R,
+  meanwhile: concurrent fn(edit db.Tx),
+) -> R {
   (_, result) = tasks.all(
     () => db.transaction_no_retry(tx => {
       tx.execute(lock)

@@ -21,6 +21,7 @@ import ./reports
 import ./reviews
 import ./sales
 import ./targets
+import ./turns { Turns }
 
 // Every route but the health check needs a token. access.tests checks which roles may call each.
 claim before http.Router.adds(_, route, _) {
@@ -63,16 +64,19 @@ pub fn main() {
 
   // Up to four cores serve requests. They share what's created above, and the database's
   // connections. Each has its own copy of anything that's created inside this call.
-  cores.each(config.core_count(port), _ => {
-    with Db = opened {
-      http.serve(
-        host,
-        port,
-        http_config,
-        request => access.sign_in(request, admin_token),
-        http.json_errors,
-        add_routes,
-      )
-    }
-  })
+  with Turns = turns.Running() {
+    cores.each(config.core_count(port), _ => {
+      with Db = opened {
+        http.serve(
+          host,
+          port,
+          http_config,
+          request => access.sign_in(request, admin_token),
+          http.json_errors,
+          add_routes,
+          order: turns.EndingTurns {},
+        )
+      }
+    })
+  }
 }

@@ -1,7 +1,7 @@
 import error
 import keys
 import tasks
-import server/scenarios { anonymous, kill, start }
+import server/scenarios { anonymous, kill, start, wait }
 import server/test_db
 import ./helpers {
   admin, ask_for_review, held_up, listed, load_north, must_load, new_user, run_review, test_keys,
@@ -94,5 +94,19 @@ test "no flood of loads or reviews keeps out other callers, and each of them is 
 
     expect statuses.sorted()
       == if path == "/reviews" { [201] + List.filled(15, 409) } else { List.filled(16, 200) }
+  })
+}
+
+test "files that are still arriving don't hold up another load" {
+  with_server(() => {
+    file = "store,region\n" + List.filled_by(10_000, n => "s{n},north\n").join("")
+    _ = tasks.all(
+      () => tasks.map_index(4, _ => admin().with_slow_body(5s).post("/products", file)),
+      () => {
+        wait(1s)
+        reply = admin().with_timeout(1s).post("/stores", "store,region\nn1,north")
+        expect reply.end is :status(200)
+      },
+    )
   })
 }

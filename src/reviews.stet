@@ -5,7 +5,7 @@ import sql { Row }
 import tasks
 import time { Date, YearMonth }
 import server/db { Page, Tx }
-import server/http { CallKey, Created }
+import server/http { CallKey, Created, Request }
 import server/verbs { Verbs }
 import ./access { User }
 import ./bands { Percent }
@@ -14,6 +14,7 @@ import ./demand { Ratio }
 import ./evidence { Group, Standings }
 import ./margins { Money }
 import ./paging { Paging }
+import ./turns
 import ./weeks { Window }
 
 pub fn add_routes(edit router: access.Router) {
@@ -61,12 +62,13 @@ data Draft {
 
 // This may take minutes, so it reads one snapshot and locks nothing. Loads go on meanwhile, and
 // each is either wholly in the review or wholly out of it.
-fn work_out(_: User, take _key: CallKey, new: NewReview) -> Draft {
+fn work_out(_: User, take _key: CallKey, request: Request, new: NewReview) -> Draft {
   window = Window.of(new.month) else fail error.bad_request("that month is too long ago")
   if window.last_date() >= time.date(Clock.now()) {
     fail error.conflict("that month's last week isn't over", code: "too_early")
   }
 
+  turns.wait_for(:review, request)
   var draft = Draft { month: new.month, previous: none, window, outcomes: [] }
   db.long_snapshot(edit draft, (tx, out) => out.fill(edit tx))
   draft

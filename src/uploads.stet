@@ -4,6 +4,7 @@ import csv
 import error
 import json { Json }
 import server/http
+import ./turns
 
 pub const limits: http.Options = http.Options {
   max_body: 16 << 20,
@@ -23,11 +24,12 @@ pub trait FileRow {
 pub data Line<T> { number: Int, row: T }
 pub data Loaded is Json { rows: Int }
 
-// Call this before the transaction begins. Other requests take turns with it.
+// Call this before the transaction begins. It waits for its turn, and lets other requests run.
 pub fn read<T: FileRow + csv.Csv + Copy + Owned>(
   request: http.Request,
   body: http.Body,
 ) -> List<Line<T>> {
+  turns.wait_for(:load, request)
   request.compute(() => parse<T>(body.bytes))
 }
 
