@@ -29,7 +29,7 @@ test "a bad file is refused whole, with the line at fault" {
     expect refusal_of("/stores", ["store,region", "n1,north", "n2"]).contains("line 3")
     expect refusal_of("/stores", ["store,area", "n1,north"]).contains("region")
     expect refusal_of("/stores", ["store,region"]).contains("at least one row")
-    _ = refusal_of("/stores", ["store,region", "n1,north", "n2,a\u{0}b"])
+    expect refusal_of("/stores", ["store,region", "n1,north", "n2,a\u{0}b"]).ends_with("on line 3")
     expect admin().call_with_bytes("POST", "/stores", [0xff]).status() == 400
     expect admin().get("/stores").int_at("items.size") == 0
   })

@@ -17,7 +17,8 @@ test "a margin is added for a new date, and replaced for the same one" with scen
     expect refusal_of("/margins", ["sku,starts,unit_margin", "ale,2026-06-01,1"])
       == "there's no such product, on line 2"
     _ = refusal_of("/margins", ["sku,starts,unit_margin", "tea,2026-06-01,0.125"])
-    _ = refusal_of("/margins", ["sku,starts,unit_margin", "tea,0000-06-01,1"])
+    expect refusal_of("/margins", ["sku,starts,unit_margin", "tea,0000-06-01,1"])
+      .ends_with("on line 2")
   })
 }
 
