@@ -38,7 +38,8 @@ fn load_stores(_: User, edit tx: Tx, stores: List<Store>) -> Loaded {
   Loaded { rows }
 }
 
-type Name = Text where 1 <= it.char_count() <= 500
+type Name = Text
+  where 1 <= it.char_count() <= 500 and not it.has(0), "must have 1 to 500 characters, and no NUL"
 
 data Product is Csv, Json, Row { sku: Code, name: Name, category: Code }
 

@@ -9,7 +9,7 @@ import server/verbs { Verbs }
 import ./access { User }
 import ./catalog
 import ./paging { Paging }
-import ./uploads { Code, FileRow, Line, Loaded }
+import ./uploads { Code, Day, FileRow, Line, Loaded }
 
 pub fn add_routes(edit router: access.Router) {
   router.read("GET /listings", list)
@@ -33,7 +33,7 @@ fn list(_: User, filter: Filter, paging: Paging) -> Page<Listing> {
   db.page<Listing>(rows, "id", paging.page())
 }
 
-data NewListing is Csv { sku: Code, store: Code, starts: Date, ends: Date? }
+data NewListing is Csv { sku: Code, store: Code, starts: Day, ends: Day? }
 
 NewListing is FileRow {
   fn key(self) -> (Text, Text, Date) { (@sku, @store, @starts) }

@@ -10,7 +10,7 @@ import server/verbs { Verbs }
 import ./access { User }
 import ./catalog
 import ./paging { Paging }
-import ./uploads { Code, FileRow, Line, Loaded }
+import ./uploads { Code, Day, FileRow, Line, Loaded }
 
 pub fn add_routes(edit router: access.Router) {
   router.read("GET /margins", list)
@@ -20,7 +20,7 @@ pub fn add_routes(edit router: access.Router) {
 pub type Money = Decimal(2)
 pub type UnitMargin = Money where -1_000_000_000 <= it <= 1_000_000_000
 
-data Margin is Csv, Json, Row { sku: Code, starts: Date, unit_margin: UnitMargin }
+data Margin is Csv, Json, Row { sku: Code, starts: Day, unit_margin: UnitMargin }
 
 Margin is FileRow {
   fn key(self) -> (Text, Date) { (@sku, @starts) }

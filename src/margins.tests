@@ -35,9 +35,9 @@ test "a week takes the margin of its Sunday" {
   expect margins.in_week(2, june(22)) is none
 }
 
-type Day = Int where -10 <= it <= 30
+type Offset = Int where -10 <= it <= 30
 
-test "the margins that are read for some weeks are the latest by each Sunday" (days: Set<Day>)
+test "the margins that are read for some weeks are the latest by each Sunday" (days: Set<Offset>)
     with scenarios {
   with_server(() => {
     load_catalog()

@@ -9,7 +9,7 @@ import server/verbs { Verbs }
 import ./access { User }
 import ./catalog
 import ./paging { Paging }
-import ./uploads { Code, FileRow, Line, Loaded }
+import ./uploads { Code, Day, FileRow, Line, Loaded }
 
 pub fn add_routes(edit router: access.Router) {
   router.read("GET /promotions", list)
@@ -33,7 +33,7 @@ fn list(_: User, filter: Filter, paging: Paging) -> Page<Promotion> {
   db.page<Promotion>(rows, "id", paging.page())
 }
 
-data NewPromotion is Csv { sku: Code, store: Code?, starts: Date, ends: Date }
+data NewPromotion is Csv { sku: Code, store: Code?, starts: Day, ends: Day }
 
 // The end is part of the key, or a short promotion would replace a longer one that began with it.
 NewPromotion is FileRow {

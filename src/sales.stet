@@ -10,7 +10,7 @@ import ./access { User }
 import ./catalog
 import ./margins
 import ./paging { Paging }
-import ./uploads { Code, FileRow, Line, Loaded }
+import ./uploads { Code, Day, FileRow, Line, Loaded }
 import ./weeks { Units }
 
 pub fn add_routes(edit router: access.Router) {
@@ -18,7 +18,7 @@ pub fn add_routes(edit router: access.Router) {
   router.with(uploads.limits, group => group.change_after("POST /sales", read_file, load))
 }
 
-type Monday = Date where it.weekday() == 1, "must be a Monday"
+type Monday = Day where it.weekday() == 1, "must be a Monday"
 
 data Sale is Csv, Json, Row { week: Monday, sku: Code, store: Code, units: Units }
 

@@ -3,6 +3,7 @@
 import csv
 import error
 import json { Json }
+import time { Date }
 import server/http
 import ./turns
 
@@ -14,7 +15,11 @@ pub const limits: http.Options = http.Options {
 }
 
 // A SKU, a store's code, a region or a category.
-pub type Code = Text where 1 <= it.char_count() <= 100
+pub type Code = Text
+  where 1 <= it.char_count() <= 100 and not it.has(0), "must have 1 to 100 characters, and no NUL"
+
+// Postgres has no year 0.
+pub type Day = Date where it.year >= 1, "can't be before the year 1"
 
 pub trait FileRow {
   type Key: Ordered + Equal + Owned
