@@ -5,7 +5,8 @@ SPEC.md is a short brief, so these were decided without the owner.
 
 1. **Does "qualifying in two consecutive reviews" mean for the same class?** We take it to, margin
    band and demand grade together. So an item whose band has clearly dropped, but whose grade flips
-   at every review, keeps its old class. It shows as pending, and a lead can override it.
+   at every review, keeps its old class: an A that qualifies as a C for five months is still an A. It
+   shows as pending, and a lead can override it. Band and grade could each be confirmed separately.
 2. **Does an override wait for two reviews?** No. It applies once a lead approves it, and is the
    only exception to that rule.
 3. **Is a product new nationally, or in each region?** In each region, for 13 weeks from the day
@@ -18,18 +19,29 @@ SPEC.md is a short brief, so these were decided without the owner.
    which falls to C as its margin does. Its row shows that no store carries it.
 6. **Are the thresholds right?** The brief gives none. README.md lists the usual ones that we chose.
 7. **Should an admin be kept from acting as a lead?** An admin can add a lead or issue a lead's
-   token, and approve an override with that. We trust admins not to.
+   token, and approve an override with that. That includes the admin's own request, and it's recorded
+   as the lead's decision. We trust admins not to. Ruling it out takes a sign-in that they don't run.
+8. **Should a promotion in some stores leave out the week for the whole region?** We leave out only
+   those stores. The rest are a smaller, noisier sample, so a promotion can still worsen a grade. Of
+   100 simulated slow sellers, all steady in 20 stores, 20 became variable with the same sales when a
+   quarter of the stores' weeks were promoted. Leaving out whole weeks would stop that, but a product
+   that's always promoted somewhere would never be graded.
+9. **Should a lead be able to withdraw the latest review?** Any account can run one, and it's final.
+   If a region's sales aren't loaded yet, its products all qualify as C. A region that was misspelled
+   in one review keeps its products' classes in every later one, even once its stores are corrected.
 
 ## Rules that must always hold
 1. Every established product has exactly one class in each of its regions.
 2. A new product has no class, and its margin doesn't push an established product down.
 3. An item's class doesn't change until it has qualified for the new one in two reviews in a row.
-4. A week when an item was promoted or wasn't carried never counts against its steadiness.
+4. A week when an item was promoted or wasn't carried never counts against its steadiness. That's
+   judged store by store (question 8).
 5. A product never qualifies for a lower band than one that earned less in its category and region.
 6. No override takes effect unless a lead approved it.
 7. A file is loaded whole or not at all, and loading it again doesn't count its sales twice.
 8. A saved review never changes.
 9. Every route but the health check needs a token, and refuses the roles that README.md doesn't list.
+10. Once a token is revoked, no request that used it can begin to save.
 
 ## Other rules that a user would notice
 Loading
@@ -67,4 +79,5 @@ Overrides and accounts
 - An override lasts until a lead ends it, or approves another for that product and region.
 - Approving or ending one changes the latest review's reports, and not those of earlier reviews.
 - An admin can do what a planner can, but not what a lead can. An account's role never changes.
-- `ADMIN_TOKEN` signs in as account 1, and is revoked only by changing that setting.
+- `ADMIN_TOKEN` signs in as account 1, and is revoked only by changing that setting. That doesn't
+  revoke a token which was issued for account 1.

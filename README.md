@@ -105,11 +105,15 @@ Proved, for the code that decides one category in one region:
   is left out for that store. It isn't taken as a week of no sales, and what was sold has no effect.
 - If each store sells its own even amount in the weeks that count, and any sells something, demand is
   steady or can't be measured. That's so whichever other weeks were promoted or not carried.
+- Demand is measured when, and only when, it has the eight weeks that are described above.
 - If there are too few weeks to measure, a product holds and qualifies for the grade that it had, or
   steady if it had none. So a held grade only changes to one that was measured twice in a row.
 
-Those proofs start from the margins, sales, dates and last classes that the code is given. Finding
-them in the database is only tested, and so is saving and showing the results.
+That doesn't mean that a promotion can never worsen a grade. If it's in only some stores, the others
+decide that week, and they may be less steady than the whole region (NOTES.md, question 8).
+
+Those proofs start from the 52 weeks, margins, sales, dates and last classes that the code is given.
+Finding them is only tested, and so is saving and showing the results.
 
 It's also proved that every route but `GET /healthz` needs a token, including any that's added later.
 Whether a token is valid, and which roles may call a route, are only tested.
@@ -129,4 +133,8 @@ Only tested:
   program with a separate, slow model.
 - That a file is loaded whole or not at all. Sales files are tried with crashes and lost replies.
 - Which class the reports show under an override, against a model in src/overrides.tests.
+- That a token which is revoked while a request waits or works can't then start saving.
+- That other callers are answered during a flood of loads or reviews, with the default 16 connections.
+- That a long history of margins or promotions doesn't stop a load or a review. Only the search for
+  a week's margin is proved to be quick.
 - Roles. src/access.tests tries every route, and fails if a planner may call one that it doesn't list.

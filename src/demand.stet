@@ -274,8 +274,8 @@ pub proof fn even_sales_are_steady(stores: [History], rates: [Units], window: Wi
   if ordinary_sales(stores, window) returns sales { even_stores_are_steady(sales, rates) }
 }
 
-// A product that was nearly always promoted or off the shelf where it sells isn't graded, however
-// long other stores went without selling it. Any other product is.
+// Stores that sell none can't make up for the weeks that were promoted or not carried in the stores
+// that do sell it.
 pub proof fn a_grade_takes_eight_weeks_of_evidence(stores: [History], window: Window) {
   require every store in stores { store.sales.size == 52 }
   claim if measure(stores, window) returns found {
