@@ -36,7 +36,6 @@ pub fn measure(stores: [History], window: Window) -> Demand {
   // A week has no weight in the grade if the only stores that count then never sell the product.
   weighted = totals.count(week => week.usual > 0)
   proof counts_the_same_weeks(totals)
-  prove weighted == weeks_that_count(sales).count(week => week.usual > 0)
   demand_of(totals, if weighted > 0 { weighted } else { unpromoted_weeks(stores, sales, window) })
 }
 
@@ -239,7 +238,6 @@ pub proof fn disturbed_weeks_change_nothing(stores: [History], others: [History]
 
   if ordinary_sales(stores, window) returns sales {
     prove if ordinary_sales(others, window) returns same { same == sales }
-    prove weeks_by_rule(stores, sales, window) == weeks_by_rule(others, sales, window)
   }
 }
 

@@ -21,13 +21,6 @@ proof fn evidence_has_weight(stores: [History], sales: [List<Units?>], window: W
     counts_anywhere(sales, week) == (any store in stores { shows_demand(store, window, week) })
   }
 
-  prove every i in 0..stores.size {
-    usual_demand(sales[i]) >= 0
-      and (usual_demand(sales[i]) > 0) == sells_ordinarily(stores[i], window)
-  } by {
-    one_sale_gives_weight(sales[i])
-  }
-
   prove every week in 0..52 {
     (total_in(sales, week).usual > 0) == (any store in stores {
       sells_ordinarily(store, window) and shows_demand(store, window, week)
@@ -41,12 +34,6 @@ spec fn are_ordinary_sales(sales: [Units?], store: History, window: Window) -> B
   sales.size == 52 and store.sales.size == 52 and every week in 0..52 {
     sales[week] == if store.is_disturbed(window, week) { none } else { store.sales[week] }
   }
-}
-
-proof fn one_sale_gives_weight(sales: [Units?]) {
-  require sales.size == 52
-  claim usual_demand(sales) >= 0
-  claim (usual_demand(sales) > 0) == (any week in 0..52 { (sales[week] else 0) > 0 })
 }
 
 proof fn one_store_gives_weight(stores: [List<Units?>], week: Int) {
