@@ -86,8 +86,23 @@ test "a review that's sent again after a lost reply is saved once, and whole" {
   with_server(() => {
     load_north()
     client = admin().with_header("idempotency-key", "k")
-    _ = simulate(only: [:lost_reply], () => client.post("/reviews", `{"month":"2027-02"}`))
+    first = simulate(only: [:lost_reply], () => client.post("/reviews", `{"month":"2027-02"}`))
+
+    // A request that lost its database may not have freed its key, whose hold then has to lapse.
+    if first.end is :status(503) { move_clock(5m) }
     expect client.post("/reviews", `{"month":"2027-02"}`).status() == 201
+    expect saved("2027-02").size == 3
+  })
+}
+
+test "a repeat is told to try again while a request that lost its database still holds the key" {
+  with_server(() => {
+    load_north()
+    (client, body) = (admin().with_header("idempotency-key", "k"), `{"month":"2027-02"}`)
+    faults = "stalled(sql_reply, 3), closed_early(sql_reply, 19)"
+    _ = simulate(only: [:lost_reply], replay: faults, () => client.post("/reviews", body))
+    expect client.post("/reviews", body).status() == 503
+    expect client.post("/reviews", body).status() == 201
     expect saved("2027-02").size == 3
   })
 }
