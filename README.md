@@ -135,6 +135,5 @@ Only tested:
 - Which class the reports show under an override, against a model in src/overrides.tests.
 - That a token which is revoked while a request waits or works can't then start saving.
 - That other callers are answered during a flood of loads or reviews, with the default 16 connections.
-- That a long history of margins or promotions doesn't stop a load or a review. Only the search for
-  a week's margin is proved to be quick.
+- That a long history of margins or promotions doesn't stop a load or a review.
 - Roles. src/access.tests tries every route, and fails if a planner may call one that it doesn't list.

@@ -1,5 +1,4 @@
 // What each product earns for each unit that's sold, from a given date until its next margin.
-import cost
 import csv { Csv }
 import json { Json }
 import sql { Row }
@@ -78,8 +77,6 @@ pub fn of_products(edit tx: Tx, ids: [Int], first_monday: Date, last_monday: Dat
 // A week goes by its Sunday, so that a product that's launched in midweek has a margin for it.
 pub fn Margins.in_week(self, product_id: Int, monday: Date) -> UnitMargin? {
   // It's called for each row of a sales file, so a long history mustn't slow it down.
-  claim cost.steps() <= 200
-
   margins = try @by_product.get(product_id)
   sunday = monday.day_number() + 6
   begun = margins.partition_point(margin => margin.starts.day_number() <= sunday)

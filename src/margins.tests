@@ -35,6 +35,17 @@ test "a week takes the margin of its Sunday" {
   expect margins.in_week(2, june(22)) is none
 }
 
+// Looking through them one at a time, from either end, would run out of time.
+test "every week's margin is found in a history of thousands of years" {
+  mondays = List.filled_by(400_000, week => monday_of(week))
+  changes = List.filled_by(mondays.size, week => {
+    Stored { product_id: 1, starts: mondays[week], unit_margin: Money.units(week) }
+  })
+
+  margins = Margins { by_product: changes.group_by(margin => margin.product_id) }
+  for week, monday in mondays { expect margins.in_week(1, monday) == Money.units(week) }
+}
+
 type Offset = Int where -10 <= it <= 30
 
 test "the margins that are read for some weeks are the latest by each Sunday" (days: Set<Offset>)
