@@ -3,24 +3,6 @@
 ## Open questions
 SPEC.md is a short brief, so these were decided without the owner.
 
-1. **Does "qualifying in two consecutive reviews" mean for the same class?** We take it to, margin
-   band and demand grade together. So an item whose band has clearly dropped, but whose grade flips
-   at every review, keeps its old class: an A that qualifies as a C for five months is still an A. It
-   shows as pending, and a lead can override it. Band and grade could each be confirmed separately.
-2. **Does an override wait for two reviews?** No. It applies once a lead approves it, and is the
-   only exception to that rule.
-3. **Is a product new nationally, or in each region?** In each region, for 13 weeks from the day
-   that a store there first carries it. It isn't listed in a region that has never had it.
-4. **What's the grade of an item that was nearly always promoted or not carried?** Those weeks
-   mustn't count against it, so it keeps the grade that it has. If it has none it's steady, which
-   may be generous. Its row shows that demand wasn't measured. That's also the grade that it
-   qualifies for, so a change of grade that was pending, for better or worse, has to start again.
-5. **Does a discontinued product leave the grid?** No. It's still established, so it keeps a class,
-   which falls to C as its margin does. Its row shows that no store carries it.
-6. **Are the thresholds right?** The brief gives none. README.md lists the usual ones that we chose.
-7. **Should an admin be kept from acting as a lead?** An admin can add a lead or issue a lead's
-   token, and approve an override with that. That includes the admin's own request, and it's recorded
-   as the lead's decision. We trust admins not to. Ruling it out takes a sign-in that they don't run.
 8. **Should a promotion in some stores leave out the week for the whole region?** We leave out only
    those stores. The rest are a smaller, noisier sample, so a promotion can still worsen a grade. Of
    100 simulated slow sellers, all steady in 20 stores, 20 became variable with the same sales when a
@@ -64,6 +46,19 @@ Measuring
 - A young product's margin isn't scaled up to a year.
 - A product that has sold in a region, but has no listing there, is held apart as new.
 
+Classes
+- The thresholds are the usual ones, which README.md lists.
+- The two reviews have to be for the same class, margin band and demand grade together. So an A that
+  qualifies as a C for five months is still an A if its grade flips at every review. It shows as
+  pending, and a lead can override it.
+- A product is new in each region, for 13 weeks from the day that a store there first carries it. It
+  isn't listed in a region that has never had it.
+- An item that was nearly always promoted or not carried keeps the grade that it has, or is steady if
+  it has none. Its row shows that demand wasn't measured. That's also the grade that it qualifies
+  for, so a change of grade that was pending, for better or worse, has to start again.
+- A discontinued product is still established, so it keeps a class, which falls to C as its margin
+  does. Its row shows that no store carries it.
+
 Reviews
 - Data that's corrected after a review only affects later ones.
 - It has to be for a later month than the last, whose final week is over (in UTC) and has some sales
@@ -76,8 +71,11 @@ Reviews
 
 Overrides and accounts
 - Only an established product can be overridden, and a lead can't approve their own request.
+- An override applies once a lead approves it, and is the only exception to the two-review rule.
 - An override lasts until a lead ends it, or approves another for that product and region.
 - Approving or ending one changes the latest review's reports, and not those of earlier reviews.
 - An admin can do what a planner can, but not what a lead can. An account's role never changes.
+- An admin can add a lead or issue a lead's token, and approve an override with that, even the
+  admin's own request. It's recorded as the lead's decision. Admins are trusted not to.
 - `ADMIN_TOKEN` signs in as account 1, and is revoked only by changing that setting. That doesn't
   revoke a token which was issued for account 1.
