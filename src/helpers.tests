@@ -84,6 +84,26 @@ pub fn load_north() {
   sell("oats", "n1", [0, 8])
 }
 
+// Tea is the only product. It earns 1.00 a unit, and each of these stores carries it from `starts`.
+pub fn load_tea(stores: [Str], region: Str, starts: Str = "2025-01-01") {
+  must_load("/stores", ["store,region"] + stores.map(store => "{store},{region}"))
+  must_load("/products", ["sku,name,category", "tea,Tea,food"])
+  must_load("/margins", ["sku,starts,unit_margin", "tea,2020-01-01,1.00"])
+  for store in stores { carry("tea", store, starts) }
+}
+
+// Weeks 1 to 52 are those of the review for 2026-06.
+pub fn tea_monday(week: Int) -> Date { monday_of(week - 23) }
+
+// Loads this pattern of units, over and over, for the weeks from `first` to `last`.
+pub fn sell_tea(store: Str, pattern: [Int], first: Int = 1, last: Int = 52) {
+  lines = List.filled_by(last - first + 1, at => {
+    "{tea_monday(first + at)},tea,{store},{pattern[at % pattern.size]}"
+  })
+
+  must_load("/sales", ["week,sku,store,units"] + lines)
+}
+
 pub fn ask_for_review(month: Str) -> Reply {
   admin().post("/reviews", json.object().text("month", month).finish())
 }

@@ -1,8 +1,8 @@
 import keys
 import server/scenarios
 import ./helpers {
-  admin, ask_for_override, carry, listed, load_catalog, load_north, monday_of, must_load, new_user,
-  run_review, sell, test_keys, with_server,
+  admin, ask_for_override, carry, listed, load_catalog, load_north, load_tea, monday_of, must_load,
+  new_user, run_review, sell, sell_tea, tea_monday, test_keys, with_server,
 }
 
 with scenarios
@@ -74,6 +74,59 @@ test "promotions, days off the shelf and weeks with no file don't unsettle deman
     expect listed("/reviews/latest/classes", [
       "class", "variation", "ordinary_weeks", "margin", "stores",
     ]) == ["a_steady 0.000 34 7943.00 1"]
+  })
+}
+
+// Both stores sell `before` until Leeds starts a promotion, in week `from`, that lasts all year.
+fn promote_in_leeds(before: [Int], from: Int, then_in_york: [Int]) {
+  load_tea(["leeds", "york"], "north")
+  for store in ["leeds", "york"] { sell_tea(store, before) }
+  must_load("/promotions", ["sku,store,starts,ends", "tea,leeds,{tea_monday(from)},2026-06-28"])
+  sell_tea("leeds", [40], first: from)
+  sell_tea("york", then_in_york, first: from)
+}
+
+fn demand_in_june() -> List<Text> {
+  run_review("2026-06")
+  fields = ["class", "ordinary_weeks", "variation", "idle_share"]
+  listed("/reviews/latest/classes?region=north", fields)
+}
+
+test "a promotion in one store doesn't worsen the grade, if eight weeks had none" {
+  with_server(() => {
+    (from, expected) = each(
+      (13, "a_steady 12 0.000 0.000"),
+      (9, "a_steady 8 0.000 0.000"),
+      (8, "a_variable 52 0.636 0.000"),
+    )
+
+    promote_in_leeds([10], from, [2, 18])
+    expect demand_in_june() == [expected]
+  })
+}
+
+test "the steadier of the two measures gives the grade and the figures" {
+  with_server(() => {
+    (from, in_york, expected) =
+      each((9, [10, 10], "a_steady 52 0.389 0.000"), (13, [0, 20], "a_variable 12 0.600 0.000"))
+
+    promote_in_leeds([4, 16], from, in_york)
+    expect demand_in_june() == [expected]
+  })
+}
+
+test "a promotion in another region, or in a store without the product, has no effect" {
+  with_server(() => {
+    promote_in_leeds([10], 13, [2, 18])
+    load_tea(["bath"], "south")
+    sell_tea("bath", [10])
+    must_load("/stores", ["store,region", "hull,north"])
+    sell_tea("hull", [0])
+    must_load("/promotions", [
+      "sku,store,starts,ends", "tea,bath,2025-01-01,2026-12-31", "tea,hull,2025-01-01,2026-12-31",
+    ])
+
+    expect demand_in_june() == ["a_steady 12 0.000 0.000"]
   })
 }
 
