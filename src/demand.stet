@@ -250,6 +250,39 @@ spec fn differ_only_when_disturbed(one: History, other: History, window: Window)
     }
 }
 
+// `alone` is the same stores, as if nothing had been loaded for the weeks when any had a promotion.
+// If that's enough for a grade, the product gets none that's worse, and it goes without one only if
+// that grade is the worst.
+pub proof fn promoted_weeks_never_worsen_a_grade(
+  stores: [History],
+  alone: [History],
+  window: Window,
+) {
+  require alone.size == stores.size
+  require every i in 0..stores.size { has_only_unpromoted_weeks(alone[i], stores, i, window) }
+  claim if measure(alone, window) returns fair {
+    if measure(stores, window) returns found {
+      match fair.grade {
+        some(:steady) => found.grade is some(:steady)
+        some(:variable) => found.grade is some(:steady | :variable)
+        else => true
+      }
+    }
+  }
+}
+
+spec fn has_only_unpromoted_weeks(one: History, stores: [History], i: Int, window: Window) -> Bool {
+  0 <= i < stores.size
+    and one.carried == stores[i].carried
+    and one.promoted.size == 0
+    and one.sales.size == 52
+    and stores[i].sales.size == 52
+    and every week in 0..52 {
+      one.sales[week]
+        == if is_promoted_anywhere(stores, window, week) { none } else { stores[i].sales[week] }
+    }
+}
+
 // If each store sells its own number of units in every ordinary week, and any sells something, the
 // product is steady. That's so however many weeks were promoted or not carried, in whichever
 // stores.

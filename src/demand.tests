@@ -90,3 +90,30 @@ test "a store that sells none has no effect on the figures of those that do" (
   idle = History { ..selling([0]), carried: [in_weeks(idle_from, 51)] }
   expect measure(stores + [idle], window) == measure(stores, window)
 }
+
+type FewUnits = Int where -1 <= it <= 20
+
+// It sells `before` by turns until week `changes`, and `after` from then on.
+data Branch {
+  before: [FewUnits; 2],
+  changes: WeekNumber,
+  after: [FewUnits; 2],
+  opens: WeekNumber,
+  promotion: (WeekNumber, WeekNumber)?,
+}
+
+fn Branch.history(self) -> History {
+  var store = History { ..selling(@before.map(units => units)), carried: [in_weeks(@opens, 51)] }
+  for week in @changes..52 { store.sales[week] = @after[week % 2] }
+  if @promotion is some((first, length)) { store.promoted.push(in_weeks(first, first + length)) }
+  store
+}
+
+test "a promotion in some stores never gives a worse grade than the same one in all of them" (
+  branches: [Branch; 3],
+) {
+  stores = branches.map(branch => branch.history())
+  promoted = stores.flat_map(store => store.promoted)
+  everywhere = grade(stores.map(store => History { ..store, promoted })) else return
+  expect Int(grade(stores) else :occasional) <= Int(everywhere)
+}
