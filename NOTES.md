@@ -3,11 +3,6 @@
 ## Open questions
 SPEC.md is a short brief, so these were decided without the owner.
 
-8. **Should a promotion in some stores leave out the week for the whole region?** We leave out only
-   those stores. The rest are a smaller, noisier sample, so a promotion can still worsen a grade. Of
-   100 simulated slow sellers, all steady in 20 stores, 20 became variable with the same sales when a
-   quarter of the stores' weeks were promoted. Leaving out whole weeks would stop that, but a product
-   that's always promoted somewhere would never be graded.
 9. **Should a lead be able to withdraw the latest review?** Any account can run one, and it's final.
    If a region's sales aren't loaded yet, its products all qualify as C. A region that was misspelled
    in one review keeps its products' classes in every later one, even once its stores are corrected.
@@ -17,7 +12,8 @@ SPEC.md is a short brief, so these were decided without the owner.
 2. A new product has no class, and its margin doesn't push an established product down.
 3. An item's class doesn't change until it has qualified for the new one in two reviews in a row.
 4. A week when an item was promoted or wasn't carried never counts against its steadiness. That's
-   judged store by store (question 8).
+   judged store by store. And when the weeks in which no store of the region promoted it are enough
+   to grade it, its measured grade is never worse than those weeks alone give.
 5. A product never qualifies for a lower band than one that earned less in its category and region.
 6. No override takes effect unless a lead approved it.
 7. A file is loaded whole or not at all, and loading it again doesn't count its sales twice.
@@ -41,6 +37,8 @@ Measuring
 - If a store has no sales rows at all for a week, that week doesn't count there. If it has any, a
   product with no row sold nothing. So finish loading a week before you run its review.
 - A week in which only some stores count weighs less in the grade, by their usual sales.
+- A store's promotion affects only its own region, and only if the store sold the product in the 52
+  weeks or has a listing for it that has begun, even one that has since ended.
 - Equal margins share a rank and a band. A product that earned nothing or lost money qualifies as a
   C, and a loss isn't taken off its category's total.
 - A young product's margin isn't scaled up to a year.

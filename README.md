@@ -52,7 +52,12 @@ A month's review covers the 52 weeks, Monday to Sunday, that end on its last Sun
   sell, so a large store's promotion leaves no dip. Demand is occasional if nothing sells for over a
   quarter of the time, variable if its coefficient of variation is over 0.5, and otherwise steady.
   It takes eight weeks that count to measure it, in stores that sold some in such a week. If none
-  did, it takes eight in which no store promoted it. A row's `ordinary_weeks` says how many it had.
+  did, it takes eight in which no store promoted it.
+- **A promotion in only some stores.** Demand is measured a second time, as if each store's promotion
+  had run in every store of its region. If both measures give a grade and the second is steadier,
+  it's used. A row's `ordinary_weeks`, `variation` and `idle_share` are from the measure that was used.
+  The second takes eight weeks too. So a product that's promoted somewhere in nearly every week is
+  only graded store by store, where the stores that count may be less steady than the whole region.
 - **Class.** The band and grade are the class that it `qualified` for, such as `b_variable`. The one
   that's `held` changes when it qualifies for the same one twice in a row. The `class` that planners
   use is that, unless a lead has approved an override.
@@ -100,20 +105,21 @@ Proved, for the code that decides one category in one region:
   and the best earner qualifies as an A if it earned anything.
 - A held class changes when, and only when, the product qualifies for the new one twice in a row. So
   it never changes in two reviews running.
-- The measured grade is the one that's described above, with a store's usual sales rounded down to a
+- Each measure's grade is the one that's described above, with a store's usual sales rounded down to a
   millionth of a unit. A week when a store promoted the product, didn't carry it or reported nothing
   is left out for that store. It isn't taken as a week of no sales, and what was sold has no effect.
+- The second measure is used when, and only when, both give a grade and its grade is steadier.
+- If the weeks when no store promoted a product are enough to grade it, its measured grade is never
+  worse than they give alone. If they give steady or variable, it always has a measured grade.
 - If each store sells its own even amount in the weeks that count, and any sells something, demand is
   steady or can't be measured. That's so whichever other weeks were promoted or not carried.
-- Demand is measured when, and only when, it has the eight weeks that are described above.
+- Demand is measured when, and only when, it has those eight weeks store by store.
 - If there are too few weeks to measure, a product holds and qualifies for the grade that it had, or
   steady if it had none. So a held grade only changes to one that was measured twice in a row.
 
-That doesn't mean that a promotion can never worsen a grade. If it's in only some stores, the others
-decide that week, and they may be less steady than the whole region (NOTES.md, question 8).
-
 Those proofs start from the 52 weeks, margins, sales, dates and last classes that the code is given.
-Finding them is only tested, and so is saving and showing the results.
+Finding them, including which stores' promotions apply, is only tested. So is saving and showing the
+results.
 
 It's also proved that every route but `GET /healthz` needs a token, including any that's added later.
 Whether a token is valid, and which roles may call a route, are only tested.
@@ -129,8 +135,8 @@ Checked by the database at run time, whichever route writes:
 
 Only tested:
 - Reading the loaded data, and the figures that are shown beside a class, such as `rank` and
-  `variation`. test/matches_model.py compares the classes and margins of eight reviews by the built
-  program with a separate, slow model.
+  `variation`. test/matches_model.py compares the classes, margins and `ordinary_weeks` of eight
+  reviews by the built program with a separate, slow model.
 - That a file is loaded whole or not at all. Sales files are tried with crashes and lost replies.
 - Which class the reports show under an override, against a model in src/overrides.tests.
 - That a token which is revoked while a request waits or works can't then start saving.

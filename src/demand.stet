@@ -3,10 +3,14 @@
 // Stores differ in size, and each is left out of different weeks. So a week's sales are compared
 // with what the stores that count in that week usually sell. A plain regional total, or an average
 // per store, would jump whenever a large store ran a promotion or dropped the product.
+//
+// While some stores have a promotion, the others are a smaller and noisier sample. So demand is
+// also measured without those weeks, and the steadier grade is used.
 import ./weeks { History, Units, Window, weeks_per_review }
 
-part eight_weeks, even_sales
+part eight_weeks, even_sales, same_weeks
 
+// From the steadiest to the least steady.
 pub type Grade = steady | variable | occasional
 
 const fewest_weeks_to_grade = 8
@@ -24,6 +28,33 @@ pub data Demand {
 pub type Ratio = Decimal(3)
 
 pub fn measure(stores: [History], window: Window) -> Demand {
+  by_store = measure_by_store(stores, window)
+  grade = by_store.grade else return by_store
+  if grade == :steady { return by_store }
+
+  by_region = measure_by_store(without_promoted_weeks(stores, window), window)
+  if by_region.grade is some(other) and Int(other) < Int(grade) { by_region } else { by_store }
+}
+
+// These count in the same weeks as if each store's promotions had run in all of them.
+fn without_promoted_weeks(stores: [History], window: Window) -> List<History> {
+  claim result.size == stores.size
+  claim every i in 0..stores.size { lacks_promoted_weeks(result[i], stores[i], stores, window) }
+
+  is_promoted = List.filled_by(weeks_per_review, week => {
+    stores.any(store => store.is_promoted(window.monday(week)))
+  })
+
+  stores.map(store => {
+    sales = List.filled_by(store.sales.size, week => {
+      if is_promoted[week] { none } else { store.sales[week] }
+    })
+
+    History { ..store, sales }
+  })
+}
+
+fn measure_by_store(stores: [History], window: Window) -> Demand {
   claim result.ordinary_weeks == weeks_by_rule(stores, ordinary_sales(stores, window), window)
   claim (result.grade is none) == (result.ordinary_weeks < 8)
   claim if result.grade is some(grade) {
@@ -223,6 +254,41 @@ proof fn keeps_the_weeks_that_count(totals: [Week?], stores: [List<Units?>]) {
   }
 }
 
+// Demand is measured store by store, and as if each store's promotions had run in every store. The
+// second is used when, and only when, both give a grade and the second's is steadier.
+pub proof fn the_steadier_measure_is_used(
+  stores: [History],
+  everywhere: [History],
+  window: Window,
+) {
+  require everywhere.size == stores.size
+  require every i in 0..stores.size { shares_promotions(everywhere[i], stores[i], stores, window) }
+  claim if measure(stores, window) returns found {
+    if measure_by_store(stores, window) returns first {
+      if measure_by_store(everywhere, window) returns second {
+        found == match (first.grade, second.grade) {
+          (some(:variable), some(:steady)) => second
+          (some(:occasional), some(:steady | :variable)) => second
+          else => first
+        }
+      }
+    }
+  }
+
+  if without_promoted_weeks(stores, window) returns rest {
+    same_weeks_measure_the_same(rest, everywhere, window)
+  }
+}
+
+spec fn shares_promotions(one: History, store: History, all: [History], window: Window) -> Bool {
+  one.carried == store.carried
+    and one.sales == store.sales
+    and store.sales.size == 52
+    and every week in 0..52 {
+      one.has_promotion(window.first_day + 7 * week) == is_promoted_anywhere(all, window, week)
+    }
+}
+
 // Whatever was sold in the weeks when a store promoted the product or didn't carry it, the grade
 // and the measures are the same.
 pub proof fn disturbed_weeks_change_nothing(stores: [History], others: [History], window: Window) {
@@ -232,12 +298,11 @@ pub proof fn disturbed_weeks_change_nothing(stores: [History], others: [History]
     if measure(others, window) returns other { one == other }
   }
 
-  prove every week in 0..52 {
-    is_promoted_anywhere(stores, window, week) == is_promoted_anywhere(others, window, week)
-  }
-
-  if ordinary_sales(stores, window) returns sales {
-    prove if ordinary_sales(others, window) returns same { same == sales }
+  same_weeks_measure_the_same(stores, others, window)
+  if without_promoted_weeks(stores, window) returns rest {
+    if without_promoted_weeks(others, window) returns same {
+      same_weeks_measure_the_same(rest, same, window)
+    }
   }
 }
 
@@ -269,6 +334,17 @@ pub proof fn promoted_weeks_never_worsen_a_grade(
       }
     }
   }
+
+  // With no promotions, its two measures are the same.
+  if without_promoted_weeks(alone, window) returns same {
+    same_weeks_measure_the_same(alone, same, window)
+  }
+
+  if without_promoted_weeks(stores, window) returns rest {
+    same_weeks_grade_the_same(alone, rest, window)
+  }
+
+  more_weeks_keep_a_grade(alone, stores, window)
 }
 
 spec fn has_only_unpromoted_weeks(one: History, stores: [History], i: Int, window: Window) -> Bool {
@@ -309,8 +385,12 @@ pub proof fn even_sales_are_steady(stores: [History], rates: [Units], window: Wi
 // that do sell it.
 pub proof fn a_grade_takes_eight_weeks_of_evidence(stores: [History], window: Window) {
   require every store in stores { store.sales.size == 52 }
-  claim if measure(stores, window) returns found {
+  claim if measure_by_store(stores, window) returns found {
     found.ordinary_weeks == weeks_of_evidence(stores, window)
+  }
+
+  claim if measure(stores, window) returns found {
+    (found.grade is not none) == (weeks_of_evidence(stores, window) >= 8)
       and (found.grade is not none) == (found.ordinary_weeks >= 8)
   }
 

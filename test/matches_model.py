@@ -12,6 +12,7 @@ import service
 
 rng = random.Random(1)
 WEEKS = [date(2024, 1, 1) + timedelta(weeks=n) for n in range(88)]
+GRADES = ["steady", "variable", "occasional"]
 
 
 def some_day():
@@ -41,6 +42,7 @@ for sku in category_of:
         promotions[sku, rng.choice([None, rng.choice(stores)])].append((start, start + length))
 
 reported = {(store, week) for _, store, week in sales}
+steadied = set()  # Where the model used the second measure.
 
 
 def within(day, periods):
@@ -56,31 +58,43 @@ def is_promoted(sku, store, week):
     return any(within(day, offers) for day in days_of(week))
 
 
-def is_ordinary(sku, store, week):
+def is_on_shelf(sku, store, week):
     is_carried = all(within(day, listings.get((sku, store), [])) for day in days_of(week))
-    return (store, week) in reported and is_carried and not is_promoted(sku, store, week)
+    return (store, week) in reported and is_carried
 
 
-def grade(sku, region_stores, window):
+def measure(sku, stockists, window, promotes):
+    """Returns the grade, if there is one, and the number of weeks that it rests on."""
     sold, usual = defaultdict(int), defaultdict(int)
-    for store in region_stores:
-        units = {w: max(sales.get((sku, store, w), 0), 0) for w in window if is_ordinary(sku, store, w)}
+    for store in stockists:
+        units = {w: max(sales.get((sku, store, w), 0), 0)
+                 for w in window if is_on_shelf(sku, store, w) and not promotes(store, w)}
         for week in units:
             sold[week] += units[week]
             usual[week] += Fraction(sum(units.values()), len(units))
     if any(sold.values()):
-        evidence = [w for w in sold if usual[w]]
+        weeks = sum(usual[w] > 0 for w in sold)
     else:
-        stockists = [store for store in region_stores
-                     if any(start <= days_of(window[-1])[6] for start, _ in listings.get((sku, store), []))
-                     or any(sales.get((sku, store, w)) for w in window)]
-        evidence = [w for w in sold if not any(is_promoted(sku, store, w) for store in stockists)]
-    if len(evidence) < 8:
-        return None
+        weeks = sum(not any(promotes(store, w) for store in stockists) for w in sold)
+    if weeks < 8:
+        return None, weeks
     if not any(sold.values()) or sum(usual[w] for w in sold if sold[w] == 0) > sum(usual.values()) / 4:
-        return "occasional"
+        return "occasional", weeks
     variance = sum((sold[w] - usual[w]) ** 2 for w in sold) / sum(u * u for u in usual.values())
-    return "steady" if variance <= Fraction(1, 4) else "variable"
+    return "steady" if variance <= Fraction(1, 4) else "variable", weeks
+
+
+def demand(sku, region_stores, window):
+    stockists = [store for store in region_stores
+                 if any(start <= days_of(window[-1])[6] for start, _ in listings.get((sku, store), []))
+                 or any(sales.get((sku, store, w)) for w in window)]
+    promoted = {w for w in window if any(is_promoted(sku, store, w) for store in stockists)}
+    first = measure(sku, stockists, window, lambda store, w: is_promoted(sku, store, w))
+    second = measure(sku, stockists, window, lambda _, w: w in promoted)
+    if first[0] and second[0] and GRADES.index(second[0]) < GRADES.index(first[0]):
+        steadied.add((sku, window[0]))
+        return second
+    return first
 
 
 def cents(sku, region_stores, window):
@@ -97,7 +111,7 @@ def band(margin, rivals):
 
 
 def model_review(month, last):
-    """Returns (held, qualified, cents) for each established SKU and region, and the new ones."""
+    """Returns (held, qualified, cents, weeks) for each established SKU and region, and the new ones."""
     month_end = date(2025, month, calendar.monthrange(2025, month)[1])
     window = [w for w in WEEKS if w + timedelta(days=6) <= month_end][-52:]
     end = window[-1] + timedelta(days=6)
@@ -112,13 +126,14 @@ def model_review(month, last):
             elif starts or any(sales.get((sku, store, w)) for store in here for w in window):
                 new.add((sku, region))
         for sku, margin in earned.items():
-            held, before, _ = last.get((sku, region), (None, None, None))
+            held, before, *_ = last.get((sku, region), (None, None))
             rivals = [m for other, m in earned.items() if category_of[other] == category_of[sku]]
-            steadiness = grade(sku, here, window) or (held[2:] if held else "steady")
+            grade, weeks = demand(sku, here, window)
+            steadiness = grade or (held[2:] if held else "steady")
             qualified = f"{band(margin, rivals)}_{steadiness}"
             if held is None or qualified == before:
                 held = qualified
-            standings[sku, region] = (held, qualified, margin)
+            standings[sku, region] = (held, qualified, margin, weeks)
     return standings, new
 
 
@@ -144,18 +159,20 @@ with service.running():
         standings, new = model_review(month, last)
         moves = {key: (last[key][0] if key in last else None, now[0])
                  for key, now in standings.items() if key not in last or last[key][0] != now[0]}
-        found = fetch(month, "classes", lambda i: (i["class"], i["qualified"], round(i["margin"] * 100)))
+        found = fetch(month, "classes", lambda i: (
+            i["class"], i["qualified"], round(i["margin"] * 100), i["ordinary_weeks"]))
         assert found == standings, (month, set(found.items()) ^ set(standings.items()))
         assert set(fetch(month, "new-products", lambda _: None)) == new, month
         assert fetch(month, "movements", lambda i: (i["from_class"], i["to_class"])) == moves, month
         for cell in service.call("GET", "/reviews/latest/grid")[1]["cells"]:
-            members = [margin for held, _, margin in standings.values() if held == cell["class"]]
+            members = [margin for held, _, margin, _ in standings.values() if held == cell["class"]]
             assert (cell["products"], round(cell["margin"] * 100)) == (len(members), sum(members))
 
-        classes_seen |= {held for held, _, _ in standings.values()}
+        classes_seen |= {held for held, *_ in standings.values()}
         requalified += sum(before is not None for before, _ in moves.values())
-        held_back += sum(held != qualified for held, qualified, _ in standings.values())
+        held_back += sum(held != qualified for held, qualified, *_ in standings.values())
         last = standings
 
     # The data has to be varied enough for the comparison to mean something.
     assert len(classes_seen) == 9 and requalified > 20 and held_back > 20, (classes_seen, requalified)
+    assert len(steadied) > 5, steadied
