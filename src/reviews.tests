@@ -2,7 +2,8 @@ import keys
 import server/scenarios { move_clock }
 import server/test_db
 import ./helpers {
-  admin, ask_for_review, carry, load_north, must_load, run_review, sell, test_keys, with_server,
+  admin, ask_for_review, carry, listed, load_north, load_tea, must_load, run_review, sell, sell_tea,
+  test_keys, with_server,
 }
 
 with scenarios
@@ -42,6 +43,36 @@ test "a review has to be later than the last, and to have its last week's sales"
     expect ask_for_review(each("2026-12", "2027-01")).text_at("code") == "already_reviewed"
     expect ask_for_review(each("2027-03", "9999-12")).text_at("code") == "too_early"
     expect admin().get("/reviews").int_at("items.size") == 1
+  })
+}
+
+test "a review waits for each region's last week, and one store's row of 0 is enough" {
+  with_server(() => {
+    load_tea(["leeds"], "north")
+    load_tea(["bath", "wells"], "south")
+    sell_tea("leeds", [10])
+    expect_no_sales_in("south")
+    sell_tea("bath", [10], last: 51)
+    expect_no_sales_in("south")
+    sell_tea("bath", [0], first: 52)
+    run_review("2026-06")
+    expect saved("2026-06") == ["north tea a_steady", "south tea a_steady"]
+  })
+}
+
+fn expect_no_sales_in(regions: Str) {
+  reply = ask_for_review("2026-06")
+  expect reply.status() == 409 and reply.text_at("code") == "no_sales"
+  expect reply.text_at("error") == "{regions}: no sales have been loaded for that month's last week"
+  expect listed("/reviews", ["month"]).is_empty()
+}
+
+test "a region that doesn't carry anything yet needs no sales" {
+  with_server(() => {
+    load_tea(["leeds"], "north")
+    load_tea(["bath"], "south", starts: "2026-06-29")
+    sell_tea("leeds", [10])
+    run_review("2026-06")
   })
 }
 
