@@ -1,9 +1,9 @@
 import keys
-import server/scenarios { move_clock }
+import server/scenarios { Reply, move_clock }
 import server/test_db
 import ./helpers {
-  admin, ask_for_review, carry, listed, load_north, load_tea, must_load, run_review, sell, sell_tea,
-  test_keys, with_server,
+  admin, ask_for_review, carry, held_up, listed, load_north, load_tea, must_load, run_review, sell,
+  sell_tea, test_keys, with_server,
 }
 
 with scenarios
@@ -73,6 +73,96 @@ test "a region that doesn't carry anything yet needs no sales" {
     load_tea(["bath"], "south", starts: "2026-06-29")
     sell_tea("leeds", [10])
     run_review("2026-06")
+  })
+}
+
+type Area = east | south | west
+
+// The review for 2026-06 ends on Sunday the 28th.
+table Shelf    | starts: Str  | ends: Str    | is_carried: Bool {
+  always       | "2025-01-01" | ""           | true
+  until_then   | "2025-01-01" | "2026-06-28" | true
+  from_then    | "2026-06-28" | ""           | true
+  ended_before | "2025-01-01" | "2026-06-27" | false
+  starts_after | "2026-06-29" | ""           | false
+}
+
+type LateWeek = Int where 51 <= it <= 53
+type FewUnits = Int where -1 <= it <= 1
+data Shop { area: Area, shelf: Shelf?, sale: (LateWeek, FewUnits)? }
+type Shops = List<Shop> where it.size <= 5
+
+test "a review is refused when, and only when, a region that carries something has no last week" (
+  shops: Shops,
+) {
+  set_time_limit(120s)
+  with_server(() => {
+    load_tea(["leeds"], "north")
+    sell_tea("leeds", [10], first: 52)
+    for at, shop in shops {
+      must_load("/stores", ["store,region", "s{at},{shop.area.name}"])
+      if shop.shelf is some(shelf) { carry("tea", "s{at}", shelf.starts, shelf.ends) }
+      if shop.sale is some((week, units)) { sell_tea("s{at}", [units], week, week) }
+    }
+
+    missing = Area.all.filter(area => {
+      here = shops.filter(shop => shop.area == area)
+      here.any(shop => shop.shelf?.is_carried == true)
+        and not here.any(shop => shop.sale is some((52, _)))
+    })
+
+    if missing.is_empty() { return run_review("2026-06") }
+    expect_no_sales_in(missing.map(area => area.name).join(", "))
+  })
+}
+
+test "a review's refusal names every region that has no sales, however many there are" {
+  with_server(() => {
+    load_tea(["leeds"], "north")
+    sell_tea("leeds", [10], first: 52)
+    regions = List.filled_by(200, n => "{n.zero_pad(3)}".pad_end(100, 'x'))
+    must_load("/stores", ["store,region"] + regions.map(name => "{name},{name}"))
+    must_load(
+      "/listings",
+      ["sku,store,starts,ends"] + regions.map(name => "tea,{name},2025-01-01,"),
+    )
+    expect_no_sales_in(regions.join(", "))
+  })
+}
+
+test "a review's other refusals come before a region's missing sales" {
+  with_server(() => {
+    load_north()
+    run_review("2027-01")
+    carry("tea", "s1")
+    expect ask_for_review("2027-01").text_at("code") == "already_reviewed"
+    expect ask_for_review("2027-03").text_at("code") == "too_early"
+    must_load("/margins", ["sku,starts,unit_margin", "tea,2020-01-01,1000000000"])
+    expect ask_for_review("2027-02").text_at("code") == "margin_too_large"
+  })
+}
+
+// `change` is committed after the review has begun to read, and before it's saved.
+fn review_during(month: Str, change: sql.Statement) -> Reply {
+  with db.Pool = db.new_pool(), db.Db = test_db.of_scene() {
+    held_up("lock table promotion", () => ask_for_review(month), tx => { _ = tx.execute(change) })
+  }
+}
+
+test "a region's sales have to be there both when a review is worked out and when it's saved" {
+  with_server(() => {
+    load_north()
+    listing: sql.Statement =
+      "insert into listing (product_id, store_id, starts) values (1, 3, '2025-01-01')"
+    expect review_during("2027-02", listing).text_at("code") == "no_sales"
+    expect review_during(
+      "2027-02",
+      """
+        with reported as (insert into store_week values ('2027-02-22', 3))
+        insert into sale values ('2027-02-22', 5, 1, 3)
+        """,
+    ).text_at("code") == "no_sales"
+    run_review("2027-02")
   })
 }
 
