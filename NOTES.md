@@ -3,9 +3,8 @@
 ## Open questions
 SPEC.md is a short brief, so these were decided without the owner.
 
-9. **Should a lead be able to withdraw the latest review?** Any account can run one, and it's final.
-   If a region's sales aren't loaded yet, its products all qualify as C. A region that was misspelled
-   in one review keeps its products' classes in every later one, even once its stores are corrected.
+9. **What happens to a region that's gone?** A region that was misspelled in one review keeps its
+   products' classes in every later one, even once its stores are corrected.
 
 ## Rules that must always hold
 1. Every established product has exactly one class in each of its regions.
@@ -20,6 +19,7 @@ SPEC.md is a short brief, so these were decided without the owner.
 8. A saved review never changes.
 9. Every route but the health check needs a token, and refuses the roles that README.md doesn't list.
 10. Once a token is revoked, no request that used it can begin to save.
+11. No review is saved while a region that carries products has no sales rows for its last week.
 
 ## Other rules that a user would notice
 Loading
@@ -58,10 +58,14 @@ Classes
   does. Its row shows that no store carries it.
 
 Reviews
+- Any account may run one, and a saved one can't be withdrawn.
 - Data that's corrected after a review only affects later ones.
 - It has to be for a later month than the last, whose final week is over (in UTC) and has some sales
   loaded. Months may be skipped, and the reviews on either side are then consecutive.
 - It's refused if one product's margin in a region is over a trillion.
+- It gets 409 `no_sales` if a region carries a product on its last Sunday, and no store there has a
+  sales row for that week, even of 0 units. The message names those regions. Other refusals come
+  first. Nothing is saved, so the month can be run once the sales are loaded.
 - A server runs one at a time. Each stops after an hour, which includes its wait.
 - A product's first class applies at once, and is a movement with the cause `established`.
 - A product is pending while the class that it last qualified for isn't the one that it holds.

@@ -41,7 +41,8 @@ Then add a lead, who approves an override:
     api /reviews/latest/movements
 
 ## How a class is decided
-A month's review covers the 52 weeks, Monday to Sunday, that end on its last Sunday.
+A month's review covers the 52 weeks, Monday to Sunday, that end on its last Sunday. It's refused
+until each region that carries a product on that day has some sales loaded for that week.
 
 - **New or established.** A product is new in a region until 13 weeks after a store there first
   carried it. New products are listed apart, and aren't ranked.
@@ -138,6 +139,7 @@ Only tested:
   `variation`. test/matches_model.py compares the classes, margins and `ordinary_weeks` of eight
   reviews by the built program with a separate, slow model.
 - That a file is loaded whole or not at all. Sales files are tried with crashes and lost replies.
+- That a review is refused while a region's sales for its last week are missing.
 - Which class the reports show under an override, against a model in src/overrides.tests.
 - That a token which is revoked while a request waits or works can't then start saving.
 - That other callers are answered during a flood of loads or reviews, with the default 16 connections.

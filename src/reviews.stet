@@ -85,7 +85,7 @@ fn Draft.fill(edit self, edit tx: Tx) {
   last_monday = @window.last_monday()
   if tx.one<Int>("select store_id from {access.store_weeks()} where week = {last_monday} limit 1")
       is none {
-    fail error.conflict("no sales have been loaded for that month's last week", code: "no_sales")
+    fail no_sales()
   }
 
   last = standings_of(edit tx, @previous)
@@ -93,6 +93,28 @@ fn Draft.fill(edit self, edit tx: Tx) {
     if not tasks.yield_now() { fail error.unavailable("the review was stopped") }
     @outcomes.push((group, classes.classify(items, @window)))
   }
+
+  // This comes last because every other refusal, even of a margin, takes precedence.
+  check_each_region_has_sales(edit tx, @window)
+}
+
+// Without its sales, a region's best sellers would qualify as Cs.
+fn check_each_region_has_sales(edit tx: Tx, window: Window) {
+  missing = tx.all<Text>("""
+    select distinct region
+    from {access.stores()} join {access.listings()} on store_id = store.id
+    where starts <= {window.last_date()} and (ends is null or ends >= {window.last_date()})
+      and region not in (
+        select region from {access.stores()} join {access.store_weeks()} on store_id = store.id
+        where week = {window.last_monday()})
+    order by region
+    """)
+
+  if not missing.is_empty() { fail error.with_field(no_sales(), missing.join(", ")) }
+}
+
+fn no_sales() -> error.Error {
+  error.conflict("no sales have been loaded for that month's last week", code: "no_sales")
 }
 
 data Held is Row { sku: Text, region: Text, held: Class, qualified: Class }
@@ -117,6 +139,9 @@ fn save(caller: User, edit tx: Tx, draft: Draft) -> Created<Review> {
   if latest(edit tx)?.month != draft.previous {
     fail error.conflict("another review was saved while this one ran", code: "already_reviewed")
   }
+
+  // Stores and listings may have been loaded while it ran.
+  check_each_region_has_sales(edit tx, draft.window)
 
   review = Review {
     month: draft.month,
