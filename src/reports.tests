@@ -1,5 +1,5 @@
 import keys
-import server/scenarios
+import server/scenarios { TestClient }
 import ./helpers {
   admin, ask_for_override, carry, listed, load_catalog, load_north, load_tea, monday_of, must_load,
   new_user, run_review, sell, sell_tea, tea_monday, test_keys, with_server,
@@ -258,5 +258,54 @@ test "an override's start and its end are each a movement, once" {
     expect moves_in("2026-12") == ["oats c_occasional a_steady override"]
     expect moves_in("2027-01").is_empty()
     expect moves_in("2027-02") == ["oats a_steady c_occasional override_ended"]
+  })
+}
+
+// York's region is misspelled for June's review, where tea gets an override, and is right in July.
+fn after_a_region_closes(scene: fn(TestClient)) {
+  with_server(() => {
+    lee = new_user("lee", "lead")
+    for (store, region) in [("leeds", "north"), ("york", "nroth")] {
+      load_tea([store], region)
+      sell_tea(store, [10], last: 66)
+    }
+
+    run_review("2026-06")
+    _ = ask_for_override(admin(), "tea", "b_steady", "nroth")
+    expect lee.post("/overrides/1/approve", "").status() == 200
+    must_load("/stores", ["store,region", "york,north"])
+    run_review("2026-07")
+    scene(lee)
+  })
+}
+
+fn regions_in(month: Str) -> List<Text> {
+  listed("/reviews/{month}/classes", ["region", "class", "stores", "margin"])
+}
+
+test "a region with no stores is left out, and its products are movements" {
+  after_a_region_closes(_ => {
+    expect regions_in("2026-07") == ["north a_steady 2 1040.00"]
+    grid = admin().get("/reviews/2026-07/grid")
+    expect List.filled_by(9, at => grid.int_at("cells.{at}.products")).sum() == 1
+    expect admin().get("/reviews/2026-07/movements").json_at("items")
+      == `[{"region":"nroth","category":"food","rank":null,"sku":"tea","name":"Tea",`
+        + `"from_class":"b_steady","to_class":null,"cause":"region_closed","margin":null}]`
+    expect regions_in("2026-06") == ["north a_steady 1 520.00", "nroth b_steady 1 520.00"]
+    refusal = ask_for_override(admin(), "tea", "c_steady", "nroth")
+    expect refusal.status() == 409 and refusal.text_at("code") == "not_established"
+  })
+}
+
+test "a region closes once, and starts afresh if it has a store again" {
+  after_a_region_closes(lee => {
+    run_review("2026-08")
+    expect moves_in("2026-08").is_empty()
+    expect lee.post("/overrides/1/end", "").status() == 200
+    must_load("/stores", ["store,region", "york,nroth"])
+    run_review("2026-09")
+    expect regions_in("2026-09") == ["north a_steady 1 520.00", "nroth a_steady 1 520.00"]
+    expect listed("/reviews/2026-09/movements", ["region", "from_class", "to_class", "cause"])
+      == ["nroth null a_steady established"]
   })
 }
