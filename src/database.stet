@@ -292,5 +292,32 @@ pub Migrations is db.Schema {
               and new.from_month = old.from_month and new.decided_by = old.decided_by))
         """,
     ),
+    // Like review_follows_the_last, this runs once, as a new review is committed.
+    db.step(
+      "review_regions_have_stores",
+      """
+        create function review_regions_have_stores() returns trigger language plpgsql as $$
+        begin
+          if exists (
+            select region from standing where month = new.month
+            union select region from new_product where month = new.month
+            except select region from store)
+          then
+            raise check_violation using constraint = 'region_has_a_store';
+          end if;
+          return null;
+        end $$;
+        create constraint trigger regions_have_stores after insert on review
+          deferrable initially deferred for each row execute function review_regions_have_stores()
+        """,
+    ),
+    db.step(
+      "override_needs_a_class",
+      """
+        alter table override add constraint override_needs_a_class
+          foreign key (sku, region, from_month) references standing (sku, region, month) not valid
+        """,
+    ),
+    db.step("validate_override", "alter table override validate constraint override_needs_a_class"),
   ]
 }

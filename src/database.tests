@@ -22,7 +22,7 @@ fn after_november(scene: fn()) {
 }
 
 fn broken_rule(refusal: error.Error) -> Text {
-  if refusal.cause is :constraint(name) | :duplicate(name) { return name }
+  if refusal.cause is :constraint(name) | :duplicate(name) | :foreign_key(name) { return name }
   "{refusal}".trim_prefix("it broke the rule ")
 }
 
@@ -87,6 +87,23 @@ test "a product can't be both classed and new in one region" {
     expect save_december([tea], new: ["tea"]) == "classed_or_new"
     expect save_december([tea, mop]) == "classed_or_new"
     expect save_december([tea, Line { ..mop, region: "south" }]) == "saved"
+  })
+}
+
+test "a review can't have a product in a region that has no stores" {
+  after_november(() => {
+    (tea, mop) = (unchanged("tea", "a_steady"), first_class("mop", "a_steady"))
+    expect save_december([tea, Line { ..mop, region: "west" }]) == "region_has_a_store"
+    expect send("""
+      with added as (insert into new_product values ('2026-12', 'mop', 'west', 'home', 1, 0)),
+        kept as (
+          insert into standing (month, sku, region, category, stores, margin, rank, ordinary_weeks,
+            held, qualified, last_held, last_qualified)
+          select '2026-12', sku, region, category, 1, 0, 1, 52, held, qualified, held, qualified
+          from standing)
+      insert into review values ('2026-12', '2026-11', now(), now(), 1, now())
+      """)
+      == "region_has_a_store"
   })
 }
 
@@ -194,5 +211,15 @@ test "an override can't be altered, moved or revived" {
     expect send("update override set status = 'approved', until_month = null where id = 1")
       == "override_stays_as_decided"
     expect approve_rival("2026-12") == "override_stays_as_decided"
+  })
+}
+
+test "an override can't begin in a review where its product has no class" {
+  with_an_override(() => {
+    expect send("""
+      insert into override (sku, region, class, reason, requested_by, status, decided_by, from_month)
+      values ('oats', 'south', 'a_steady', 'a contract', 1, 'approved', 2, '2026-12')
+      """)
+      == "override_needs_a_class"
   })
 }

@@ -22,6 +22,7 @@ def some_day():
 # The stores that sell nothing are there so that a review reads the products in several batches.
 region_of = {f"s{n}": ["north", "south", "west"][n % 3] for n in range(1000)}
 stores = list(region_of)[:9]
+western = [store for store in region_of if region_of[store] == "west"]
 category_of = {f"p{n}": ["food", "home"][n % 2] for n in range(70)}
 margins, listings, promotions, sales = {}, defaultdict(list), defaultdict(list), {}
 unreported = {(rng.choice(stores), rng.choice(WEEKS)) for _ in range(30)}
@@ -121,7 +122,7 @@ def model_review(month, last):
         earned = {}
         for sku in category_of:
             starts = [s for store in here for s, _ in listings.get((sku, store), []) if s <= end]
-            if starts and (end - min(starts)).days + 1 >= 91:
+            if (sku, region) in last or starts and (end - min(starts)).days + 1 >= 91:
                 earned[sku] = cents(sku, here, window)
             elif starts or any(sales.get((sku, store, w)) for store in here for w in window):
                 new.add((sku, region))
@@ -155,10 +156,16 @@ with service.running():
 
     last, classes_seen, requalified, held_back = {}, set(), 0, 0
     for month in range(1, 9):
+        # The west is merged into the south for two reviews.
+        if month in (4, 6):
+            region_of.update((store, "south" if month == 4 else "west") for store in western)
+            service.load("/stores", "store,region", region_of.items())
+
         service.review(f"2025-{month:02}")
         standings, new = model_review(month, last)
         moves = {key: (last[key][0] if key in last else None, now[0])
                  for key, now in standings.items() if key not in last or last[key][0] != now[0]}
+        moves |= {key: (was[0], None) for key, was in last.items() if key[1] not in region_of.values()}
         found = fetch(month, "classes", lambda i: (
             i["class"], i["qualified"], round(i["margin"] * 100), i["ordinary_weeks"]))
         assert found == standings, (month, set(found.items()) ^ set(standings.items()))
@@ -169,7 +176,7 @@ with service.running():
             assert (cell["products"], round(cell["margin"] * 100)) == (len(members), sum(members))
 
         classes_seen |= {held for held, *_ in standings.values()}
-        requalified += sum(before is not None for before, _ in moves.values())
+        requalified += sum(None not in move for move in moves.values())
         held_back += sum(held != qualified for held, qualified, *_ in standings.values())
         last = standings
 

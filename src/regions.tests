@@ -1,0 +1,179 @@
+// Moves stores between regions, among reviews and overrides, and compares the reports with a model.
+import keys
+import server/scenarios { TestClient }
+import ./helpers {
+  admin, ask_for_override, listed, load_tea, must_load, new_user, run_review, sell_tea, test_keys,
+  with_server,
+}
+
+with scenarios
+with Keys, keys.KeyChecks = test_keys()
+
+// In the order in which reports list them.
+type Area = east | north | west
+
+// Leeds and York sell tea steadily. Hull has never had it.
+type Shop = leeds | york | hull
+
+// An approval or an end is of the request that has this many after it, going round.
+type Action = move(Shop, Area) | review | ask(Area, Chosen) | approve(u8) | end(u8)
+type Chosen = a_steady | b_steady
+type Status = pending | approved | ended
+
+data Asked { area: Area, class: Chosen, status: Status = :pending }
+
+// `shown` is the class that planners see.
+data Tea { held: Text, qualified: Text, shown: Text }
+
+data Model {
+  areas: List<Area> = [:north, :east, :north],  // One for each Shop.
+  requests: List<Asked> = [],
+  reviews: List<Map<Area, Tea>> = [],
+}
+
+const months: [Str] = ["2026-06", "2026-07", "2026-08", "2026-09", "2026-10", "2026-11"]
+
+fn Model.latest(self) -> Map<Area, Tea> { @reviews.last() else Map() }
+
+fn Model.review(edit self) {
+  var next = Map<Area, Tea>()
+  for area in Area.all {
+    is_sold = @areas[..2].has(area)
+    qualified: Text = if is_sold { "a_steady" } else { "c_steady" }
+    if @latest().get(area) is some(last) and @areas.has(area) {
+      held = if qualified == last.qualified { qualified } else { last.held }
+      next[area] = Tea { held, qualified, shown: held }
+    } else if is_sold {
+      next[area] = Tea { held: qualified, qualified, shown: qualified }
+    }
+  }
+
+  @reviews.push(next)
+}
+
+fn Model.apply_overrides(edit self) {
+  for area, edit tea in @reviews[@reviews.size - 1] {
+    chosen = @requests.first_where(each => each.area == area and each.status == :approved)
+    tea.shown = if chosen is some(override) { override.class.name } else { tea.held }
+  }
+}
+
+// These two return the code of the refusal, or else the new status.
+fn Model.approve(edit self, at: Int) -> Text {
+  area = @requests[at].area
+  if @requests[at].status != :pending { return "wrong_status" }
+  if not @latest().has(area) { return "not_established" }
+  for edit other in @requests {
+    if other.area == area and other.status == :approved { other.status = :ended }
+  }
+
+  @requests[at].status = :approved
+  "approved"
+}
+
+fn Model.end(edit self, at: Int) -> Text {
+  if @requests[at].status != :approved { return "wrong_status" }
+  @requests[at].status = :ended
+  "ended"
+}
+
+fn outcome(reply: scenarios.Reply) -> Text {
+  reply.text_at(if reply.status() == 409 { "code" } else { "status" })
+}
+
+fn Model.act(edit self, lead: TestClient, action: Action) {
+  match action {
+    :move(shop, area) => {
+      must_load("/stores", ["store,region", "{shop.name},{area.name}"])
+      @areas[Int(shop)] = area
+    }
+    :review => {
+      run_review(months.get(@reviews.size) else return)
+      @review()
+    }
+    :ask(area, class) => {
+      has_class = @latest().has(area)
+      expect outcome(ask_for_override(admin(), "tea", class.name, area.name))
+        == if has_class { "pending" } else { "not_established" }
+      if has_class { @requests.push(Asked { area, class }) }
+    }
+    :approve(back) | :end(back) => if not @requests.is_empty() {
+      id = @requests.size - Int(back) % @requests.size
+      if action is :approve(_) {
+        expect outcome(lead.post("/overrides/{id}/approve", "")) == @approve(id - 1)
+      } else {
+        expect outcome(lead.post("/overrides/{id}/end", "")) == @end(id - 1)
+      }
+    }
+  }
+
+  @apply_overrides()
+}
+
+fn Model.expect_reports(self) {
+  var before = Map<Area, Tea>()
+  for at, now in @reviews {
+    expect listed("/reviews/{months[at]}/classes", ["region", "class", "qualified"])
+      == now.map((area, tea) => "{area.name} {tea.shown} {tea.qualified}")
+
+    var moves = List<Text>()
+    for area in Area.all {
+      (from, to) = (before.get(area)?.shown else "null", now.get(area)?.shown else "null")
+      if from != to { moves.push("{area.name} {from} {to}") }
+    }
+
+    expect listed("/reviews/{months[at]}/movements", ["region", "from_class", "to_class"]) == moves
+    before = now
+  }
+}
+
+fn compare_with_model(actions: [Action]) {
+  with_server(() => {
+    lead = new_user("lee", "lead")
+    must_load("/stores", ["store,region", "hull,north"])
+    for (shop, area) in [("leeds", "north"), ("york", "east")] {
+      load_tea([shop], area)
+      sell_tea(shop, [10], last: 74)
+    }
+
+    var model = Model {}
+    for action in [Action.review] + actions + [Action.review] { model.act(lead, action) }
+    model.expect_reports()
+  })
+}
+
+type Actions = List<Action> where it.size <= 24
+
+test "a product has one class in each of its regions that has a store, and none elsewhere" (
+  actions: Actions,
+) {
+  set_time_limit(120s)
+  compare_with_model(actions)
+}
+
+test "an override outlasts its region's closing, but no other can be approved meanwhile" {
+  compare_with_model([
+    :ask(:east, each(Chosen.all)),
+    :approve(0),
+    :ask(:east, :b_steady),
+    :move(:york, :west),
+    :review,
+    :approve(0),
+    :move(:york, :east),
+    :review,
+    :approve(0),
+  ])
+}
+
+test "a region keeps its classes while it has any store, and forgets them once it has none" {
+  compare_with_model([
+    :move(:leeds, :east),
+    :review,
+    :review,
+    :move(:hull, :east),
+    :review,
+    :move(:hull, :north),
+    :review,
+    :move(:leeds, :north),
+  ])
+}
