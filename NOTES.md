@@ -1,13 +1,11 @@
 # Notes
 
 ## Open questions
-SPEC.md is a short brief, so these were decided without the owner.
-
-9. **What happens to a region that's gone?** A region that was misspelled in one review keeps its
-   products' classes in every later one, even once its stores are corrected.
+None.
 
 ## Rules that must always hold
-1. Every established product has exactly one class in each of its regions.
+1. Each established product has exactly one class in each of its regions that has a store, and none
+   in a region that has no stores. While a region has a store, no product loses its class there.
 2. A new product has no class, and its margin doesn't push an established product down.
 3. An item's class doesn't change until it has qualified for the new one in two reviews in a row.
 4. A week when an item was promoted or wasn't carried never counts against its steadiness. That's
@@ -68,13 +66,20 @@ Reviews
   first. Nothing is saved, so the month can be run once the sales are loaded.
 - A server runs one at a time. Each stops after an hour, which includes its wait.
 - A product's first class applies at once, and is a movement with the cause `established`.
+- A region only closes if it has no stores when a review runs. One that loses them all and has one
+  again before the next review keeps its classes.
+- A review gets 409 `regions_changed` if, while it runs, one of its regions loses its last store, or
+  one that it would close gains a store. Nothing is saved, so it can be run again.
 - A product is pending while the class that it last qualified for isn't the one that it holds.
 - A grid counts a product once per region, and shows today's targets, even for an old review.
 
 Overrides and accounts
-- Only an established product can be overridden, and a lead can't approve their own request.
+- Asking for or approving an override gets 409 `not_established` unless the product has a class in
+  that region in the latest review. A request that can't be approved stays pending.
+- A lead can't approve their own request.
 - An override applies once a lead approves it, and is the only exception to the two-review rule.
-- An override lasts until a lead ends it, or approves another for that product and region.
+- An override lasts until a lead ends it, or approves another for that product and region. If its
+  region closes it can still be ended, and until then it applies whenever the product has a class there.
 - Approving or ending one changes the latest review's reports, and not those of earlier reviews.
 - An admin can do what a planner can, but not what a lead can. An account's role never changes.
 - An admin can add a lead or issue a lead's token, and approve an override with that, even the

@@ -62,6 +62,10 @@ until each region that carries a product on that day has some sales loaded for t
 - **Class.** The band and grade are the class that it `qualified` for, such as `b_variable`. The one
   that's `held` changes when it qualifies for the same one twice in a row. The `class` that planners
   use is that, unless a lead has approved an override.
+- **A region with no stores** is left out of the review. Each product that had a class there in the
+  review before is a movement, with the cause `region_closed`, the category that it had and the class
+  that planners saw. Its `to_class`, `rank` and `margin` are null. If the region has a store again
+  later, its products start afresh.
 
 ## Routes
 All but `GET /healthz` need a bearer token. A list has `items`, up to `limit` (1,000) of them. If it
@@ -127,12 +131,14 @@ Whether a token is valid, and which roles may call a route, are only tested.
 
 Checked by the database at run time, whichever route writes:
 - The reviews form one chain. A saved one can't be changed, added to or removed.
-- When a review is saved, every product that had a class in a region in the review before still has
-  one, and its row has exactly the classes that it held and qualified for then. No other row has any.
+- When a review is saved, it has no product in a region that has no stores. In every other region,
+  each product that had a class in the review before still has one, and its row has exactly the
+  classes that it held and qualified for then. No other row has any.
 - A product has at most one class per region and review, and is never both classed and new there.
 - A first class is the one that was qualified for, and a later one follows the two-review rule.
 - An override in force was approved by a lead other than the one who asked. Its product, class
   and start can't be altered afterward, and no two apply to one product, region and review.
+- An override begins in a review where its product has a class in that region.
 
 Only tested:
 - Reading the loaded data, and the figures that are shown beside a class, such as `rank` and
@@ -141,6 +147,8 @@ Only tested:
 - That a file is loaded whole or not at all. Sales files are tried with crashes and lost replies.
 - That a review is refused while a region's sales for its last week are missing.
 - Which class the reports show under an override, against a model in src/overrides.tests.
+- The classes, movements and overrides of regions that close and reopen, against a model in
+  src/regions.tests.
 - That a token which is revoked while a request waits or works can't then start saving.
 - That other callers are answered during a flood of loads or reviews, with the default 16 connections.
 - That a long history of margins or promotions doesn't stop a load or a review.

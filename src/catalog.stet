@@ -29,6 +29,11 @@ fn list_stores(_: User, paging: Paging) -> Page<Store> {
   db.page<Store>(access.stores(), "code", paging.page())
 }
 
+// A region is open for as long as it has a store.
+pub fn open_regions(edit tx: Tx) -> Set<Text> {
+  Set.of(tx.all<Text>("select distinct region from {access.stores()}"))
+}
+
 fn read_stores(_: User, take _key: CallKey, request: Request, body: Body) -> List<Store> {
   uploads.read<Store>(request, body).map(line => line.row)
 }

@@ -319,5 +319,41 @@ pub Migrations is db.Schema {
         """,
     ),
     db.step("validate_override", "alter table override validate constraint override_needs_a_class"),
+
+    // A region that has no stores loses its classes. Every other still has to keep them all.
+    db.step(
+      "review_follows_the_last_in_open_regions",
+      """
+        create or replace function review_follows_the_last() returns trigger language plpgsql as $$
+        declare
+          regions text[] := array(select distinct region from store);
+        begin
+          if exists (
+            select sku, region, held, qualified from standing
+            where month = new.previous and region = any(regions)
+            except
+            select sku, region, last_held, last_qualified from standing where month = new.month)
+          then
+            raise check_violation using constraint = 'last_classes_carry_over';
+          end if;
+
+          if (select count(last_held) from standing where month = new.month)
+            <> (select count(*) from standing where month = new.previous and region = any(regions))
+          then
+            raise check_violation using constraint = 'no_last_class_is_made_up';
+          end if;
+
+          if exists (
+            select sku, region from standing where month = new.month
+            intersect
+            select sku, region from new_product where month = new.month)
+          then
+            raise check_violation using constraint = 'classed_or_new';
+          end if;
+
+          return null;
+        end $$
+        """,
+    ),
   ]
 }

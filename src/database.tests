@@ -81,6 +81,18 @@ test "a review can't lose a product's class, or misstate what it was" {
   })
 }
 
+test "a review drops a region's classes when, and only when, it has no stores" {
+  after_november(() => {
+    expect send("update store set region = 'south' where code = 'n1'") == "saved"
+    empty: sql.Statement =
+      "insert into review values ('2026-12', '2026-11', now(), now(), 1, now())"
+    expect send(empty) == "last_classes_carry_over"
+    expect send("update store set region = 'south'") == "saved"
+    expect save_december([unchanged("tea", "a_steady")], new: []) == "no_last_class_is_made_up"
+    expect send(empty) == "saved"
+  })
+}
+
 test "a product can't be both classed and new in one region" {
   after_november(() => {
     (tea, mop) = (unchanged("tea", "a_steady"), first_class("mop", "a_steady"))

@@ -179,7 +179,7 @@ fn Batch.trading_of(
 // One product in one region.
 data Region { stores: List<History> = [], cents: i128 = 0, last: Standing? = none }
 
-// A region where the product has a class is always among these, even if it has lost its stores.
+// Each region in `last` is among these, even if none of its stores has the product any more.
 fn by_region(take stores: List<Trading>, last: read Map<Text, Standing>?) -> Map<Text, Region> {
   var regions = Map<Text, Region>()
   if last is some(standings) {

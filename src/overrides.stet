@@ -70,20 +70,22 @@ data NewOverride is Json { sku: Code, region: Code, class: Class, reason: Reason
 data Receipt is Json, Row { id: Int, status: Status }
 
 fn request(caller: User, edit tx: Tx, new: NewOverride) -> Created<Receipt> {
-  // A product that has had a class always has one, so the approval needn't look again.
-  classed = tx.one<Text>(
-    "select month from {access.standings()} where sku = {new.sku} and region = {new.region} limit 1"
-  )
-
-  if classed is none {
-    fail error.conflict("that product has no class in that region", code: "not_established")
-  }
-
+  _ = latest_month_with_class(edit tx, new.sku, new.region)
   Created(row.required(tx.execute_one<Receipt>("""
     insert into {access.pending_overrides()} (sku, region, class, reason, requested_by)
     values ({new.sku}, {new.region}, {new.class}, {new.reason}, {caller.id})
     returning *
     """)))
+}
+
+// Returns the latest review's month, and fails unless the product has a class there in that review.
+fn latest_month_with_class(edit tx: Tx, sku: Str, region: Str) -> YearMonth {
+  month = reviews.latest(edit tx)?.month
+  tx.one<YearMonth>("""
+    select month from {access.standings()}
+    where sku = {sku} and region = {region} and month = {month}
+    """)
+    else fail error.conflict("that product has no class in that region", code: "not_established")
 }
 
 fn approve(lead: Lead, edit tx: Tx, id: Int) -> Receipt {
@@ -92,6 +94,7 @@ fn approve(lead: Lead, edit tx: Tx, id: Int) -> Receipt {
     fail error.forbidden("another lead has to approve your own request", code: "own_request")
   }
 
+  from_month = latest_month_with_class(edit tx, wanted.sku, wanted.region)
   replaced = tx.one<Override>("""
     select * from {access.overrides()}
     where sku = {wanted.sku} and region = {wanted.region} and status = 'approved'
@@ -99,7 +102,6 @@ fn approve(lead: Lead, edit tx: Tx, id: Int) -> Receipt {
 
   if replaced is some(earlier) { _ = end(lead, edit tx, earlier.id) }
 
-  from_month = reviews.latest(edit tx)?.month
   save(edit tx, lead, wanted, Override { ..wanted.decided(lead, :approved), from_month })
 }
 

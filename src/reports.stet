@@ -57,14 +57,14 @@ data Entry is Row {
 
 Entry is Json { writes_null = true }
 
-fn entries(review: Review) -> sql.Rows<Entry> {
+fn entries(month: YearMonth?) -> sql.Rows<Entry> {
   """
     select standing.*, name, coalesce(chosen.class, held) as class, chosen.id as override_id
     from {access.standings()}
       join {access.products()} on product.sku = standing.sku
-      left join {overrides.in_force(review.month)} chosen
+      left join {overrides.in_force(month)} chosen
         on chosen.sku = standing.sku and chosen.region = standing.region
-    where month = {review.month}
+    where month = {month}
     """
 }
 
@@ -79,7 +79,7 @@ fn list_classes(
   filter: ClassFilter,
   paging: Paging,
 ) -> Page<Entry> {
-  var rows = scope.narrow(entries(reviews.find(edit tx, month)))
+  var rows = scope.narrow(entries(reviews.find(edit tx, month).month))
   if filter.class is some(class) { rows = rows.where("class = {class}") }
   if filter.pending is some(pending) { rows = rows.where("(qualified <> held) = {pending}") }
   tx.page<Entry>(rows, "region, category, rank, sku", paging.page())
@@ -130,7 +130,7 @@ fn show_grid(_: User, edit tx: Tx, month: Str, scope: Scope) -> Grid {
   review = reviews.find(edit tx, month)
   totals = tx.all<Total>("""
     select class, count(*) as products, sum(margin) as margin
-    from {scope.narrow(entries(review))} group by class
+    from {scope.narrow(entries(review.month))} group by class
     """)
 
   cells = targets.of_each_class(edit tx).map(each => {
@@ -145,29 +145,31 @@ fn show_grid(_: User, edit tx: Tx, month: Str, scope: Scope) -> Grid {
 
 // ## Movements
 
-type Cause = established | requalified | override | override_ended
+type Cause = established | requalified | override | override_ended | region_closed
 Cause is Json
 Cause is Row
 
+// If its region has closed, a product has no rank, margin or class to move to.
 data Movement is Row {
   region: Text,
   category: Text,
-  rank: Int,
+  rank: Int?,
   sku: Text,
   name: Text,
   from_class: Class?,
-  to_class: Class,
+  to_class: Class?,
   cause: Cause,
-  margin: Money,
+  margin: Money?,
 }
 
 Movement is Json { writes_null = true }
 
 // Compares the classes that this review shows with those that the one before it shows, so each
-// change is in one review's table.
+// change is in one review's table. An override can outlast its region's classes, so an earlier one
+// only counts if the product had a class then.
 fn movements(review: Review) -> sql.Rows<Movement> {
   """
-    select standing.*, name,
+    select standing.region, standing.category, rank, standing.sku, name,
       coalesce(earlier.class, last_held) as from_class,
       coalesce(chosen.class, held) as to_class,
       case
@@ -175,15 +177,21 @@ fn movements(review: Review) -> sql.Rows<Movement> {
         when chosen.id is not null then 'override'
         when earlier.id is not null then 'override_ended'
         else 'requalified'
-      end as cause
+      end as cause,
+      margin
     from {access.standings()}
       join {access.products()} on product.sku = standing.sku
       left join {overrides.in_force(review.month)} chosen
         on chosen.sku = standing.sku and chosen.region = standing.region
       left join {overrides.in_force(review.previous)} earlier
-        on earlier.sku = standing.sku and earlier.region = standing.region
+        on earlier.sku = standing.sku and earlier.region = standing.region and last_held is not null
     where month = {review.month}
       and coalesce(earlier.class, last_held) is distinct from coalesce(chosen.class, held)
+    union all
+    select region, category, null, sku, name, class, null, 'region_closed', null
+    from {entries(review.previous)} gone
+    where not exists (
+      select 1 from {access.standings()} where month = {review.month} and region = gone.region)
     """
 }
 

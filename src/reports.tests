@@ -175,7 +175,7 @@ test "a period may run from the first date that there is, or to the last" {
   })
 }
 
-test "a product keeps a class in a region that has lost its stores" {
+test "a product keeps a class in a region whose remaining stores have never had it" {
   with_server(() => {
     load_north()
     run_review("2026-12")
@@ -307,5 +307,33 @@ test "a region closes once, and starts afresh if it has a store again" {
     expect regions_in("2026-09") == ["north a_steady 1 520.00", "nroth a_steady 1 520.00"]
     expect listed("/reviews/2026-09/movements", ["region", "from_class", "to_class", "cause"])
       == ["nroth null a_steady established"]
+  })
+}
+
+test "a closed region's movements keep their category, and are paged and filtered with the rest" {
+  with_server(() => {
+    load_north()
+    run_review("2026-12")
+    must_load("/products", ["sku,name,category", "jam,Jam,home"])
+    must_load("/stores", ["store,region", "n1,south", "n2,south"])
+    run_review("2027-01")
+    var after = "", found = List<Text>()
+    for page in 0..6 {
+      path = "/reviews/latest/movements?limit=1&after={after}"
+      found += listed(path, ["region", "category", "sku", "from_class", "cause"])
+      if page < 5 { after = admin().get(path).text_at("next") }
+    }
+
+    expect found == [
+      "north food jam b_variable region_closed",
+      "north food oats c_occasional region_closed",
+      "north food tea a_steady region_closed",
+      "south food tea null established",
+      "south food oats null established",
+      "south home jam null established",
+    ]
+
+    expect listed("/reviews/latest/movements?category=home", ["region"]) == ["south"]
+    expect listed("/reviews/latest/movements?region=north&sku=tea", ["cause"]) == ["region_closed"]
   })
 }

@@ -9,6 +9,7 @@ import server/http { CallKey, Created, Request }
 import server/verbs { Verbs }
 import ./access { User }
 import ./bands { Percent }
+import ./catalog
 import ./classes { Class, Classed, Item, Outcome, Standing }
 import ./demand { Ratio }
 import ./evidence { Group, Standings }
@@ -58,6 +59,7 @@ data Draft {
   previous: YearMonth?,
   window: Window,
   outcomes: List<(Group, Outcome)>,
+  closed: Set<Text> = Set(),  // The regions that had classes, and now have no stores.
 }
 
 // This may take minutes, so it reads one snapshot and locks nothing. Loads go on meanwhile, and
@@ -88,7 +90,7 @@ fn Draft.fill(edit self, edit tx: Tx) {
     fail no_sales()
   }
 
-  last = standings_of(edit tx, @previous)
+  last = @carry_over(edit tx)
   for group, items in evidence.gather(edit tx, @window, last) {
     if not tasks.yield_now() { fail error.unavailable("the review was stopped") }
     @outcomes.push((group, classes.classify(items, @window)))
@@ -119,13 +121,20 @@ fn no_sales() -> error.Error {
 
 data Held is Row { sku: Text, region: Text, held: Class, qualified: Class }
 
-fn standings_of(edit tx: Tx, month: YearMonth?) -> Standings {
+// Returns the last review's standings in the regions that are still open, and notes the others.
+fn Draft.carry_over(edit self, edit tx: Tx) -> Standings {
   var standings = Standings()
+  open = catalog.open_regions(edit tx)
   found = tx.all<Held>(
-    "select sku, region, held, qualified from {access.standings()} where month = {month}"
+    "select sku, region, held, qualified from {access.standings()} where month = {@previous}"
   )
 
   for each in found {
+    if not open.has(each.region) {
+      @closed.add(each.region)
+      continue
+    }
+
     edit regions = standings.get_or_insert(each.sku, Map())
     regions[each.region] = Standing { held: each.held, qualified: each.qualified }
   }
@@ -142,6 +151,10 @@ fn save(caller: User, edit tx: Tx, draft: Draft) -> Created<Review> {
 
   // Stores and listings may have been loaded while it ran.
   check_each_region_has_sales(edit tx, draft.window)
+  open = catalog.open_regions(edit tx)
+  if open.has_any(draft.closed) or draft.outcomes.any(((group, _)) => not open.has(group.region)) {
+    fail error.conflict("a region closed or reopened while it ran", code: "regions_changed")
+  }
 
   review = Review {
     month: draft.month,

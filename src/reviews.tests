@@ -166,6 +166,24 @@ test "a region's sales have to be there both when a review is worked out and whe
   })
 }
 
+test "a review is refused if one of its regions closes or reopens while it runs" {
+  with_server(() => {
+    load_north()
+    carry("tea", "s1")
+    sell("tea", "s1", [1])
+    run_review("2026-12")
+    for region in ["north", "south", "north"] {
+      reply = review_during("2027-01", "update store set region = {region} where code = 's1'")
+      expect reply.status() == 409 and reply.text_at("code") == "regions_changed"
+    }
+
+    // Any other move is left for the next review.
+    expect review_during("2027-01", "update store set region = 'west' where code = 'n2'").status()
+      == 201
+    expect saved("2027-01").all(row => row.starts_with("north"))
+  })
+}
+
 test "a review waits until its last Sunday is over" {
   with_server(() => {
     load_north()

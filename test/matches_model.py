@@ -38,9 +38,22 @@ for sku in category_of:
             if week >= launch - timedelta(days=20) and (store, week) not in unreported:
                 if rng.random() >= idle:
                     sales[sku, store, week] = round(rate * rng.uniform(1 - spread, 1 + spread))
-    for start in {some_day() for _ in range(rng.randrange(8))}:
+    for start in sorted({some_day() for _ in range(rng.randrange(8))}):
         length = timedelta(days=rng.choice([0, 6, 20, 20, 400]))
         promotions[sku, rng.choice([None, rng.choice(stores)])].append((start, start + length))
+
+# These sell less evenly while one store in each region promotes them.
+for sku in [f"local{n}" for n in range(10)]:
+    category_of[sku], margins[sku] = "drink", {WEEKS[0]: rng.randrange(1, 400)}
+    start, spread = rng.choice(WEEKS[10:50]), rng.choice([2, 8])
+    for store in stores[:6]:
+        listings[sku, store] = [(WEEKS[0], None)]
+        for week in WEEKS:
+            if (store, week) not in unreported:
+                swing = spread if week < start else rng.randrange(5, 13)
+                sales[sku, store, week] = 10 + rng.choice([-swing, swing])
+    for store in stores[:3]:
+        promotions[sku, store].append((start, WEEKS[-1]))
 
 reported = {(store, week) for _, store, week in sales}
 steadied = set()  # Where the model used the second measure.
