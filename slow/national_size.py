@@ -2,7 +2,7 @@
 """Times a year of a large retailer's data. It takes several minutes.
 
 Set PROGRAM, PORT and URL, and point DATABASE_URL at an empty database. The optional arguments are
-the numbers of stores, regions and products.
+the numbers of stores, regions (two or more) and products.
 """
 import itertools
 import os
@@ -16,7 +16,7 @@ sys.path.insert(0, os.path.join(os.path.dirname(__file__), "..", "test"))
 import service
 
 stores, regions, products = map(int, sys.argv[1:] or [100, 10, 2000])
-weeks = [date(2024, 1, 1) + timedelta(weeks=n) for n in range(56)]
+weeks = [date(2024, 1, 1) + timedelta(weeks=n) for n in range(60)]
 rng = random.Random(1)
 
 
@@ -48,14 +48,18 @@ with service.running() as server:
         "/sales", "sku,store,week,units",
         (pair + (week, rng.getrandbits(4)) for week in map(str, weeks) for pair in every_pair())))
 
-    for month in ["2024-12", "2025-01"]:
+    # One region is merged into another before the last review.
+    for month, regions_left in [("2024-12", regions), ("2025-01", regions), ("2025-02", regions - 1)]:
+        service.load("/stores", "store,region", [(f"s{s}", f"r{s % regions % regions_left}") for s in range(stores)])
         timed(f"review of {month}", lambda: service.review(month))
         for report in ["classes", "classes?pending=true", "classes?sku=p7", "movements", "grid"]:
             status, reply = timed(report, lambda: service.call("GET", f"/reviews/latest/{report}"))
             assert status == 200, reply
-        assert sum(cell["products"] for cell in reply["cells"]) == regions * products
+        assert sum(cell["products"] for cell in reply["cells"]) == regions_left * products
+        moves = timed("every page of movements", lambda: service.every_item("/reviews/latest/movements"))
+        assert sum(move["cause"] == "region_closed" for move in moves) == (regions - regions_left) * products
 
     items = timed("every page of classes", lambda: service.every_item("/reviews/latest/classes"))
-    assert len(items) == regions * products
+    assert len(items) == regions_left * products
     with open(f"/proc/{server.pid}/status") as status:
         print(next(line for line in status if line.startswith("VmHWM")), end="")

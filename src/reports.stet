@@ -164,12 +164,27 @@ data Movement is Row {
 
 Movement is Json { writes_null = true }
 
+// Postgres sorts the whole of a union for each page, so there's only one if a region has closed.
+fn movements(edit tx: Tx, review: Review) -> sql.Rows<Movement> {
+  before = regions_with_classes(edit tx, review.previous)
+  closed = before.difference(regions_with_classes(edit tx, review.month))
+  if closed.is_empty() { return movements_in_open_regions(review) }
+
+  """
+    select region, category, rank, sku, name, from_class, to_class, cause, margin
+    from {movements_in_open_regions(review)}
+    union all
+    select region, category, null, sku, name, class, null, 'region_closed', null
+    from {entries(review.previous)} where region = any({closed})
+    """
+}
+
 // Compares the classes that this review shows with those that the one before it shows, so each
 // change is in one review's table. An override can outlast its region's classes, so an earlier one
 // only counts if the product had a class then.
-fn movements(review: Review) -> sql.Rows<Movement> {
+fn movements_in_open_regions(review: Review) -> sql.Rows<Movement> {
   """
-    select standing.region, standing.category, rank, standing.sku, name,
+    select standing.*, name,
       coalesce(earlier.class, last_held) as from_class,
       coalesce(chosen.class, held) as to_class,
       case
@@ -177,8 +192,7 @@ fn movements(review: Review) -> sql.Rows<Movement> {
         when chosen.id is not null then 'override'
         when earlier.id is not null then 'override_ended'
         else 'requalified'
-      end as cause,
-      margin
+      end as cause
     from {access.standings()}
       join {access.products()} on product.sku = standing.sku
       left join {overrides.in_force(review.month)} chosen
@@ -187,12 +201,20 @@ fn movements(review: Review) -> sql.Rows<Movement> {
         on earlier.sku = standing.sku and earlier.region = standing.region and last_held is not null
     where month = {review.month}
       and coalesce(earlier.class, last_held) is distinct from coalesce(chosen.class, held)
-    union all
-    select region, category, null, sku, name, class, null, 'region_closed', null
-    from {entries(review.previous)} gone
-    where not exists (
-      select 1 from {access.standings()} where month = {review.month} and region = gone.region)
     """
+}
+
+// This steps from each region to the next, since `select distinct` would read the whole review.
+fn regions_with_classes(edit tx: Tx, month: YearMonth?) -> Set<Text> {
+  standings = access.standings().where("month = {month}")
+  Set.of(tx.all<Text>("""
+    with recursive found (name) as (
+      (select region from {standings} order by region limit 1)
+      union all
+      select (select region from {standings} where region > found.name order by region limit 1)
+      from found where name is not null)
+    select name from found where name is not null
+    """))
 }
 
 fn list_movements(
@@ -202,6 +224,7 @@ fn list_movements(
   scope: Scope,
   paging: Paging,
 ) -> Page<Movement> {
-  rows = scope.narrow(movements(reviews.find(edit tx, month)))
+  review = reviews.find(edit tx, month)
+  rows = scope.narrow(movements(edit tx, review))
   tx.page<Movement>(rows, "region, category, rank, sku", paging.page())
 }
