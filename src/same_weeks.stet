@@ -68,7 +68,6 @@ proof fn more_weeks_keep_a_grade(fewer: [History], stores: [History], window: Wi
     }
   }
 
-  a_grade_takes_eight_weeks_of_evidence(fewer, window)
   a_grade_takes_eight_weeks_of_evidence(stores, window)
   if ordinary_sales(fewer, window) returns sales {
     evidence_has_weight(fewer, sales, window)
@@ -83,10 +82,6 @@ proof fn more_weeks_are_more_evidence(fewer: [History], stores: [History], windo
   require every i in 0..stores.size { counts_in_no_more(fewer[i], stores[i], window) }
   claim if any store in fewer { sells_ordinarily(store, window) } {
     weeks_of_evidence(fewer, window) <= weeks_of_evidence(stores, window)
-  }
-
-  prove every i in 0..stores.size {
-    if sells_ordinarily(fewer[i], window) { sells_ordinarily(stores[i], window) }
   }
 
   prove every week in 0..52 {
