@@ -5,8 +5,10 @@ None.
 
 ## Rules that must always hold
 1. Each established product has exactly one class in each of its regions that has a store, and none
-   in a region that has no stores. While a region has a store, no product loses its class there.
-2. A new product has no class, and its margin doesn't push an established product down.
+   in a region that has no stores. While its region has a store, a product loses its class only when
+   no store there carries it in two reviews running.
+2. A product is never more than one of classed, new and discontinued in a region. The margin of a new
+   or a discontinued product doesn't push an established one down.
 3. An item's class doesn't change until it has qualified for the new one in two reviews in a row.
 4. A week when an item was promoted or wasn't carried never counts against its steadiness. That's
    judged store by store. And when the weeks in which no store of the region promoted it are enough
@@ -18,6 +20,8 @@ None.
 9. Every route but the health check needs a token, and refuses the roles that README.md doesn't list.
 10. Once a token is revoked, no request that used it can begin to save.
 11. No review is saved while a region that carries products has no sales rows for its last week.
+12. What a store sold in a week when it promoted a product, or didn't carry it, never changes that
+    product's `weekly_demand`.
 
 ## Other rules that a user would notice
 Loading
@@ -39,7 +43,9 @@ Measuring
   weeks or has a listing for it that has begun, even one that has since ended.
 - Equal margins share a rank and a band. A product that earned nothing or lost money qualifies as a
   C, and a loss isn't taken off its category's total.
-- A young product's margin isn't scaled up to a year.
+- A launch's week is found from the listings and sales that the region has now. So one whose earlier
+  history was all deleted, or moved away with a store, is scaled up from its next listing.
+- `weekly_demand` is rounded once, from the stores' exact averages.
 - A product that has sold in a region, but has no listing there, is held apart as new.
 
 Classes
@@ -52,15 +58,17 @@ Classes
 - An item that was nearly always promoted or not carried keeps the grade that it has, or is steady if
   it has none. Its row shows that demand wasn't measured. That's also the grade that it qualifies
   for, so a change of grade that was pending, for better or worse, has to start again.
-- A discontinued product is still established, so it keeps a class, which falls to C as its margin
-  does. Its row shows that no store carries it.
+- A product that's dropped while it's new stays new for its 13 weeks, and is then discontinued.
+- A product that's classed or discontinued is never new again while its region has a store, even if
+  its listings are deleted or its stores move. It stays in `discontinued` until it's carried again.
 
 Reviews
 - Any account may run one, and a saved one can't be withdrawn.
 - Data that's corrected after a review only affects later ones.
 - It has to be for a later month than the last, whose final week is over (in UTC) and has some sales
   loaded. Months may be skipped, and the reviews on either side are then consecutive.
-- It's refused if one product's margin in a region is over a trillion.
+- It's refused if one product's margin in a region is over a trillion either way, or if a classed
+  product's `ranking_margin` is.
 - It gets 409 `no_sales` if a region carries a product on its last Sunday, and no store there has a
   sales row for that week, even of 0 units. The message names those regions. Other refusals come
   first. Nothing is saved, so the month can be run once the sales are loaded.
@@ -73,13 +81,19 @@ Reviews
 - A product is pending while the class that it last qualified for isn't the one that it holds.
 - A grid counts a product once per region, and shows today's targets, even for an old review.
 
+The stock plan
+- `stock.csv` has the review, overrides and targets from the moment that its download began.
+- It's UTF-8 with no byte-order mark, and its lines end in LF. Text that a spreadsheet would run as a
+  formula, such as a name that begins with `=`, has a `'` put before it.
+
 Overrides and accounts
 - Asking for or approving an override gets 409 `not_established` unless the product has a class in
   that region in the latest review. A request that can't be approved stays pending.
 - A lead can't approve their own request.
 - An override applies once a lead approves it, and is the only exception to the two-review rule.
 - An override lasts until a lead ends it, or approves another for that product and region. If its
-  region closes it can still be ended, and until then it applies whenever the product has a class there.
+  region closes or its product is discontinued it can still be ended, and until then it applies
+  whenever the product has a class there.
 - Approving or ending one changes the latest review's reports, and not those of earlier reviews.
 - An admin can do what a planner can, but not what a lead can. An account's role never changes.
 - An admin can add a lead or issue a lead's token, and approve an override with that, even the
