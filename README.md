@@ -46,8 +46,13 @@ until each region that carries a product on that day has some sales loaded for t
 
 - **New or established.** A product is new in a region until 13 weeks after a store there first
   carried it. New products are listed apart, and aren't ranked.
-- **Band.** Established products are ranked by margin within their category and region. One is an A
-  if those above it earn under 80% of the total, a B if under 95%, and otherwise a C.
+- **Band.** Established products are ranked by `ranking_margin` within their category and region. One
+  is an A if those above it have under 80% of the total, a B if under 95%, and otherwise a C.
+- **Launches.** `ranking_margin` is `margin`, scaled up for the weeks before a product's launch. That's
+  the week when the region first carried it, or first sold it within the 52 weeks if that's earlier.
+  The scale is the number of weeks for which the region has sales rows, over the number of those from
+  the launch on, and is 4 at most. The result is rounded toward zero to the cent. `margin` and the
+  grid's totals are what was really earned.
 - **Grade.** A store's week counts only if it carried the product on all seven days and promoted it
   on none. Each week's sales in the region are compared with what the stores that count usually
   sell, so a large store's promotion leaves no dip. Demand is occasional if nothing sells for over a

@@ -1,9 +1,11 @@
 // Decides which products have a class, and when a class changes.
+import error
 import json { Json }
 import sql { Row }
 import time { DayNumber }
 import ./bands { Band, Cents, Place }
 import ./demand { Demand, Grade }
+import ./launches { Exposure }
 import ./weeks { Window }
 
 pub table Class | band: Band | grade: Grade {
@@ -51,8 +53,19 @@ pub data Item {
   first_carried: DayNumber?,
   stores: Int,  // How many carry it on the window's last day.
   margin: Cents,
+  exposure: Exposure,
   demand: Demand,
   last: Standing?,
+}
+
+// Refuses the review if one of this product's margins is too large to keep.
+pub fn checked_margin(sku: Str, cents: i128) -> Cents {
+  claim if is_within_a_trillion(cents) { succeeds and result == cents } else { fails }
+
+  Cents.of(cents) else fail error.with_field(
+    error.conflict("its margin is over a trillion", code: "margin_too_large"),
+    sku,
+  )
 }
 
 const weeks_as_new = 13
@@ -66,38 +79,57 @@ fn Item.is_established(self, window: Window) -> Bool {
     or (@first_carried is some(day) and window.last_day() - day + 1 >= 7 * weeks_as_new)
 }
 
-pub data Classed { item: Item, place: Place, standing: Standing }
+pub data Classed { item: Item, ranking_margin: Cents, place: Place, standing: Standing }
 pub data Outcome { classed: List<Classed>, new: List<Item> }
 
 // `items` are all of the products in one category and region.
 pub fn classify(items: [Item], window: Window) -> Outcome {
   // Each established product gets exactly one class, and each new one none.
-  claim result.classed.map(each => each.item) == items.filter(item => item.is_established(window))
-  claim result.new == items.filter(item => not item.is_established(window))
-
-  // Only established products compete for a band.
-  claim every each in result.classed {
-    rivals = items.filter(item => item.is_established(window)).map(item => item.margin)
-    each.standing.qualified.band == bands.band_by_share(rivals, each.item.margin)
+  claim if succeeds {
+    result.classed.map(each => each.item) == items.filter(item => item.is_established(window))
+      and result.new == items.filter(item => not item.is_established(window))
   }
 
-  claim every each in result.classed {
-    follows(each.item.last, each.standing)
-      and is_graded_fairly(each.item.last, each.item.demand.grade, each.standing)
+  // Only established products compete for a band, and they do so by their scaled margins.
+  claim if succeeds {
+    every each in result.classed {
+      rivals = result.classed.map(rival => rival.ranking_margin)
+      each.ranking_margin == launches.scaled_by_rule(each.item.margin, each.item.exposure)
+        and each.standing.qualified.band == bands.band_by_share(rivals, each.ranking_margin)
+    }
+  }
+
+  claim if succeeds {
+    every each in result.classed {
+      follows(each.item.last, each.standing)
+        and is_graded_fairly(each.item.last, each.item.demand.grade, each.standing)
+    }
+  }
+
+  claim if fails {
+    any item in items {
+      item.is_established(window)
+        and not is_within_a_trillion(launches.scaled_by_rule(item.margin, item.exposure))
+    }
   }
 
   ranked = items.filter(item => item.is_established(window))
-  places = bands.rank(ranked.map(item => item.margin))
+  margins = ranked.map(item => checked_margin(item.sku, item.exposure.scale(item.margin)))
+  places = bands.rank(margins)
   classed = List.filled_by(ranked.size, at => {
     item = ranked[at]
     standing = next_standing(item.last, places[at].band, item.demand.grade)
-    Classed { item, place: places[at], standing }
+    Classed { item, ranking_margin: margins[at], place: places[at], standing }
   })
 
   Outcome { classed, new: items.filter(item => not item.is_established(window)) }
 }
 
 // ## What's proved
+
+spec fn is_within_a_trillion(cents: Int) -> Bool {
+  -100 * 1_000_000_000_000 <= cents <= 100 * 1_000_000_000_000
+}
 
 // A class changes when, and only when, the product has qualified for the new one twice in a row.
 spec fn follows(last: Standing?, next: Standing) -> Bool {

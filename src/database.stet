@@ -355,5 +355,8 @@ pub Migrations is db.Schema {
         end $$
         """,
     ),
+
+    // It's null in older reviews, which can't be changed. They were ranked by `margin`.
+    db.step("add_ranking_margin", "alter table standing add column ranking_margin numeric(15, 2)"),
   ]
 }

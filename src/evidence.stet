@@ -1,13 +1,12 @@
 // Reads what has been loaded for a review's window, and sums it up for each product in each region.
 // The sales can be far larger than memory, so they're read for a few products at a time.
-import error
 import sql { Row }
 import time { Date }
 import server/db { Tx }
 import ./access
-import ./bands { Cents }
 import ./classes { Item, Standing }
 import ./demand
+import ./launches
 import ./margins { Margins }
 import ./sales { StoreWeek }
 import ./weeks { History, Period, Units, Window, weeks_per_review }
@@ -25,6 +24,7 @@ const store_products_per_batch = 20_000
 
 pub fn gather(edit tx: Tx, window: Window, last: Standings) -> Map<Group, List<Item>> {
   stores = read_stores(edit tx, window)
+  reported = reported_weeks(stores)
   products = tx.all<Product>("select * from {access.products()} order by id")
   var groups = Map<Group, List<Item>>()
   for some_products in products.chunks(max(store_products_per_batch / max(stores.size, 1), 1)) {
@@ -33,7 +33,8 @@ pub fn gather(edit tx: Tx, window: Window, last: Standings) -> Map<Group, List<I
       regions = by_region(batch.trading_of(product.id, stores, window), last.get(product.sku))
       for name, region in regions {
         group = Group { region: name, category: product.category }
-        groups.get_or_insert(group, []).push(region.summary(product.sku, window))
+        is_reported = reported.get(name) else panic("each region in a review has a store")
+        groups.get_or_insert(group, []).push(region.summary(product.sku, is_reported, window))
       }
     }
   }
@@ -65,6 +66,19 @@ fn read_stores(edit tx: Tx, window: Window) -> Map<Int, Store> {
   }
 
   stores
+}
+
+// Says, for each region and week, whether any store there has reported.
+fn reported_weeks(stores: Map<Int, Store>) -> Map<Text, List<Bool>> {
+  var regions = Map<Text, List<Bool>>()
+  for _, store in stores {
+    edit is_reported = regions.get_or_insert(store.region, List.filled(weeks_per_review, false))
+    for week, units in store.no_sales {
+      if units is not none { is_reported[week] = true }
+    }
+  }
+
+  regions
 }
 
 // A listing or a promotion. Only a promotion can be for all stores, and only a listing endless.
@@ -195,17 +209,13 @@ fn by_region(take stores: List<Trading>, last: read Map<Text, Standing>?) -> Map
   regions
 }
 
-fn Region.summary(self, sku: Str, window: Window) -> Item {
-  margin = Cents.of(@cents) else fail error.with_field(
-    error.conflict("its margin is over a trillion", code: "margin_too_large"),
-    sku,
-  )
-
+fn Region.summary(self, sku: Str, is_reported: [Bool], window: Window) -> Item {
   Item {
     sku,
     first_carried: @stores.flat_map(store => store.carried.map(period => period.starts)).min(),
     stores: @stores.count(store => store.carried.any(period => period.includes(window.last_day()))),
-    margin,
+    margin: classes.checked_margin(sku, @cents),
+    exposure: launches.exposure(@stores, is_reported, window),
     demand: demand.measure(@stores, window),
     last: @last,
   }

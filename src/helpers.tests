@@ -104,6 +104,19 @@ pub fn sell_tea(store: Str, pattern: [Int], first: Int = 1, last: Int = 52) {
   must_load("/sales", ["week,sku,store,units"] + lines)
 }
 
+// Leeds, in the north, carries tea. Jam earns the same, and isn't carried yet.
+pub fn load_tea_and_jam() {
+  load_tea(["leeds"], "north")
+  must_load("/products", ["sku,name,category", "jam,Jam,food"])
+  must_load("/margins", ["sku,starts,unit_margin", "jam,2020-01-01,1.00"])
+}
+
+// The weeks are numbered as for `tea_monday`.
+pub fn sell_weeks(sku: Str, store: Str, units: Int, first: Int, last: Int) {
+  lines = List.filled_by(last - first + 1, at => "{tea_monday(first + at)},{sku},{store},{units}")
+  must_load("/sales", ["week,sku,store,units"] + lines)
+}
+
 pub fn ask_for_review(month: Str) -> Reply {
   admin().post("/reviews", json.object().text("month", month).finish())
 }

@@ -48,6 +48,7 @@ data Entry is Row {
   held: Class,
   qualified: Class,
   margin: Money,
+  ranking_margin: Money,
   share_ahead: Percent?,
   ordinary_weeks: Int,
   variation: Ratio?,
@@ -59,7 +60,10 @@ Entry is Json { writes_null = true }
 
 fn entries(month: YearMonth?) -> sql.Rows<Entry> {
   """
-    select standing.*, name, coalesce(chosen.class, held) as class, chosen.id as override_id
+    select standing.region, standing.category, rank, standing.sku, name,
+      coalesce(chosen.class, held) as class, chosen.id as override_id, held, qualified,
+      margin, coalesce(ranking_margin, margin) as ranking_margin, share_ahead,
+      ordinary_weeks, variation, idle_share, stores
     from {access.standings()}
       join {access.products()} on product.sku = standing.sku
       left join {overrides.in_force(month)} chosen

@@ -204,6 +204,7 @@ fn summary(month: YearMonth, group: Group, item: Item) -> Summary {
 
 data StandingRow is Row {
   summary: Summary,
+  ranking_margin: Money,
   rank: Int,
   share_ahead: Percent?,
   ordinary_weeks: Int,
@@ -216,9 +217,10 @@ data StandingRow is Row {
 }
 
 fn standing_row(month: YearMonth, group: Group, classed: Classed) -> StandingRow {
-  Classed { item, place, standing } = classed
+  Classed { item, ranking_margin, place, standing } = classed
   StandingRow {
     summary: summary(month, group, item),
+    ranking_margin: Money.units(ranking_margin),
     rank: place.rank,
     share_ahead: place.share_ahead,
     ordinary_weeks: item.demand.ordinary_weeks,

@@ -19,7 +19,8 @@ pub fn Window.first_date(self) -> Date { Date.from_day_number(@first_day) }
 pub fn Window.last_date(self) -> Date { Date.from_day_number(@last_day()) }
 pub fn Window.last_monday(self) -> Date { Date.from_day_number(@last_day() - 6) }
 
-pub fn Window.week_of(self, date: Date) -> Int { (date.day_number() - @first_day).floor_div(7) }
+pub fn Window.week_of(self, date: Date) -> Int { @week_of_day(date.day_number()) }
+pub fn Window.week_of_day(self, day: DayNumber) -> Int { (day - @first_day).floor_div(7) }
 
 pub fn Window.mondays(self) -> List<Date> {
   List.filled_by(weeks_per_review, week => Date.from_day_number(@monday(week)))

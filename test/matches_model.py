@@ -117,6 +117,15 @@ def cents(sku, region_stores, window):
     return sum(sales.get((sku, store, w), 0) * unit(w) for store in region_stores for w in window)
 
 
+def scaled(margin, sku, region_stores, window):
+    if margin == 0:
+        return 0
+    loaded = [w for w in window if any((store, w) in reported for store in region_stores)]
+    launch = min([start for store in region_stores for start, _ in listings.get((sku, store), [])]
+                 + [w for store in region_stores for w in window if sales.get((sku, store, w))])
+    return int(margin * min(Fraction(len(loaded), sum(days_of(w)[6] >= launch for w in loaded)), 4))
+
+
 def band(margin, rivals):
     if margin <= 0:
         return "c"
@@ -125,7 +134,7 @@ def band(margin, rivals):
 
 
 def model_review(month, last):
-    """Returns (held, qualified, cents, weeks) for each established SKU and region, and the new ones."""
+    """Returns (held, qualified, cents, weeks, ranking cents) for each established SKU and region, and the new ones."""
     month_end = date(2025, month, calendar.monthrange(2025, month)[1])
     window = [w for w in WEEKS if w + timedelta(days=6) <= month_end][-52:]
     end = window[-1] + timedelta(days=6)
@@ -139,15 +148,16 @@ def model_review(month, last):
                 earned[sku] = cents(sku, here, window)
             elif starts or any(sales.get((sku, store, w)) for store in here for w in window):
                 new.add((sku, region))
+        ranking = {sku: scaled(margin, sku, here, window) for sku, margin in earned.items()}
         for sku, margin in earned.items():
             held, before, *_ = last.get((sku, region), (None, None))
-            rivals = [m for other, m in earned.items() if category_of[other] == category_of[sku]]
+            rivals = [m for other, m in ranking.items() if category_of[other] == category_of[sku]]
             grade, weeks = demand(sku, here, window)
             steadiness = grade or (held[2:] if held else "steady")
-            qualified = f"{band(margin, rivals)}_{steadiness}"
+            qualified = f"{band(ranking[sku], rivals)}_{steadiness}"
             if held is None or qualified == before:
                 held = qualified
-            standings[sku, region] = (held, qualified, margin, weeks)
+            standings[sku, region] = (held, qualified, margin, weeks, ranking[sku])
     return standings, new
 
 
@@ -180,12 +190,13 @@ with service.running():
                  for key, now in standings.items() if key not in last or last[key][0] != now[0]}
         moves |= {key: (was[0], None) for key, was in last.items() if key[1] not in region_of.values()}
         found = fetch(month, "classes", lambda i: (
-            i["class"], i["qualified"], round(i["margin"] * 100), i["ordinary_weeks"]))
+            i["class"], i["qualified"], round(i["margin"] * 100), i["ordinary_weeks"],
+            round(i["ranking_margin"] * 100)))
         assert found == standings, (month, set(found.items()) ^ set(standings.items()))
         assert set(fetch(month, "new-products", lambda _: None)) == new, month
         assert fetch(month, "movements", lambda i: (i["from_class"], i["to_class"])) == moves, month
         for cell in service.call("GET", "/reviews/latest/grid")[1]["cells"]:
-            members = [margin for held, _, margin, _ in standings.values() if held == cell["class"]]
+            members = [margin for held, _, margin, *_ in standings.values() if held == cell["class"]]
             assert (cell["products"], round(cell["margin"] * 100)) == (len(members), sum(members))
 
         classes_seen |= {held for held, *_ in standings.values()}
