@@ -137,9 +137,11 @@ Whether a token is valid, and which roles may call a route, are only tested.
 Checked by the database at run time, whichever route writes:
 - The reviews form one chain. A saved one can't be changed, added to or removed.
 - When a review is saved, it has no product in a region that has no stores. In every other region,
-  each product that had a class in the review before still has one, and its row has exactly the
-  classes that it held and qualified for then. No other row has any.
-- A product has at most one class per region and review, and is never both classed and new there.
+  each product that had a class in the review before still has one, unless it's discontinued and its
+  `stores` is 0 in both reviews. Its row has exactly the class that it held then and, if it's still
+  classed, the one that it qualified for. No other row has any.
+- A product has at most one class per region and review, and is never more than one of classed, new
+  and discontinued there.
 - A first class is the one that was qualified for, and a later one follows the two-review rule.
 - An override in force was approved by a lead other than the one who asked. Its product, class
   and start can't be altered afterward, and no two apply to one product, region and review.

@@ -358,5 +358,105 @@ pub Migrations is db.Schema {
 
     // It's null in older reviews, which can't be changed. They were ranked by `margin`.
     db.step("add_ranking_margin", "alter table standing add column ranking_margin numeric(15, 2)"),
+
+    // Only the review where a product loses its class has its `last_held` and `last_category`.
+    db.step(
+      "create_discontinued",
+      """
+        create table discontinued (
+          month text collate "C" not null references review,
+          sku text not null references product (sku),
+          region text not null,
+          category text not null,
+          stores integer not null constraint no_store_carries_it check (stores = 0),
+          margin numeric(15, 2) not null,
+          first_carried date,
+          last_held text,
+          last_category text check ((last_category is null) = (last_held is null)),
+          primary key (month, region, sku));
+        create index newly_discontinued on discontinued (month, region, last_category)
+          where last_held is not null;
+        create trigger saved_whole after insert on discontinued referencing new table as added
+          for each statement execute function review_is_saved_whole()
+        """,
+    ),
+    db_rules.on_update("discontinued_is_final", "discontinued", "false"),
+    db_rules.on_delete("discontinued_is_kept", "discontinued", "false"),
+    db.step(
+      "discontinued_regions_have_stores",
+      """
+        create or replace function review_regions_have_stores() returns trigger language plpgsql as $$
+        begin
+          if exists (
+            select region from standing where month = new.month
+            union select region from new_product where month = new.month
+            union select region from discontinued where month = new.month
+            except select region from store)
+          then
+            raise check_violation using constraint = 'region_has_a_store';
+          end if;
+          return null;
+        end $$
+        """,
+    ),
+
+    // In an open region, a product keeps its class unless it had no stores in both reviews.
+    db.step(
+      "review_follows_the_last_or_discontinues",
+      """
+        create or replace function review_follows_the_last() returns trigger language plpgsql as $$
+        declare
+          regions text[] := array(select distinct region from store);
+        begin
+          if exists (
+            select sku, region from (
+              select sku, region, held, qualified from standing
+              where month = new.previous and region = any(regions)
+              except
+              select sku, region, last_held, last_qualified from standing where month = new.month) lost
+            except
+            select sku, region from discontinued where month = new.month and last_held is not null)
+          then
+            raise check_violation using constraint = 'last_classes_carry_over';
+          end if;
+
+          if exists (
+            select sku, region, last_held, last_category from discontinued
+            where month = new.month and last_held is not null
+            except
+            select sku, region, held, category from standing where month = new.previous and stores = 0)
+          then
+            raise check_violation using constraint = 'discontinued_after_two_reviews';
+          end if;
+
+          if (select count(last_held) from standing where month = new.month)
+              + (select count(last_held) from discontinued where month = new.month)
+            <> (select count(*) from standing where month = new.previous and region = any(regions))
+          then
+            raise check_violation using constraint = 'no_last_class_is_made_up';
+          end if;
+
+          if exists (
+            select sku, region from standing where month = new.month
+            intersect
+            select sku, region from new_product where month = new.month)
+          then
+            raise check_violation using constraint = 'classed_or_new';
+          end if;
+
+          if exists (
+            select sku, region from discontinued where month = new.month
+            intersect (
+              select sku, region from standing where month = new.month
+              union all
+              select sku, region from new_product where month = new.month))
+          then
+            raise check_violation using constraint = 'only_discontinued';
+          end if;
+
+          return null;
+        end $$
+        """,
+    ),
   ]
 }

@@ -181,6 +181,77 @@ test "a review can't be removed, even if it's empty" {
   })
 }
 
+// In November no store carries tea, which is still a steady A. Jam is a variable B, and mop is new.
+fn after_tea_is_dropped(scene: fn()) {
+  with_server(() => {
+    load_north()
+    carry("tea", "n1", ends: "2026-11-01")
+    carry("mop", "n1", "2026-11-01")
+    run_review("2026-10")
+    run_review("2026-11")
+    scene()
+  })
+}
+
+// `last` is the class and the category that the row says were November's.
+data Gone { sku: Str, last: (Str, Str)? = none, region: Str = "north", stores: Int = 0 }
+
+// December has this discontinued product, mop as a new one, and each of November's classes but that
+// of `unclassed`.
+fn discontinue(gone: Gone, unclassed: Str = "") -> Text {
+  send("""
+    with gone as (
+        insert into discontinued values ('2026-12', {gone.sku}, {gone.region}, 'food', {gone.stores},
+          0, null, {gone.last.map(last => last.0)}, {gone.last.map(last => last.1)})),
+      added as (insert into new_product values ('2026-12', 'mop', 'north', 'home', 1, 0)),
+      kept as (
+        insert into standing (month, sku, region, category, stores, margin, rank, ordinary_weeks,
+          held, qualified, last_held, last_qualified)
+        select '2026-12', sku, region, category, 1, 0, 1, 52, held, qualified, held, qualified
+        from standing where month = '2026-11' and sku <> {unclassed})
+    insert into review values ('2026-12', '2026-11', now(), now(), 1, now())
+    """)
+}
+
+test "a product only loses its class if no store carries it in two reviews running" {
+  after_tea_is_dropped(() => {
+    tea = Gone { sku: "tea", last: ("a_steady", "food") }
+    for (gone, rule) in [
+      (Gone { sku: "jam", last: ("b_variable", "food") }, "discontinued_after_two_reviews"),
+      (Gone { sku: "jam" }, "last_classes_carry_over"),
+      (Gone { ..tea, stores: 1 }, "no_store_carries_it"),
+      (Gone { ..tea, region: "south" }, "last_classes_carry_over"),
+      (Gone { ..tea, last: none }, "last_classes_carry_over"),
+      (Gone { ..tea, last: ("c_steady", "food") }, "discontinued_after_two_reviews"),
+      (Gone { ..tea, last: ("a_steady", "home") }, "discontinued_after_two_reviews"),
+      (tea, "saved"),
+    ] {
+      expect discontinue(gone, unclassed: gone.sku) == rule
+    }
+  })
+}
+
+test "a discontinued product isn't also classed or new, or in a region that has no stores" {
+  after_tea_is_dropped(() => {
+    expect discontinue(Gone { sku: "tea" }) == "only_discontinued"
+    expect discontinue(Gone { sku: "tea", last: ("a_steady", "food") })
+      == "no_last_class_is_made_up"
+    expect discontinue(Gone { sku: "mop" }) == "only_discontinued"
+    expect discontinue(Gone { sku: "mop", region: "west" }) == "region_has_a_store"
+    expect discontinue(Gone { sku: "mop", region: "south" }) == "saved"
+  })
+}
+
+test "a saved review's discontinued products can't be changed, removed or added to" {
+  after_tea_is_dropped(() => {
+    expect discontinue(Gone { sku: "mop", region: "south" }) == "saved"
+    expect send("update discontinued set margin = 1") == "discontinued_is_final"
+    expect send("delete from discontinued") == "discontinued_is_kept"
+    expect send("insert into discontinued values ('2026-12', 'jam', 'south', 'food', 0, 0)")
+      == "review_is_saved_whole"
+  })
+}
+
 // Account 2 is a lead, who approved override 1 for oats in November. Override 2 is its rival.
 fn with_an_override(scene: fn()) {
   after_november(() => {
