@@ -46,6 +46,10 @@ until each region that carries a product on that day has some sales loaded for t
 
 - **New or established.** A product is new in a region until 13 weeks after a store there first
   carried it. New products are listed apart, and aren't ranked.
+- **Discontinued.** A product that isn't new is discontinued in a region if no store there carries it
+  on the last Sunday, and in the review before it had no class there, or had `stores` 0. These are
+  listed apart too. Losing a class this way is a movement with the cause `discontinued`, shaped like
+  a closed region's (below). Once it's carried on a last Sunday again, it gets a first class at once.
 - **Band.** Established products are ranked by `ranking_margin` within their category and region. One
   is an A if those above it have under 80% of the total, a B if under 95%, and otherwise a C.
 - **Launches.** `ranking_margin` is `margin`, scaled up for the weeks before a product's launch. That's
@@ -96,6 +100,7 @@ the same key, which is in bold. Dates are written 2026-11-23, and `ends` is the 
 | `GET /reviews/:month/classes` | Each product's class and figures. Takes `class` and `pending` | Any account |
 | `GET /reviews/:month/movements` | What has changed class since the review before, and why | Any account |
 | `GET /reviews/:month/new-products` | The products that are held apart | Any account |
+| `GET /reviews/:month/discontinued` | The products that are no longer carried | Any account |
 | `GET /targets` | Each class's `service_level` (a percentage) and `weeks_of_cover` | Any account |
 | `PUT /targets/:class` | Sets both | Lead |
 | `POST /overrides`, `GET /overrides` | Asks for one, or lists them by `status`, `sku` and `region` | Any account |
@@ -103,7 +108,7 @@ the same key, which is in bold. Dates are written 2026-11-23, and `ends` is the 
 | `POST /accounts`, `GET /accounts` | Adds a `planner`, `lead` or `admin`, or lists them | Admin |
 | `POST`, `DELETE /accounts/:id/token` | Issues a new token, or revokes it | Admin |
 
-`:month` may be `latest`, and those four reports take `region`, `category` and `sku`.
+`:month` may be `latest`, and a review's reports take `region`, `category` and `sku`.
 
 On four cores shared with Postgres, sales load at about 40,000 rows a second. A review took 9 s for
 a year of 10 million sales (slow/national_size.py), and 28 s for 50,000 products in each of 10 regions.

@@ -146,10 +146,15 @@ pub type NewProducts {}
 NewProducts is tables.Shared { name = "new_product" }
 pub fn new_products() -> sql.Rows<NewProducts> { NewProducts.rows().read_only() }
 
+pub type Discontinued {}
+Discontinued is tables.Shared { name = "discontinued" }
+pub fn discontinued() -> sql.Rows<Discontinued> { Discontinued.rows().read_only() }
+
 pub data ReviewTables {
   reviews: Table<Reviews>,
   standings: Table<Standings>,
   new_products: Table<NewProducts>,
+  discontinued: Table<Discontinued>,
 }
 
 // package.stet lets only reviews.stet call this.
@@ -158,6 +163,7 @@ pub fn review_tables() -> ReviewTables {
     reviews: Reviews.rows(),
     standings: Standings.rows(),
     new_products: NewProducts.rows(),
+    discontinued: Discontinued.rows(),
   }
 }
 

@@ -16,7 +16,7 @@ const closed_to_planners: [Str] = [
   """
     GET /* except /healthz /stores /products /margins /listings /promotions /sales /targets
     /overrides /reviews /reviews/:month/grid /reviews/:month/classes /reviews/:month/movements
-    /reviews/:month/new-products
+    /reviews/:month/new-products /reviews/:month/discontinued
     """,
   "POST /* except /stores /products /margins /listings /promotions /sales /reviews /overrides",
   "PUT PATCH /*",
@@ -28,13 +28,14 @@ fn set_up(name: Str) -> Customer {
   (planner, lead) = (new_user("{name} planner", "planner"), new_user("{name} lead", "lead"))
   manager = new_user("{name} admin", "admin")
   must_load("/stores", ["store,region", "{name},north"])
-  must_load("/products", ["sku,name,category", "{name},{name},food", "{name}2,{name},food"])
+  must_load("/products", ["sku,name,category"] + ["", "2", "3"].map(n => "{name}{n},{name},food"))
   must_load("/margins", ["sku,starts,unit_margin", "{name},2025-01-01,1"])
   must_load("/listings", [
     "sku,store,starts,ends",
     "{name},{name},2025-01-01,",
     "{name},{name},2025-02-01,",
     "{name}2,{name},2026-11-01,",
+    "{name}3,{name},2025-01-01,2025-12-31",
   ])
   must_load("/promotions", [
     "sku,store,starts,ends",

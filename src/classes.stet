@@ -47,6 +47,14 @@ fn next_standing(last: Standing?, band: Band, grade: Grade?) -> Standing {
   Standing { held: if qualified == before.qualified { qualified } else { before.held }, qualified }
 }
 
+// What a product was in the review before.
+pub type Past = new_or_absent | classed(LastRow) | discontinued
+pub data LastRow { standing: Standing, stores: Int, category: Text }
+
+pub fn Past.standing(self) -> Standing? {
+  if self is :classed(last) { last.standing } else { none }
+}
+
 // What a review has found out about one product in one region.
 pub data Item {
   sku: Text,
@@ -55,7 +63,7 @@ pub data Item {
   margin: Cents,
   exposure: Exposure,
   demand: Demand,
-  last: Standing?,
+  past: Past,
 }
 
 // Refuses the review if one of this product's margins is too large to keep.
@@ -70,24 +78,37 @@ pub fn checked_margin(sku: Str, cents: i128) -> Cents {
 
 const weeks_as_new = 13
 
-// A product that has had a class stays established, even if its dates are corrected afterward.
-fn Item.is_established(self, window: Window) -> Bool {
-  claim result
-    == (@last is not none or (@first_carried is some(day) and day + 91 <= window.first_day + 364))
+type Status = new | established | discontinued
 
-  @last is not none
-    or (@first_carried is some(day) and window.last_day() - day + 1 >= 7 * weeks_as_new)
+fn Item.status(self, window: Window) -> Status {
+  claim (result == :new) == is_new_by_rule(self, window)
+  claim (result == :discontinued) == (not is_new_by_rule(self, window) and is_gone_by_rule(self))
+
+  // A product that has stopped being new stays so, even if its dates are corrected afterward.
+  match @past {
+    :classed(last) => if last.stores != 0 { return :established }
+    :new_or_absent => if not @has_outgrown_new(window) { return :new }
+    :discontinued => {}
+  }
+
+  if @stores == 0 { :discontinued } else { :established }
+}
+
+fn Item.has_outgrown_new(self, window: Window) -> Bool {
+  @first_carried is some(day) and window.last_day() - day + 1 >= 7 * weeks_as_new
 }
 
 pub data Classed { item: Item, ranking_margin: Cents, place: Place, standing: Standing }
-pub data Outcome { classed: List<Classed>, new: List<Item> }
+pub data Outcome { classed: List<Classed>, new: List<Item>, discontinued: List<Item> }
 
 // `items` are all of the products in one category and region.
 pub fn classify(items: [Item], window: Window) -> Outcome {
-  // Each established product gets exactly one class, and each new one none.
+  // Each established product gets exactly one class, and each of the others is in exactly one list.
   claim if succeeds {
-    result.classed.map(each => each.item) == items.filter(item => item.is_established(window))
-      and result.new == items.filter(item => not item.is_established(window))
+    result.classed.map(each => each.item)
+        == items.filter(item => item.status(window) == :established)
+      and result.new == items.filter(item => item.status(window) == :new)
+      and result.discontinued == items.filter(item => item.status(window) == :discontinued)
   }
 
   // Only established products compete for a band, and they do so by their scaled margins.
@@ -101,31 +122,54 @@ pub fn classify(items: [Item], window: Window) -> Outcome {
 
   claim if succeeds {
     every each in result.classed {
-      follows(each.item.last, each.standing)
-        and is_graded_fairly(each.item.last, each.item.demand.grade, each.standing)
+      follows(each.item.past.standing(), each.standing)
+        and is_graded_fairly(each.item.past.standing(), each.item.demand.grade, each.standing)
     }
   }
 
   claim if fails {
     any item in items {
-      item.is_established(window)
+      item.status(window) == :established
         and not is_within_a_trillion(launches.scaled_by_rule(item.margin, item.exposure))
     }
   }
 
-  ranked = items.filter(item => item.is_established(window))
+  ranked = items.filter(item => item.status(window) == :established)
   margins = ranked.map(item => checked_margin(item.sku, item.exposure.scale(item.margin)))
   places = bands.rank(margins)
   classed = List.filled_by(ranked.size, at => {
     item = ranked[at]
-    standing = next_standing(item.last, places[at].band, item.demand.grade)
+    standing = next_standing(item.past.standing(), places[at].band, item.demand.grade)
     Classed { item, ranking_margin: margins[at], place: places[at], standing }
   })
 
-  Outcome { classed, new: items.filter(item => not item.is_established(window)) }
+  Outcome {
+    classed,
+    new: items.filter(item => item.status(window) == :new),
+    discontinued: items.filter(item => item.status(window) == :discontinued),
+  }
 }
 
 // ## What's proved
+
+spec fn is_new_by_rule(item: Item, window: Window) -> Bool {
+  item.past is :new_or_absent
+    and not (item.first_carried is some(day) and day + 91 <= window.first_day + 364)
+}
+
+spec fn is_gone_by_rule(item: Item) -> Bool {
+  item.stores == 0
+    and (item.past is not :classed(_) or (item.past is :classed(last) and last.stores == 0))
+}
+
+// A product that had a class keeps one if any store carries it now, or did in the review before.
+pub proof fn a_carried_product_keeps_its_class(items: [Item], at: Size, window: Window) {
+  require at < items.size
+  require items[at].past is :classed(last) and (last.stores > 0 or items[at].stores > 0)
+  claim if classify(items, window) returns outcome {
+    outcome.classed.map(each => each.item).has(items[at])
+  }
+}
 
 spec fn is_within_a_trillion(cents: Int) -> Bool {
   -100 * 1_000_000_000_000 <= cents <= 100 * 1_000_000_000_000

@@ -39,7 +39,7 @@ const window: Window = Window { first_day: 0 }
 fn item(sku: Str, first_carried: DayNumber?, margin: Cents) -> Item {
   demand = Demand { ordinary_weeks: 13, grade: :steady }
   exposure = Exposure { reported: 52, since_launch: 52 }
-  Item { sku, first_carried, stores: 1, margin, exposure, demand, last: none }
+  Item { sku, first_carried, stores: 1, margin, exposure, demand, past: :new_or_absent }
 }
 
 test "a product is new for 13 weeks, and doesn't compete until then" {
@@ -49,8 +49,23 @@ test "a product is new for 13 weeks, and doesn't compete until then" {
   expect outcome.new.map(each => each.sku) == ["jam", "oats"]
 }
 
+fn classed_in(stores: Int) -> Past {
+  standing = Standing { held: :b_steady, qualified: :b_steady }
+  :classed(LastRow { standing, stores, category: "food" })
+}
+
 test "a product that has had a class is never new again" {
-  last = Standing { held: :b_steady, qualified: :b_steady }
-  expect classify([Item { ..item("tea", none, 0), last }], window).classed[0].standing.held
-    == :b_steady
+  tea = Item { ..item("tea", none, 0), past: classed_in(1) }
+  expect classify([tea], window).classed[0].standing.held == :b_steady
+  expect Item { ..tea, past: :discontinued }.status(window) == :established
+}
+
+test "a product with no stores is discontinued, unless it's new or was classed with some" {
+  tea = Item { ..item("tea", 273, 10), stores: 0 }
+  expect Item { ..tea, first_carried: 274 }.status(window) == :new
+  expect Item { ..tea, past: classed_in(1) }.status(window) == :established
+  for past in [:new_or_absent, classed_in(0), :discontinued] {
+    expect Item { ..tea, past }.status(window) == :discontinued
+    expect Item { ..tea, past, stores: 1 }.status(window) == :established
+  }
 }

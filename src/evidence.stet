@@ -4,7 +4,7 @@ import sql { Row }
 import time { Date }
 import server/db { Tx }
 import ./access
-import ./classes { Item, Standing }
+import ./classes { Item, Past }
 import ./demand
 import ./launches
 import ./margins { Margins }
@@ -15,14 +15,14 @@ import ./weeks { History, Period, Units, Window, weeks_per_review }
 pub data Group { region: Text, category: Text }
 
 // By SKU, and then by region.
-pub type Standings = Map<Text, Map<Text, Standing>>
+pub type Pasts = Map<Text, Map<Text, Past>>
 
 data Product is Row { id: Int, sku: Text, category: Text }
 
 // With 52 weeks for each, this is about a million sales.
 const store_products_per_batch = 20_000
 
-pub fn gather(edit tx: Tx, window: Window, last: Standings) -> Map<Group, List<Item>> {
+pub fn gather(edit tx: Tx, window: Window, last: Pasts) -> Map<Group, List<Item>> {
   stores = read_stores(edit tx, window)
   reported = reported_weeks(stores)
   products = tx.all<Product>("select * from {access.products()} order by id")
@@ -191,13 +191,13 @@ fn Batch.trading_of(
 }
 
 // One product in one region.
-data Region { stores: List<History> = [], cents: i128 = 0, last: Standing? = none }
+data Region { stores: List<History> = [], cents: i128 = 0, past: Past = :new_or_absent }
 
 // Each region in `last` is among these, even if none of its stores has the product any more.
-fn by_region(take stores: List<Trading>, last: read Map<Text, Standing>?) -> Map<Text, Region> {
+fn by_region(take stores: List<Trading>, last: read Map<Text, Past>?) -> Map<Text, Region> {
   var regions = Map<Text, Region>()
-  if last is some(standings) {
-    for name, standing in standings { regions[name] = Region { last: standing } }
+  if last is some(pasts) {
+    for name, past in pasts { regions[name] = Region { past } }
   }
 
   for trading in take stores {
@@ -217,6 +217,6 @@ fn Region.summary(self, sku: Str, is_reported: [Bool], window: Window) -> Item {
     margin: classes.checked_margin(sku, @cents),
     exposure: launches.exposure(@stores, is_reported, window),
     demand: demand.measure(@stores, window),
-    last: @last,
+    past: @past,
   }
 }

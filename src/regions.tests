@@ -23,12 +23,13 @@ type Status = pending | approved | ended
 data Asked { area: Area, class: Chosen, status: Status = :pending }
 
 // `shown` is the class that planners see.
-data Tea { held: Text, qualified: Text, shown: Text }
+data Tea { held: Text, qualified: Text, shown: Text, is_sold: Bool }
 
 data Model {
   areas: List<Area> = [:north, :east, :north],  // One for each Shop.
   requests: List<Asked> = [],
   reviews: List<Map<Area, Tea>> = [],
+  discontinued: List<List<Area>> = [],  // One for each review.
 }
 
 const months: [Str] = ["2026-06", "2026-07", "2026-08", "2026-09", "2026-10", "2026-11"]
@@ -36,19 +37,24 @@ const months: [Str] = ["2026-06", "2026-07", "2026-08", "2026-09", "2026-10", "2
 fn Model.latest(self) -> Map<Area, Tea> { @reviews.last() else Map() }
 
 fn Model.review(edit self) {
-  var next = Map<Area, Tea>()
+  var next = Map<Area, Tea>(), gone = List<Area>()
   for area in Area.all {
     is_sold = @areas[..2].has(area)
     qualified: Text = if is_sold { "a_steady" } else { "c_steady" }
-    if @latest().get(area) is some(last) and @areas.has(area) {
+    was_unsold = @latest().get(area)?.is_sold == false or (@discontinued.last() else []).has(area)
+    if not @areas.has(area) { continue }
+    if was_unsold and not is_sold {
+      gone.push(area)
+    } else if @latest().get(area) is some(last) {
       held = if qualified == last.qualified { qualified } else { last.held }
-      next[area] = Tea { held, qualified, shown: held }
+      next[area] = Tea { held, qualified, shown: held, is_sold }
     } else if is_sold {
-      next[area] = Tea { held: qualified, qualified, shown: qualified }
+      next[area] = Tea { held: qualified, qualified, shown: qualified, is_sold }
     }
   }
 
   @reviews.push(next)
+  @discontinued.push(gone)
 }
 
 fn Model.apply_overrides(edit self) {
@@ -116,13 +122,21 @@ fn Model.expect_reports(self) {
     expect listed("/reviews/{months[at]}/classes", ["region", "class", "qualified"])
       == now.map((area, tea) => "{area.name} {tea.shown} {tea.qualified}")
 
-    var moves = List<Text>()
+    expect listed("/reviews/{months[at]}/discontinued", ["region"])
+      == @discontinued[at].map(area => "{area.name}")
+
+    var moves = List<Text>(), losses = List<Text>()
     for area in Area.all {
       (from, to) = (before.get(area)?.shown else "null", now.get(area)?.shown else "null")
       if from != to { moves.push("{area.name} {from} {to}") }
+      if from != to and to == "null" {
+        losses.push(if @discontinued[at].has(area) { "discontinued" } else { "region_closed" })
+      }
     }
 
     expect listed("/reviews/{months[at]}/movements", ["region", "from_class", "to_class"]) == moves
+    causes = listed("/reviews/{months[at]}/movements", ["cause"])
+    expect causes.filter(cause => cause is "discontinued" | "region_closed") == losses
     before = now
   }
 }
@@ -144,7 +158,7 @@ fn compare_with_model(actions: [Action]) {
 
 type Actions = List<Action> where it.size <= 24
 
-test "a product has one class in each of its regions that has a store, and none elsewhere" (
+test "a product is classed or discontinued in each of its regions that has a store, and nowhere else" (
   actions: Actions,
 ) {
   set_time_limit(120s)
@@ -165,7 +179,7 @@ test "an override outlasts its region's closing, but no other can be approved me
   ])
 }
 
-test "a region keeps its classes while it has any store, and forgets them once it has none" {
+test "a region keeps its products while it has any store, and forgets them once it has none" {
   compare_with_model([
     :move(:leeds, :east),
     :review,
@@ -174,6 +188,21 @@ test "a region keeps its classes while it has any store, and forgets them once i
     :review,
     :move(:hull, :north),
     :review,
+    :move(:leeds, :north),
+  ])
+}
+
+test "an override outlasts its product's time as discontinued, but doesn't keep it classed" {
+  compare_with_model([
+    :ask(:north, :b_steady),
+    :approve(0),
+    :ask(:north, :a_steady),
+    :move(:leeds, :west),
+    :review,
+    :move(:york, :west),
+    :review,
+    :approve(0),
+    each(Action.review, :end(1)),
     :move(:leeds, :north),
   ])
 }

@@ -20,6 +20,7 @@ import ./uploads { Code }
 pub fn add_routes(edit router: access.Router) {
   router.query("GET /reviews/:month/classes", list_classes)
   router.query("GET /reviews/:month/new-products", list_new_products)
+  router.query("GET /reviews/:month/discontinued", list_discontinued)
   router.query("GET /reviews/:month/grid", show_grid)
   router.query("GET /reviews/:month/movements", list_movements)
 }
@@ -89,9 +90,9 @@ fn list_classes(
   tx.page<Entry>(rows, "region, category, rank, sku", paging.page())
 }
 
-// ## New products
+// ## New and discontinued products
 
-data NewProduct is Row {
+data Unclassed is Row {
   region: Text,
   category: Text,
   sku: Text,
@@ -101,9 +102,9 @@ data NewProduct is Row {
   stores: Int,
 }
 
-NewProduct is Json { writes_null = true }
+Unclassed is Json { writes_null = true }
 
-fn new_products(review: Review) -> sql.Rows<NewProduct> {
+fn new_products(review: Review) -> sql.Rows<Unclassed> {
   """
     select new_product.*, name
     from {access.new_products()} join {access.products()} on product.sku = new_product.sku
@@ -117,9 +118,28 @@ fn list_new_products(
   month: Str,
   scope: Scope,
   paging: Paging,
-) -> Page<NewProduct> {
+) -> Page<Unclassed> {
   rows = scope.narrow(new_products(reviews.find(edit tx, month)))
-  tx.page<NewProduct>(rows, "region, sku", paging.page())
+  tx.page<Unclassed>(rows, "region, sku", paging.page())
+}
+
+fn discontinued(review: Review) -> sql.Rows<Unclassed> {
+  """
+    select discontinued.*, name
+    from {access.discontinued()} join {access.products()} on product.sku = discontinued.sku
+    where month = {review.month}
+    """
+}
+
+fn list_discontinued(
+  _: User,
+  edit tx: Tx,
+  month: Str,
+  scope: Scope,
+  paging: Paging,
+) -> Page<Unclassed> {
+  rows = scope.narrow(discontinued(reviews.find(edit tx, month)))
+  tx.page<Unclassed>(rows, "region, sku", paging.page())
 }
 
 // ## The grid
@@ -128,7 +148,7 @@ data Total is Row { class: Class, products: Int, margin: Money }
 data Cell is Json { class: Class, products: Int, margin: Money, target: Target }
 
 // A product counts once for each region.
-data Grid is Json { month: YearMonth, cells: List<Cell>, new_products: Int }
+data Grid is Json { month: YearMonth, cells: List<Cell>, new_products: Int, discontinued: Int }
 
 fn show_grid(_: User, edit tx: Tx, month: Str, scope: Scope) -> Grid {
   review = reviews.find(edit tx, month)
@@ -144,16 +164,17 @@ fn show_grid(_: User, edit tx: Tx, month: Str, scope: Scope) -> Grid {
   })
 
   new = row.required(tx.one<Int>("select count(*) from {scope.narrow(new_products(review))}"))
-  Grid { month: review.month, cells, new_products: new }
+  gone = row.required(tx.one<Int>("select count(*) from {scope.narrow(discontinued(review))}"))
+  Grid { month: review.month, cells, new_products: new, discontinued: gone }
 }
 
 // ## Movements
 
-type Cause = established | requalified | override | override_ended | region_closed
+type Cause = established | requalified | override | override_ended | region_closed | discontinued
 Cause is Json
 Cause is Row
 
-// If its region has closed, a product has no rank, margin or class to move to.
+// If it's discontinued or its region has closed, a product has no rank, margin or class to move to.
 data Movement is Row {
   region: Text,
   category: Text,
@@ -168,25 +189,10 @@ data Movement is Row {
 
 Movement is Json { writes_null = true }
 
-// Postgres sorts the whole of a union for each page, so there's only one if a region has closed.
-fn movements(edit tx: Tx, review: Review) -> sql.Rows<Movement> {
-  before = regions_with_classes(edit tx, review.previous)
-  closed = before.difference(regions_with_classes(edit tx, review.month))
-  if closed.is_empty() { return movements_in_open_regions(review) }
-
-  """
-    select region, category, rank, sku, name, from_class, to_class, cause, margin
-    from {movements_in_open_regions(review)}
-    union all
-    select region, category, null, sku, name, class, null, 'region_closed', null
-    from {entries(review.previous)} where region = any({closed})
-    """
-}
-
 // Compares the classes that this review shows with those that the one before it shows, so each
-// change is in one review's table. An override can outlast its region's classes, so an earlier one
+// change is in one review's table. An override can outlast its product's class, so an earlier one
 // only counts if the product had a class then.
-fn movements_in_open_regions(review: Review) -> sql.Rows<Movement> {
+fn changes_of_class(review: Review) -> sql.Rows<Movement> {
   """
     select standing.*, name,
       coalesce(earlier.class, last_held) as from_class,
@@ -206,6 +212,41 @@ fn movements_in_open_regions(review: Review) -> sql.Rows<Movement> {
     where month = {review.month}
       and coalesce(earlier.class, last_held) is distinct from coalesce(chosen.class, held)
     """
+}
+
+// The products that were discontinued or whose region closed in this review, if there are any.
+fn losses_of_class(edit tx: Tx, review: Review) -> sql.Rows<Movement>? {
+  closed = closed_regions(edit tx, review)
+  dropped = access.discontinued().where("month = {review.month} and last_held is not null")
+  if closed.is_empty()
+      and tx.one<Text>("select region from {dropped} order by region limit 1") is none {
+    return none
+  }
+
+  losses: sql.Rows<Movement> = """
+    select discontinued.region, last_category as category, null::integer as rank, discontinued.sku,
+      name, coalesce(earlier.class, last_held) as from_class, null as to_class,
+      'discontinued' as cause, null::numeric as margin
+    from {dropped}
+      join {access.products()} on product.sku = discontinued.sku
+      left join {overrides.in_force(review.previous)} earlier
+        on earlier.sku = discontinued.sku and earlier.region = discontinued.region
+    where last_category is not null
+    union all
+    select region, category, null, sku, name, class, null, 'region_closed', null
+    from {entries(review.previous)} where region = any({closed})
+    """
+  losses
+}
+
+// A region that has lost all of its classes is still open if its products were discontinued.
+fn closed_regions(edit tx: Tx, review: Review) -> List<Text> {
+  before = regions_with_classes(edit tx, review.previous)
+  emptied = before.difference(regions_with_classes(edit tx, review.month))
+  gone = access.discontinued().where("month = {review.month}")
+  emptied.keys().filter(region => {
+    tx.one<Text>("select sku from {gone} where region = {region} order by sku limit 1") is none
+  })
 }
 
 // This steps from each region to the next, since `select distinct` would read the whole review.
@@ -229,6 +270,31 @@ fn list_movements(
   paging: Paging,
 ) -> Page<Movement> {
   review = reviews.find(edit tx, month)
-  rows = scope.narrow(movements(edit tx, review))
-  tx.page<Movement>(rows, "region, category, rank, sku", paging.page())
+  changes = scope.narrow(changes_of_class(review))
+  page = page_of_movements(edit tx, changes, paging.page())
+  losses = losses_of_class(edit tx, review) else return page
+
+  // Postgres sorts the whole of a union for each page, so it's given no more changes than it needs.
+  both: sql.Rows<Movement> = """
+    select * from {up_to_first_after(edit tx, changes, page.next)}
+    union all
+    select * from {scope.narrow(losses)}
+    """
+  page_of_movements(edit tx, both, paging.page())
+}
+
+// The one row past the end of a page shows that there's another page.
+fn up_to_first_after(edit tx: Tx, changes: sql.Rows<Movement>, next: Text?) -> sql.Rows<Movement> {
+  after = next else return changes
+  following = page_of_movements(edit tx, changes, db.PageRequest { after, limit: 1 })
+  first = following.items.first() else return changes
+  changes.where("(region, category, rank) <= ({first.region}, {first.category}, {first.rank})")
+}
+
+fn page_of_movements(
+  edit tx: Tx,
+  rows: sql.Rows<Movement>,
+  wanted: db.PageRequest,
+) -> Page<Movement> {
+  tx.page<Movement>(rows, "region, category, rank, sku", wanted)
 }

@@ -175,7 +175,7 @@ test "a period may run from the first date that there is, or to the last" {
   })
 }
 
-test "a product keeps a class in a region whose remaining stores have never had it" {
+test "a product keeps its class for one review where the remaining stores have never had it" {
   with_server(() => {
     load_north()
     run_review("2026-12")
@@ -183,7 +183,9 @@ test "a product keeps a class in a region whose remaining stores have never had 
     run_review("2027-01")
     expect classes_in("sku=tea") == ["tea a_steady", "tea a_steady"]
     run_review("2027-02")
-    expect classes_in("sku=tea") == ["tea c_steady", "tea a_steady"]
+    expect classes_in("sku=tea") == ["tea a_steady"]
+    expect listed("/reviews/latest/movements?sku=tea", ["region", "cause"])
+      == ["north discontinued"]
   })
 }
 
@@ -197,7 +199,8 @@ test "a product that changes category, or loses its listing, still needs two rev
     expect listed("/reviews/latest/classes", ["sku", "class", "qualified"])
       == ["tea a_steady a_steady", "jam b_variable b_variable", "oats c_occasional a_occasional"]
     run_review("2027-02")
-    expect classes_in("") == ["tea a_steady", "jam b_variable", "oats a_occasional"]
+    expect classes_in("") == ["tea a_steady", "oats a_occasional"]
+    expect listed("/reviews/latest/discontinued", ["sku"]) == ["jam"]
   })
 }
 

@@ -10,9 +10,9 @@ import server/verbs { Verbs }
 import ./access { User }
 import ./bands { Percent }
 import ./catalog
-import ./classes { Class, Classed, Item, Outcome, Standing }
+import ./classes { Class, Classed, Item, LastRow, Outcome, Past, Standing }
 import ./demand { Ratio }
-import ./evidence { Group, Standings }
+import ./evidence { Group, Pasts }
 import ./margins { Money }
 import ./paging { Paging }
 import ./turns
@@ -59,7 +59,8 @@ data Draft {
   previous: YearMonth?,
   window: Window,
   outcomes: List<(Group, Outcome)>,
-  closed: Set<Text> = Set(),  // The regions that had classes, and now have no stores.
+  // The regions that had classed or discontinued products, and now have no stores.
+  closed: Set<Text> = Set(),
 }
 
 // This may take minutes, so it reads one snapshot and locks nothing. Loads go on meanwhile, and
@@ -119,27 +120,39 @@ fn no_sales() -> error.Error {
   error.conflict("no sales have been loaded for that month's last week", code: "no_sales")
 }
 
-data Held is Row { sku: Text, region: Text, held: Class, qualified: Class }
+data Spot is Row { sku: Text, region: Text }
+data Held is Row { spot: Spot, held: Class, qualified: Class, stores: Int, category: Text }
 
-// Returns the last review's standings in the regions that are still open, and notes the others.
-fn Draft.carry_over(edit self, edit tx: Tx) -> Standings {
-  var standings = Standings()
+// Returns the last review's classed and discontinued products in the regions that are still open,
+// and notes the other regions.
+fn Draft.carry_over(edit self, edit tx: Tx) -> Pasts {
+  var pasts = Pasts()
   open = catalog.open_regions(edit tx)
-  found = tx.all<Held>(
-    "select sku, region, held, qualified from {access.standings()} where month = {@previous}"
-  )
-
-  for each in found {
-    if not open.has(each.region) {
-      @closed.add(each.region)
-      continue
+  each_past(edit tx, @previous, (spot, past) => {
+    if open.has(spot.region) {
+      edit regions = pasts.get_or_insert(spot.sku, Map())
+      regions[spot.region] = past
+    } else {
+      @closed.add(spot.region)
     }
+  })
 
-    edit regions = standings.get_or_insert(each.sku, Map())
-    regions[each.region] = Standing { held: each.held, qualified: each.qualified }
+  pasts
+}
+
+fn each_past(edit tx: Tx, month: YearMonth?, visit: fn(Spot, Past)) {
+  classed = tx.all<Held>("""
+    select sku, region, held, qualified, stores, category
+    from {access.standings()} where month = {month}
+    """)
+
+  for each in classed {
+    standing = Standing { held: each.held, qualified: each.qualified }
+    visit(each.spot, :classed(LastRow { standing, stores: each.stores, category: each.category }))
   }
 
-  standings
+  gone = tx.all<Spot>("select sku, region from {access.discontinued()} where month = {month}")
+  for spot in gone { visit(spot, :discontinued) }
 }
 
 // ## Saving it
@@ -176,12 +189,16 @@ fn save(caller: User, edit tx: Tx, draft: Draft) -> Created<Review> {
       tables.new_products,
       outcome.new.map(item => new_row(draft.month, group, item)),
     )
+    _ = tx.insert_all(
+      tables.discontinued,
+      outcome.discontinued.map(item => discontinued_row(draft.month, group, item)),
+    )
   }
 
   Created(review)
 }
 
-// The columns that established and new products both have.
+// The columns that every product in a review has.
 data Summary is Row {
   month: YearMonth,
   sku: Text,
@@ -228,8 +245,8 @@ fn standing_row(month: YearMonth, group: Group, classed: Classed) -> StandingRow
     idle_share: item.demand.idle_share,
     held: standing.held,
     qualified: standing.qualified,
-    last_held: item.last?.held,
-    last_qualified: item.last?.qualified,
+    last_held: item.past.standing()?.held,
+    last_qualified: item.past.standing()?.qualified,
   }
 }
 
@@ -238,4 +255,14 @@ data NewRow is Row { summary: Summary, first_carried: Date? }
 fn new_row(month: YearMonth, group: Group, item: Item) -> NewRow {
   first_carried = item.first_carried.map(day => Date.from_day_number(day))
   NewRow { summary: summary(month, group, item), first_carried }
+}
+
+data DiscontinuedRow is Row { listed: NewRow, last_held: Class?, last_category: Text? }
+
+fn discontinued_row(month: YearMonth, group: Group, item: Item) -> DiscontinuedRow {
+  DiscontinuedRow {
+    listed: new_row(month, group, item),
+    last_held: item.past.standing()?.held,
+    last_category: if item.past is :classed(last) { last.category } else { none },
+  }
 }

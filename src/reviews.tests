@@ -184,6 +184,18 @@ test "a review is refused if one of its regions closes or reopens while it runs"
   })
 }
 
+test "a region that only has discontinued products can't close or reopen during a review either" {
+  with_server(() => {
+    load_north()
+    carry("tea", "s1", ends: "2025-12-31")
+    run_review("2026-12")
+    for region in ["north", "south"] {
+      reply = review_during("2027-01", "update store set region = {region} where code = 's1'")
+      expect reply.status() == 409 and reply.text_at("code") == "regions_changed"
+    }
+  })
+}
+
 test "a review waits until its last Sunday is over" {
   with_server(() => {
     load_north()

@@ -3,7 +3,7 @@
 import calendar
 import random
 import sys
-from collections import defaultdict
+from collections import defaultdict, namedtuple
 from datetime import date, timedelta
 from fractions import Fraction
 
@@ -13,6 +13,7 @@ import service
 rng = random.Random(1)
 WEEKS = [date(2024, 1, 1) + timedelta(weeks=n) for n in range(88)]
 GRADES = ["steady", "variable", "occasional"]
+Row = namedtuple("Row", "held qualified cents weeks ranking_cents stores")
 
 
 def some_day():
@@ -133,19 +134,27 @@ def band(margin, rivals):
     return "a" if ahead < Fraction(80, 100) else "b" if ahead < Fraction(95, 100) else "c"
 
 
-def model_review(month, last):
-    """Returns (held, qualified, cents, weeks, ranking cents) for each established SKU and region, and the new ones."""
+def carriers(sku, region_stores, day):
+    return [store for store in region_stores if within(day, listings.get((sku, store), []))]
+
+
+def model_review(month, last, last_gone):
+    """Returns a Row for each established SKU and region, the new ones and the discontinued ones."""
     month_end = date(2025, month, calendar.monthrange(2025, month)[1])
     window = [w for w in WEEKS if w + timedelta(days=6) <= month_end][-52:]
     end = window[-1] + timedelta(days=6)
-    standings, new = {}, set()
+    standings, new, gone = {}, set(), set()
     for region in set(region_of.values()):
         here = [store for store in stores if region_of[store] == region]
         earned = {}
         for sku in category_of:
             starts = [s for store in here for s, _ in listings.get((sku, store), []) if s <= end]
-            if (sku, region) in last or starts and (end - min(starts)).days + 1 >= 91:
-                earned[sku] = cents(sku, here, window)
+            was = last.get((sku, region))
+            if was or (sku, region) in last_gone or starts and (end - min(starts)).days + 1 >= 91:
+                if not carriers(sku, here, end) and (was is None or was.stores == 0):
+                    gone.add((sku, region))
+                else:
+                    earned[sku] = cents(sku, here, window)
             elif starts or any(sales.get((sku, store, w)) for store in here for w in window):
                 new.add((sku, region))
         ranking = {sku: scaled(margin, sku, here, window) for sku, margin in earned.items()}
@@ -157,8 +166,9 @@ def model_review(month, last):
             qualified = f"{band(ranking[sku], rivals)}_{steadiness}"
             if held is None or qualified == before:
                 held = qualified
-            standings[sku, region] = (held, qualified, margin, weeks, ranking[sku])
-    return standings, new
+            standings[sku, region] = Row(
+                held, qualified, margin, weeks, ranking[sku], len(carriers(sku, here, end)))
+    return standings, new, gone
 
 
 def fetch(month, report, fields):
@@ -178,6 +188,7 @@ with service.running():
     service.load("/sales", "sku,store,week,units", [key + (units,) for key, units in sales.items()])
 
     last, classes_seen, requalified, held_back = {}, set(), 0, 0
+    gone, dropped, returned = set(), 0, 0
     for month in range(1, 9):
         # The west is merged into the south for two reviews.
         if month in (4, 6):
@@ -185,15 +196,18 @@ with service.running():
             service.load("/stores", "store,region", region_of.items())
 
         service.review(f"2025-{month:02}")
-        standings, new = model_review(month, last)
+        last_gone = gone
+        standings, new, gone = model_review(month, last, last_gone)
         moves = {key: (last[key][0] if key in last else None, now[0])
                  for key, now in standings.items() if key not in last or last[key][0] != now[0]}
         moves |= {key: (was[0], None) for key, was in last.items() if key[1] not in region_of.values()}
+        moves |= {key: (last[key].held, None) for key in gone if key in last}
         found = fetch(month, "classes", lambda i: (
             i["class"], i["qualified"], round(i["margin"] * 100), i["ordinary_weeks"],
-            round(i["ranking_margin"] * 100)))
+            round(i["ranking_margin"] * 100), i["stores"]))
         assert found == standings, (month, set(found.items()) ^ set(standings.items()))
         assert set(fetch(month, "new-products", lambda _: None)) == new, month
+        assert set(fetch(month, "discontinued", lambda _: None)) == gone, month
         assert fetch(month, "movements", lambda i: (i["from_class"], i["to_class"])) == moves, month
         for cell in service.call("GET", "/reviews/latest/grid")[1]["cells"]:
             members = [margin for held, _, margin, *_ in standings.values() if held == cell["class"]]
@@ -202,8 +216,11 @@ with service.running():
         classes_seen |= {held for held, *_ in standings.values()}
         requalified += sum(None not in move for move in moves.values())
         held_back += sum(held != qualified for held, qualified, *_ in standings.values())
+        dropped += len(gone & set(last))
+        returned += len(last_gone & set(standings))
         last = standings
 
     # The data has to be varied enough for the comparison to mean something.
     assert len(classes_seen) == 9 and requalified > 20 and held_back > 20, (classes_seen, requalified)
     assert len(steadied) > 5, steadied
+    assert dropped > 5 and returned > 1, (dropped, returned)
