@@ -6,6 +6,7 @@ import time { DayNumber }
 import ./bands { Band, Cents, Place }
 import ./demand { Demand, Grade }
 import ./launches { Exposure }
+import ./usual_sales { WeeklyDemand }
 import ./weeks { Window }
 
 pub table Class | band: Band | grade: Grade {
@@ -63,6 +64,7 @@ pub data Item {
   margin: Cents,
   exposure: Exposure,
   demand: Demand,
+  weekly_demand: WeeklyDemand?,
   past: Past,
 }
 

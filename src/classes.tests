@@ -39,7 +39,16 @@ const window: Window = Window { first_day: 0 }
 fn item(sku: Str, first_carried: DayNumber?, margin: Cents) -> Item {
   demand = Demand { ordinary_weeks: 13, grade: :steady }
   exposure = Exposure { reported: 52, since_launch: 52 }
-  Item { sku, first_carried, stores: 1, margin, exposure, demand, past: :new_or_absent }
+  Item {
+    sku,
+    first_carried,
+    stores: 1,
+    margin,
+    exposure,
+    demand,
+    weekly_demand: 1,
+    past: :new_or_absent,
+  }
 }
 
 test "a product is new for 13 weeks, and doesn't compete until then" {

@@ -458,5 +458,6 @@ pub Migrations is db.Schema {
         end $$
         """,
     ),
+    db.step("add_weekly_demand", "alter table standing add column weekly_demand numeric(18, 2)"),
   ]
 }

@@ -306,7 +306,7 @@ pub proof fn disturbed_weeks_change_nothing(stores: [History], others: [History]
   }
 }
 
-spec fn differ_only_when_disturbed(one: History, other: History, window: Window) -> Bool {
+pub spec fn differ_only_when_disturbed(one: History, other: History, window: Window) -> Bool {
   one.carried == other.carried
     and one.promoted == other.promoted
     and one.sales.size == other.sales.size

@@ -9,6 +9,7 @@ import ./demand
 import ./launches
 import ./margins { Margins }
 import ./sales { StoreWeek }
+import ./usual_sales
 import ./weeks { History, Period, Units, Window, weeks_per_review }
 
 // The products that compete with each other.
@@ -213,10 +214,11 @@ fn Region.summary(self, sku: Str, is_reported: [Bool], window: Window) -> Item {
   Item {
     sku,
     first_carried: @stores.flat_map(store => store.carried.map(period => period.starts)).min(),
-    stores: @stores.count(store => store.carried.any(period => period.includes(window.last_day()))),
+    stores: @stores.count(store => store.is_carried_on(window.last_day())),
     margin: classes.checked_margin(sku, @cents),
     exposure: launches.exposure(@stores, is_reported, window),
     demand: demand.measure(@stores, window),
+    weekly_demand: usual_sales.weekly_demand(@stores, window),
     past: @past,
   }
 }

@@ -16,6 +16,7 @@ import ./evidence { Group, Pasts }
 import ./margins { Money }
 import ./paging { Paging }
 import ./turns
+import ./usual_sales { WeeklyDemand }
 import ./weeks { Window }
 
 pub fn add_routes(edit router: access.Router) {
@@ -227,6 +228,7 @@ data StandingRow is Row {
   ordinary_weeks: Int,
   variation: Ratio?,
   idle_share: Ratio?,
+  weekly_demand: WeeklyDemand?,
   held: Class,
   qualified: Class,
   last_held: Class?,
@@ -243,6 +245,7 @@ fn standing_row(month: YearMonth, group: Group, classed: Classed) -> StandingRow
     ordinary_weeks: item.demand.ordinary_weeks,
     variation: item.demand.variation,
     idle_share: item.demand.idle_share,
+    weekly_demand: item.weekly_demand,
     held: standing.held,
     qualified: standing.qualified,
     last_held: item.past.standing()?.held,

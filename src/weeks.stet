@@ -64,10 +64,16 @@ fn History.is_ordinary(self, monday: Int) -> Bool {
 
   // This goes a day at a time, since one period may take over from another in the middle of a week.
   for day in monday..monday + 7 {
-    if not @carried.any(period => period.includes(day)) { return false }
+    if not @is_carried_on(day) { return false }
   }
 
   true
+}
+
+pub fn History.is_carried_on(self, day: Int) -> Bool {
+  claim result == any period in @carried { is_within(day, period) }
+
+  @carried.any(period => period.includes(day))
 }
 
 pub fn History.is_promoted(self, monday: Int) -> Bool {
