@@ -76,6 +76,20 @@ until each region that carries a product on that day has some sales loaded for t
   that planners saw. Its `to_class`, `rank` and `margin` are null. If the region has a store again
   later, its products start afresh.
 
+## The stock plan
+It has a row for each row of `classes`, with the class that planners see and today's target for it.
+
+- `weekly_demand` sums the usual sales of the stores that carry the product on the last Sunday. A
+  store's usual sales are its average over its weeks that count, as in the grade, and one week is
+  enough. A carrying store that has none is taken at the mean of those that do. The sum is rounded
+  half up to two places, and is fixed when the review is saved. It's 0.00 if no store carries the
+  product, and null if no carrying store has a week that counts.
+- **It's an average, and knows nothing of seasons.** It's too low before a peak, and too high after.
+- `units_to_hold` is `weekly_demand` times `weeks_of_cover`, rounded up, or is null with it.
+
+A review that was saved before there were plans has null `weekly_demand`, `ranking_margin` equal to
+`margin`, and nothing discontinued.
+
 ## Routes
 All but `GET /healthz` need a bearer token. A list has `items`, up to `limit` (1,000) of them. If it
 has a `next`, send that as `after` for more. A write may have an `Idempotency-Key` header.
@@ -101,6 +115,7 @@ the same key, which is in bold. Dates are written 2026-11-23, and `ends` is the 
 | `GET /reviews/:month/movements` | What has changed class since the review before, and why | Any account |
 | `GET /reviews/:month/new-products` | The products that are held apart | Any account |
 | `GET /reviews/:month/discontinued` | The products that are no longer carried | Any account |
+| `GET /reviews/:month/stock` | The stock plan. Takes `class` and `pending` | Any account |
 | `GET /targets` | Each class's `service_level` (a percentage) and `weeks_of_cover` | Any account |
 | `PUT /targets/:class` | Sets both | Lead |
 | `POST /overrides`, `GET /overrides` | Asks for one, or lists them by `status`, `sku` and `region` | Any account |

@@ -16,7 +16,7 @@ const closed_to_planners: [Str] = [
   """
     GET /* except /healthz /stores /products /margins /listings /promotions /sales /targets
     /overrides /reviews /reviews/:month/grid /reviews/:month/classes /reviews/:month/movements
-    /reviews/:month/new-products /reviews/:month/discontinued
+    /reviews/:month/new-products /reviews/:month/discontinued /reviews/:month/stock
     """,
   "POST /* except /stores /products /margins /listings /promotions /sales /reviews /overrides",
   "PUT PATCH /*",

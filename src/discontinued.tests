@@ -26,6 +26,10 @@ const summer: [Str] = ["2026-06", "2026-07", "2026-08"]
 fn classes_in(month: Str) -> List<Text> { listed("/reviews/{month}/classes", ["sku", "class"]) }
 fn gone_in(month: Str) -> List<Text> { listed("/reviews/{month}/discontinued", ["sku"]) }
 
+fn plan_for_jam(month: Str) -> List<Text> {
+  listed("/reviews/{month}/stock?sku=jam", ["stores", "weekly_demand", "units_to_hold"])
+}
+
 fn moves_in(month: Str) -> List<Text> {
   listed("/reviews/{month}/movements", ["sku", "from_class", "to_class", "cause"])
 }
@@ -36,6 +40,7 @@ test "a product is discontinued in the second review in which no store carries i
       expect classes_in(month) == ["jam a_steady", "tea b_steady"] and gone_in(month).is_empty()
     }
 
+    expect plan_for_jam("2026-07") == ["0 0.00 0"] and plan_for_jam("2026-08").is_empty()
     expect listed("/reviews/2026-08/classes", ["sku", "rank", "held", "qualified"])
       == ["tea 1 b_steady a_steady"]
     expect listed("/reviews/2026-08/new-products", ["sku"]).is_empty()
@@ -69,6 +74,7 @@ test "a discontinued product moves once, and has a class as soon as it's carried
     expect gone_in("2026-10").is_empty()
     expect listed("/reviews/2026-10/classes?sku=jam", ["class", "ranking_margin"])
       == ["a_steady 4000.00"]
+    expect plan_for_jam("2026-10") == ["1 100.00 200"]
     expect moves_in("2026-10") == ["jam null a_steady established"]
   })
 }

@@ -29,12 +29,17 @@ fn margins_in_june() -> List<Text> {
   listed("/reviews/2026-06/classes?region=north", ["sku", "margin", "ranking_margin"])
 }
 
+fn plan_in_june() -> List<Text> {
+  listed("/reviews/2026-06/stock", ["sku", "weekly_demand", "units_to_hold"])
+}
+
 test "a launch is ranked by its scaled margin, and the grid has what it really earned" {
   with_a_launch(1, () => {
     expect margins_in_june() == ["tea 520.00 520.00", "jam 117.00 468.00"]
     expect listed("/reviews/2026-06/classes", ["class", "share_ahead"])
       == ["a_steady 0.00", "a_steady 52.63"]
     expect admin().get("/reviews/2026-06/grid").json_at("cells.0.margin") == "637.00"
+    expect plan_in_june() == ["tea 10.00 20", "jam 9.00 18"]
   })
 }
 
@@ -59,6 +64,7 @@ test "a sale or a return before the listing is the launch, and a row of 0 isn't"
       each((1, "jam 118.00 409.06"), (-1, "jam 116.00 402.13"), (0, "jam 117.00 468.00"))
     sell_weeks("jam", "leeds", units, 38, 38)
     expect margins_in_june()[1] == jam
+    expect plan_in_june()[1] == "jam 9.00 18"
   })
 }
 

@@ -20,6 +20,7 @@ import ./promotions
 import ./reports
 import ./reviews
 import ./sales
+import ./stock
 import ./targets
 import ./turns { Turns }
 
@@ -37,6 +38,7 @@ fn add_routes(edit router: access.Router) {
   promotions.add_routes(edit router)
   reviews.add_routes(edit router)
   reports.add_routes(edit router)
+  stock.add_routes(edit router)
   targets.add_routes(edit router)
   overrides.add_routes(edit router)
   router.health("/healthz", () => true)

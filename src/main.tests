@@ -23,7 +23,7 @@ test "a stranger, or someone whose token was revoked, can't read or change anyth
           and client.post("/{table}", "").status() == 401
       }
 
-      for report in ["classes", "new-products", "discontinued", "grid", "movements"] {
+      for report in ["classes", "new-products", "discontinued", "grid", "movements", "stock"] {
         expect client.get("/reviews/latest/{report}").status() == 401
       }
 

@@ -16,6 +16,7 @@ import ./paging { Paging }
 import ./reviews { Review }
 import ./targets { Target }
 import ./uploads { Code }
+import ./usual_sales { WeeklyDemand }
 
 pub fn add_routes(edit router: access.Router) {
   router.query("GET /reviews/:month/classes", list_classes)
@@ -25,7 +26,7 @@ pub fn add_routes(edit router: access.Router) {
   router.query("GET /reviews/:month/movements", list_movements)
 }
 
-data Scope is http.Query { region: Code? = none, category: Code? = none, sku: Code? = none }
+pub data Scope is http.Query { region: Code? = none, category: Code? = none, sku: Code? = none }
 
 fn Scope.narrow<R: Row + sql.Named>(self, take all: sql.Rows<R>) -> sql.Rows<R> {
   var rows = all
@@ -38,7 +39,7 @@ fn Scope.narrow<R: Row + sql.Named>(self, take all: sql.Rows<R>) -> sql.Rows<R> 
 // ## Classes
 
 // `class` is the override's if there is one, and otherwise `held`.
-data Entry is Row {
+pub data Entry is Row {
   region: Text,
   category: Text,
   rank: Int,
@@ -55,16 +56,20 @@ data Entry is Row {
   variation: Ratio?,
   idle_share: Ratio?,
   stores: Int,
+  weekly_demand: WeeklyDemand? = none,  // Only the stock plan shows this.
 }
 
-Entry is Json { writes_null = true }
+Entry is Json {
+  writes_null = true
+  skip weekly_demand
+}
 
-fn entries(month: YearMonth?) -> sql.Rows<Entry> {
+pub fn entries(month: YearMonth?) -> sql.Rows<Entry> {
   """
     select standing.region, standing.category, rank, standing.sku, name,
       coalesce(chosen.class, held) as class, chosen.id as override_id, held, qualified,
       margin, coalesce(ranking_margin, margin) as ranking_margin, share_ahead,
-      ordinary_weeks, variation, idle_share, stores
+      ordinary_weeks, variation, idle_share, stores, weekly_demand
     from {access.standings()}
       join {access.products()} on product.sku = standing.sku
       left join {overrides.in_force(month)} chosen
@@ -74,7 +79,7 @@ fn entries(month: YearMonth?) -> sql.Rows<Entry> {
 }
 
 // A product is pending if it has qualified for another class once.
-data ClassFilter is http.Query { class: Class? = none, pending: Bool? = none }
+pub data ClassFilter is http.Query { class: Class? = none, pending: Bool? = none }
 
 fn list_classes(
   _: User,
@@ -84,10 +89,21 @@ fn list_classes(
   filter: ClassFilter,
   paging: Paging,
 ) -> Page<Entry> {
-  var rows = scope.narrow(entries(reviews.find(edit tx, month).month))
+  all = entries(reviews.find(edit tx, month).month)
+  page_of_entries(edit tx, all, scope, filter, paging.page())
+}
+
+pub fn page_of_entries(
+  edit tx: Tx,
+  all: sql.Rows<Entry>,
+  scope: Scope,
+  filter: ClassFilter,
+  wanted: db.PageRequest,
+) -> Page<Entry> {
+  var rows = scope.narrow(all)
   if filter.class is some(class) { rows = rows.where("class = {class}") }
   if filter.pending is some(pending) { rows = rows.where("(qualified <> held) = {pending}") }
-  tx.page<Entry>(rows, "region, category, rank, sku", paging.page())
+  tx.page<Entry>(rows, "region, category, rank, sku", wanted)
 }
 
 // ## New and discontinued products

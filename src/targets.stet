@@ -11,9 +11,9 @@ pub fn add_routes(edit router: access.Router) {
   router.change("PUT /targets/:class", set_target)
 }
 
-type Tenths = Decimal(1)
-type ServiceLevel = Tenths where 0 <= it <= 100
-type WeeksOfCover = Tenths where 0 <= it <= 999
+pub type Tenths = Decimal(1)
+pub type ServiceLevel = Tenths where 0 <= it <= 100
+pub type WeeksOfCover = Tenths where 0 <= it <= 999
 
 // The percentage of demand to meet from stock, and how many weeks of demand to hold.
 pub data Target is Json, Row { service_level: ServiceLevel, weeks_of_cover: WeeksOfCover }

@@ -1,6 +1,7 @@
 #!/usr/bin/env python3
 """Runs eight reviews of a random retailer, and compares them with a slow model in exact fractions."""
 import calendar
+import math
 import random
 import sys
 from collections import defaultdict, namedtuple
@@ -13,7 +14,7 @@ import service
 rng = random.Random(1)
 WEEKS = [date(2024, 1, 1) + timedelta(weeks=n) for n in range(88)]
 GRADES = ["steady", "variable", "occasional"]
-Row = namedtuple("Row", "held qualified cents weeks ranking_cents stores")
+Row = namedtuple("Row", "held qualified cents weeks ranking_cents stores hundredths")
 
 
 def some_day():
@@ -138,6 +139,28 @@ def carriers(sku, region_stores, day):
     return [store for store in region_stores if within(day, listings.get((sku, store), []))]
 
 
+def weekly_hundredths(sku, carrying, window):
+    if not carrying:
+        return 0
+    counted = [[max(sales.get((sku, store, w), 0), 0)
+                for w in window if is_on_shelf(sku, store, w) and not is_promoted(sku, store, w)]
+               for store in carrying]
+    usual = [Fraction(sum(units), len(units)) for units in counted if units]
+    if not usual:
+        return None
+    total = sum(usual) + counted.count([]) * sum(usual) / len(usual)
+    return math.floor(100 * total + Fraction(1, 2))
+
+
+def plan(row, targets):
+    target = targets[row.held]
+    demand = units = None
+    if row.hundredths is not None:
+        demand = row.hundredths / 100
+        units = math.ceil(Fraction(row.hundredths, 100) * Fraction(str(target["weeks_of_cover"])))
+    return (row.held, row.stores, demand, target["service_level"], target["weeks_of_cover"], units)
+
+
 def model_review(month, last, last_gone):
     """Returns a Row for each established SKU and region, the new ones and the discontinued ones."""
     month_end = date(2025, month, calendar.monthrange(2025, month)[1])
@@ -166,8 +189,9 @@ def model_review(month, last, last_gone):
             qualified = f"{band(ranking[sku], rivals)}_{steadiness}"
             if held is None or qualified == before:
                 held = qualified
-            standings[sku, region] = Row(
-                held, qualified, margin, weeks, ranking[sku], len(carriers(sku, here, end)))
+            carrying = carriers(sku, here, end)
+            standings[sku, region] = Row(held, qualified, margin, weeks, ranking[sku], len(carrying),
+                                         weekly_hundredths(sku, carrying, window))
     return standings, new, gone
 
 
@@ -187,6 +211,7 @@ with service.running():
         service.load(path, "sku,store,starts,ends", [key + p for key in periods for p in periods[key]])
     service.load("/sales", "sku,store,week,units", [key + (units,) for key, units in sales.items()])
 
+    targets = {each["class"]: each["target"] for each in service.every_item("/targets")}
     last, classes_seen, requalified, held_back = {}, set(), 0, 0
     gone, dropped, returned = set(), 0, 0
     for month in range(1, 9):
@@ -205,7 +230,11 @@ with service.running():
         found = fetch(month, "classes", lambda i: (
             i["class"], i["qualified"], round(i["margin"] * 100), i["ordinary_weeks"],
             round(i["ranking_margin"] * 100), i["stores"]))
-        assert found == standings, (month, set(found.items()) ^ set(standings.items()))
+        expected = {key: row[:-1] for key, row in standings.items()}
+        assert found == expected, (month, set(found.items()) ^ set(expected.items()))
+        found = fetch(month, "stock", lambda i: tuple(i.values())[4:])
+        expected = {key: plan(row, targets) for key, row in standings.items()}
+        assert found == expected, (month, set(found.items()) ^ set(expected.items()))
         assert set(fetch(month, "new-products", lambda _: None)) == new, month
         assert set(fetch(month, "discontinued", lambda _: None)) == gone, month
         assert fetch(month, "movements", lambda i: (i["from_class"], i["to_class"])) == moves, month

@@ -1,0 +1,129 @@
+import keys
+import sql
+import server/db { Schema }
+import server/scenarios { TestClient }
+import server/test_db
+import ./database
+import ./helpers {
+  admin, ask_for_override, carry, listed, load_north, load_tea_and_jam, must_load, new_user,
+  run_review, sell_weeks, tea_monday, test_keys, with_server,
+}
+import ./main
+
+with scenarios
+with Keys, keys.KeyChecks = test_keys()
+
+expect units_to_hold(0.01, 0.1) == 1
+expect units_to_hold(1.10, 10) == 11
+expect units_to_hold(5, 0) == 0
+
+// Leeds promotes tea once, York has a week of returns, Hull has dropped it and Ripon has just
+// begun.
+fn with_four_stores(scene: fn()) {
+  with_server(() => {
+    load_tea_and_jam()
+    must_load("/stores", ["store,region", "york,north", "hull,north", "ripon,north"])
+    must_load("/products", ["sku,name,category", `tea,"Tea, ""fine""",food`])
+    must_load("/promotions", [
+      "sku,store,starts,ends",
+      "tea,leeds,{tea_monday(20)},{tea_monday(20)}",
+      "jam,,2025-01-01,2026-12-31",
+    ])
+
+    sell_weeks("tea", "leeds", 10, 1, 52)
+    sell_weeks("tea", "leeds", 500, 20, 20)
+    carry("tea", "york")
+    sell_weeks("tea", "york", -3, 1, 1)
+    sell_weeks("tea", "york", 5, 2, 52)
+    carry("tea", "hull", ends: "2026-06-14")
+    sell_weeks("tea", "hull", 100, 1, 50)
+    carry("tea", "ripon", "2026-06-25")
+    sell_weeks("tea", "ripon", 1, 52, 52)
+    carry("jam", "leeds")
+    sell_weeks("jam", "leeds", 1, 1, 52)
+    run_review("2026-06")
+    scene()
+  })
+}
+
+test "the plan is for the stores that carry a product, by their ordinary weeks" {
+  with_four_stores(() => {
+    expect admin().get("/reviews/2026-06/stock").json_at("items")
+      == `[{"region":"north","category":"food","sku":"tea","name":"Tea, \"fine\"",`
+        + `"class":"a_steady","stores":3,"weekly_demand":22.36,`
+        + `"service_level":99.0,"weeks_of_cover":2.0,"units_to_hold":45},`
+        + `{"region":"north","category":"food","sku":"jam","name":"Jam",`
+        + `"class":"c_steady","stores":1,"weekly_demand":null,`
+        + `"service_level":95.0,"weeks_of_cover":4.0,"units_to_hold":null}]`
+  })
+}
+
+fn plan_for_tea() -> List<Text> {
+  listed("/reviews/latest/stock?sku=tea", ["class", "weekly_demand", "units_to_hold"])
+}
+
+fn set_cover(lead: TestClient, class: Str, weeks: Str) {
+  body = "\{\"service_level\":95.0,\"weeks_of_cover\":{weeks}}"
+  expect lead.put("/targets/{class}", body).status() == 204
+}
+
+test "the plan follows overrides and today's targets, but not corrected sales" {
+  with_four_stores(() => {
+    lee = new_user("lee", "lead")
+    _ = ask_for_override(admin(), "tea", "b_variable")
+    _ = lee.post("/overrides/1/approve", "")
+    expect plan_for_tea() == ["b_variable 22.36 90"]
+    set_cover(lee, "b_variable", "2.5")
+    expect plan_for_tea() == ["b_variable 22.36 56"]
+    sell_weeks("tea", "leeds", 30, 1, 52)
+    expect plan_for_tea() == ["b_variable 22.36 56"]
+  })
+}
+
+test "the plan has the order, filters and pages of the classes" {
+  with_server(() => {
+    expect admin().get("/reviews/latest/stock").status() == 404
+    load_north()
+    carry("mop", "n1")
+    run_review("2026-11")
+    must_load("/margins", ["sku,starts,unit_margin", "jam,2026-11-30,120"])
+    run_review("2026-12")
+    next = admin().get("/reviews/latest/stock?limit=1").text_at("next")
+    for (query, rows) in [
+      ("after={next}", 3),
+      ("", 4),
+      ("limit=2", 2),
+      ("region=south", 0),
+      ("category=home", 1),
+      ("class=a_steady", 1),
+      ("pending=true", 1),
+    ] {
+      found = listed("/reviews/latest/stock?{query}", ["sku", "class"])
+      expect found == listed("/reviews/latest/classes?{query}", ["sku", "class"])
+      expect found.size == rows
+    }
+  })
+}
+
+test "a review from before there were plans has no demand, and counts as the review before" {
+  june: Sql = """
+    with jam as (insert into product (sku, name, category) values ('jam', 'Jam', 'food')),
+      classed as (
+        insert into standing (month, sku, region, category, stores, margin, rank, ordinary_weeks,
+          held, qualified)
+        values ('2026-06', 'jam', 'north', 'food', 0, 117, 1, 52, 'a_steady', 'a_steady')),
+      leeds as (insert into store (code, region) values ('leeds', 'north'))
+    insert into review values ('2026-06', null, '2025-06-30', '2026-06-28', 1, now())
+    """
+
+  test_db.run(main.main, database.Migrations.steps[..28], inserts: [june], () => {
+    expect listed("/reviews/latest/classes", ["class", "ranking_margin"]) == ["a_steady 117.00"]
+    expect listed("/reviews/latest/stock", ["weekly_demand", "units_to_hold"]) == ["null null"]
+    expect admin().get("/reviews/latest/grid").int_at("discontinued") == 0
+
+    load_tea_and_jam()
+    sell_weeks("tea", "leeds", 10, 1, 56)
+    run_review("2026-07")
+    expect listed("/reviews/latest/movements?sku=jam", ["cause"]) == ["discontinued"]
+  })
+}
