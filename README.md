@@ -116,6 +116,7 @@ the same key, which is in bold. Dates are written 2026-11-23, and `ends` is the 
 | `GET /reviews/:month/new-products` | The products that are held apart | Any account |
 | `GET /reviews/:month/discontinued` | The products that are no longer carried | Any account |
 | `GET /reviews/:month/stock` | The stock plan. Takes `class` and `pending` | Any account |
+| `GET /reviews/:month/stock.csv` | The whole plan as one CSV file, with the same filters. Nulls are blank | Any account |
 | `GET /targets` | Each class's `service_level` (a percentage) and `weeks_of_cover` | Any account |
 | `PUT /targets/:class` | Sets both | Lead |
 | `POST /overrides`, `GET /overrides` | Asks for one, or lists them by `status`, `sku` and `region` | Any account |

@@ -17,6 +17,7 @@ const closed_to_planners: [Str] = [
     GET /* except /healthz /stores /products /margins /listings /promotions /sales /targets
     /overrides /reviews /reviews/:month/grid /reviews/:month/classes /reviews/:month/movements
     /reviews/:month/new-products /reviews/:month/discontinued /reviews/:month/stock
+    /reviews/:month/stock.csv
     """,
   "POST /* except /stores /products /margins /listings /promotions /sales /reviews /overrides",
   "PUT PATCH /*",
@@ -56,6 +57,8 @@ fn set_up(name: Str) -> Customer {
     "2026-12-21,{name},{name},1",
   ])
   run_review(if name == access_test.names[0] { "2026-11" } else { "2026-12" })
+  ended = ask_for_override(planner, name, "a_variable").int_at("id")
+  for step in ["approve", "end"] { _ = lead.post("/overrides/{ended}/{step}", "") }
   approved = ask_for_override(planner, name, "b_steady").int_at("id")
   _ = lead.post("/overrides/{approved}/approve", "")
   _ = ask_for_override(planner, name, "c_steady")

@@ -23,7 +23,9 @@ test "a stranger, or someone whose token was revoked, can't read or change anyth
           and client.post("/{table}", "").status() == 401
       }
 
-      for report in ["classes", "new-products", "discontinued", "grid", "movements", "stock"] {
+      for report in [
+        "classes", "new-products", "discontinued", "grid", "movements", "stock", "stock.csv",
+      ] {
         expect client.get("/reviews/latest/{report}").status() == 401
       }
 

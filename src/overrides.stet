@@ -53,6 +53,12 @@ pub fn in_force(month: YearMonth?) -> sql.Rows<access.Overrides> {
     .where("from_month <= {month} and (until_month is null or until_month > {month})")
 }
 
+// Like `in_force`, but later transactions get the same rows, whatever is approved or ended by then.
+pub fn fixed_in_force(edit tx: Tx, month: YearMonth) -> sql.Rows<access.Overrides> {
+  ids = tx.all<Int>("select id from {in_force(month)}")
+  access.overrides().where("id = any({ids})")
+}
+
 data Filter is http.Query { status: Status? = none, sku: Code? = none, region: Code? = none }
 
 fn list(_: User, filter: Filter, paging: Paging) -> Page<Override> {

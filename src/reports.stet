@@ -65,6 +65,10 @@ Entry is Json {
 }
 
 pub fn entries(month: YearMonth?) -> sql.Rows<Entry> {
+  entries_under(overrides.in_force(month), month)
+}
+
+pub fn entries_under(in_force: sql.Rows<access.Overrides>, month: YearMonth?) -> sql.Rows<Entry> {
   """
     select standing.region, standing.category, rank, standing.sku, name,
       coalesce(chosen.class, held) as class, chosen.id as override_id, held, qualified,
@@ -72,7 +76,7 @@ pub fn entries(month: YearMonth?) -> sql.Rows<Entry> {
       ordinary_weeks, variation, idle_share, stores, weekly_demand
     from {access.standings()}
       join {access.products()} on product.sku = standing.sku
-      left join {overrides.in_force(month)} chosen
+      left join {in_force} chosen
         on chosen.sku = standing.sku and chosen.region = standing.region
     where month = {month}
     """

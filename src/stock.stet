@@ -1,16 +1,23 @@
 // The stock plan, which turns each class's target into units to hold.
+import csv { Csv }
 import json { Json }
 import server/db { Page, Tx }
+import server/http
+import server/sheets
 import server/verbs { Verbs }
 import ./access { User }
 import ./classes { Class }
+import ./overrides
 import ./paging { Paging }
 import ./reports { ClassFilter, Entry, Scope }
 import ./reviews
 import ./targets { ClassTarget, ServiceLevel, WeeksOfCover }
 import ./usual_sales { WeeklyDemand }
 
-pub fn add_routes(edit router: access.Router) { router.query("GET /reviews/:month/stock", list) }
+pub fn add_routes(edit router: access.Router) {
+  router.query("GET /reviews/:month/stock", list)
+  router.stream("GET /reviews/:month/stock.csv", download)
+}
 
 data Line {
   region: Text,
@@ -26,6 +33,7 @@ data Line {
 }
 
 Line is Json { writes_null = true }
+Line is Csv
 
 fn Line.of(entry: Entry, all_targets: [ClassTarget]) -> Line {
   target = all_targets[Int(entry.class)].target
@@ -62,4 +70,36 @@ fn list(
   page = reports.page_of_entries(edit tx, entries, scope, filter, paging.page())
   all_targets = targets.of_each_class(edit tx)
   Page { items: page.items.map(entry => Line.of(entry, all_targets)), next: page.next }
+}
+
+// Each page is read in a transaction of its own, so a slow client holds no connection, and needs no
+// turn. A review never changes, and the overrides and targets are read once, so the pages agree.
+fn download(_: User, edit out: http.Stream, month: Str, scope: Scope, filter: ClassFilter) {
+  (name, entries, all_targets) = db.snapshot(tx => {
+    found = reviews.find(edit tx, month).month
+    in_force = overrides.fixed_in_force(edit tx, found)
+    ("stock-{found}.csv", reports.entries_under(in_force, found), targets.of_each_class(edit tx))
+  })
+
+  out.send_with(http.bytes(200, sheets.content_type, []).as_attachment(name), to => {
+    var sheet = new_sheet(), after: Text? = none
+    loop {
+      wanted = db.PageRequest { after, limit: 1000 }
+      page = db.snapshot(tx => reports.page_of_entries(edit tx, entries, scope, filter, wanted))
+      for entry in page.items {
+        sheet.write_record(Line.of(entry, all_targets)) catch _ { panic("a line fits its header") }
+      }
+
+      to.add(sheet.take_text())
+      after = page.next else break
+    }
+  })
+}
+
+// In a general column, only text that would run as a formula is marked. A SKU such as 007 isn't.
+fn new_sheet() -> csv.Writer {
+  columns = csv.column_names<Line>().map(_ => csv.ColumnFormat.general)
+  var sheet = csv.Writer.for_people(',', columns, line_ending: :lf)
+  sheet.write_header<Line>()
+  sheet
 }

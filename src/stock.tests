@@ -5,8 +5,8 @@ import server/scenarios { TestClient }
 import server/test_db
 import ./database
 import ./helpers {
-  admin, ask_for_override, carry, listed, load_north, load_tea_and_jam, must_load, new_user,
-  run_review, sell_weeks, tea_monday, test_keys, with_server,
+  admin, ask_for_override, carry, held_up, listed, load_north, load_tea_and_jam, must_load,
+  new_user, run_review, sell_weeks, tea_monday, test_keys, with_server,
 }
 import ./main
 
@@ -58,6 +58,11 @@ test "the plan is for the stores that carry a product, by their ordinary weeks" 
   })
 }
 
+const header: Str =
+  "region,category,sku,name,class,stores,weekly_demand,service_level,weeks_of_cover,units_to_hold"
+
+fn file_for(query: Str) -> Text { admin().get("/reviews/latest/stock.csv?{query}").body }
+
 fn plan_for_tea() -> List<Text> {
   listed("/reviews/latest/stock?sku=tea", ["class", "weekly_demand", "units_to_hold"])
 }
@@ -77,6 +82,13 @@ test "the plan follows overrides and today's targets, but not corrected sales" {
     expect plan_for_tea() == ["b_variable 22.36 56"]
     sell_weeks("tea", "leeds", 30, 1, 52)
     expect plan_for_tea() == ["b_variable 22.36 56"]
+
+    tea = `north,food,tea,"Tea, ""fine""",b_variable,3,22.36,95.0,2.5,56`
+    jam = "north,food,jam,Jam,c_steady,1,,95.0,4.0,"
+    file = admin().get("/reviews/2026-06/stock.csv")
+    expect file.header("content-type") == "text/csv; charset=utf-8"
+    expect file.body == "{header}\n{tea}\n{jam}\n"
+    expect file_for("class=c_steady") == "{header}\n{jam}\n"
   })
 }
 
@@ -102,6 +114,48 @@ test "the plan has the order, filters and pages of the classes" {
       expect found == listed("/reviews/latest/classes?{query}", ["sku", "class"])
       expect found.size == rows
     }
+  })
+}
+
+test "a file with no rows still has its header, and a bad request gets no file" {
+  with_four_stores(() => {
+    for query in ["region=south", "category=home", "sku=mop", "pending=true"] {
+      expect file_for(query) == "{header}\n"
+    }
+
+    expect admin().get("/reviews/2026-05/stock.csv").status() == 404
+    expect admin().get("/reviews/2026-06/stock.csv?class=d").status() == 400
+  })
+}
+
+test "a spreadsheet can't run a product's name, and other text is left as it is" {
+  with_four_stores(() => {
+    for (name, cell) in [("=1+1", "'=1+1"), ("007", "007"), ("3-4", "3-4")] {
+      must_load("/products", ["sku,name,category", "jam,{name},food"])
+      var rows = csv.named_reader(file_for("sku=jam"), ',')
+      expect rows.next() and rows.get("name") == cell
+    }
+  })
+}
+
+test "a file has the overrides and targets that there were when it began"
+    with db.Pool = db.new_pool(), db.Db = test_db.of_scene() {
+  with_four_stores(() => {
+    lee = new_user("lee", "lead")
+    for sku in ["tea", "jam"] { _ = ask_for_override(admin(), sku, "b_variable") }
+    _ = lee.post("/overrides/1/approve", "")
+    before = file_for("")
+    during = held_up(
+      "lock table product",
+      () => file_for(""),
+      _ => {
+        expect lee.post("/overrides/1/end", "").status() == 200
+        expect lee.post("/overrides/2/approve", "").status() == 200
+        set_cover(lee, "b_variable", "9")
+      },
+    )
+
+    expect during == before and file_for("") != before
   })
 }
 

@@ -1,5 +1,7 @@
 """Starts the built program for a script, and calls it."""
 import contextlib
+import csv
+import io
 import json
 import os
 import subprocess
@@ -42,6 +44,12 @@ def every_item(path):
         items += page["items"]
         after = page.get("next")
     return items
+
+
+def open_csv(path):
+    """Returns the rows, which are only downloaded as they're read."""
+    request = urllib.request.Request(URL + path, headers={"Authorization": f"Bearer {TOKEN}"})
+    return csv.DictReader(io.TextIOWrapper(urllib.request.urlopen(request), "utf-8", newline=""))
 
 
 @contextlib.contextmanager
