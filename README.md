@@ -131,9 +131,13 @@ a year of 10 million sales (slow/national_size.py), and 28 s for 50,000 products
 
 ## What's proved, and what's tested
 Proved, for the code that decides one category in one region:
-- Each established product gets exactly one class. A new one gets none, and affects nobody's band.
-- A product qualifies for its band by the 80% and 95% lines. Earning more never means a lower band,
-  and the best earner qualifies as an A if it earned anything.
+- Each product is exactly one of established, new and discontinued, by the rules above. An established
+  one gets exactly one class. The others get none, and affect nobody's band.
+- A product that had a class keeps one if any store carries it, or did in the review before.
+- `ranking_margin` is the margin scaled as above, given the two numbers of weeks. Finding the launch
+  and counting those weeks is only tested.
+- A product qualifies for its band by the 80% and 95% lines. A higher `ranking_margin` never means a
+  lower band, and the highest qualifies as an A if it's above zero.
 - A held class changes when, and only when, the product qualifies for the new one twice in a row. So
   it never changes in two reviews running.
 - Each measure's grade is the one that's described above, with a store's usual sales rounded down to a
@@ -147,10 +151,14 @@ Proved, for the code that decides one category in one region:
 - Demand is measured when, and only when, it has those eight weeks store by store.
 - If there are too few weeks to measure, a product holds and qualifies for the grade that it had, or
   steady if it had none. So a held grade only changes to one that was measured twice in a row.
+- `weekly_demand` is the sum that's described above, exactly rounded. What a store sold in a week when
+  it promoted the product or didn't carry it never changes it.
+- `units_to_hold` is the fewest whole units that cover that demand for the target's weeks. Finding
+  the target is only tested.
 
-Those proofs start from the 52 weeks, margins, sales, dates and last classes that the code is given.
-Finding them, including which stores' promotions apply, is only tested. So is saving and showing the
-results.
+Those proofs start from the 52 weeks, margins, sales, dates, counts of stores and last review that the
+code is given. Finding them, including which stores' promotions apply, is only tested. So is saving
+and showing the results.
 
 It's also proved that every route but `GET /healthz` needs a token, including any that's added later.
 Whether a token is valid, and which roles may call a route, are only tested.
@@ -170,13 +178,15 @@ Checked by the database at run time, whichever route writes:
 
 Only tested:
 - Reading the loaded data, and the figures that are shown beside a class, such as `rank` and
-  `variation`. test/matches_model.py compares the classes, margins and `ordinary_weeks` of eight
-  reviews by the built program with a separate, slow model.
+  `variation`. test/matches_model.py compares the classes, margins, `ordinary_weeks`, discontinued
+  products and plans of eight reviews by the built program with a separate, slow model.
 - That a file is loaded whole or not at all. Sales files are tried with crashes and lost replies.
 - That a review is refused while a region's sales for its last week are missing.
 - Which class the reports show under an override, against a model in src/overrides.tests.
-- The classes, movements and overrides of regions that close and reopen, against a model in
-  src/regions.tests.
+- The classes, movements and overrides of regions that close and reopen, and of products that are
+  discontinued and return, against a model in src/regions.tests.
+- That `stock.csv` has the plan as it was when the download began, and that stalled downloads don't
+  keep other callers out.
 - That a token which is revoked while a request waits or works can't then start saving.
 - That other callers are answered during a flood of loads or reviews, with the default 16 connections.
 - That a long history of margins or promotions doesn't stop a load or a review.

@@ -36,7 +36,10 @@ fn sum_up(shelves: [Shelf]) -> WeeklyDemand? {
   claim follows_rule(result, shelves)
 
   var carrying = 0, measured = 0, total: i128 = 0
-  for shelf in shelves {
+  for at, shelf in shelves {
+    invariant carrying == carrying_stores(shelves[..at])
+    invariant measured == measured_stores(shelves[..at]) and total == sum_of_averages(shelves[..at])
+
     if not shelf.is_carried { continue }
     carrying += 1
     usual = average_in_parts(shelf.sales) else continue
@@ -48,9 +51,16 @@ fn sum_up(shelves: [Shelf]) -> WeeklyDemand? {
   if measured == 0 { return none }
 
   // Each store that wasn't measured is taken at the mean of those that were.
-  hundredths = total.mul_div(100 * carrying, parts * measured, :half_up)
+  WeeklyDemand.units(scale_half_up(total, 100 * carrying, parts * measured))
+}
+
+fn scale_half_up(total: i128, numerator: i128, denominator: i128) -> Int {
+  require total >= 0, numerator >= 0, denominator > 0
+  claim is_rounded_half_up(result, total * numerator, denominator)
+
+  scaled = total.mul_div(numerator, denominator, :half_up)
     else panic("a store sells at most a million a week")
-  WeeklyDemand.units(Int(hundredths))
+  Int(scaled)
 }
 
 // As in the grade, a week of net returns had no demand.
@@ -72,13 +82,21 @@ spec fn exact_average(sales: [Units?]) -> Int {
   if weeks_that_count(sales) == 0 { 0 } else { parts * sold / weeks_that_count(sales) }
 }
 
+spec fn carrying_stores(shelves: [Shelf]) -> Int { shelves.count(shelf => shelf.is_carried) }
+
+spec fn measured_stores(shelves: [Shelf]) -> Int {
+  shelves.count(shelf => shelf.is_carried and weeks_that_count(shelf.sales) > 0)
+}
+
+spec fn sum_of_averages(shelves: [Shelf]) -> Int {
+  shelves.sum(shelf => if shelf.is_carried { exact_average(shelf.sales) } else { 0 })
+}
+
 spec fn follows_rule(found: WeeklyDemand?, shelves: [Shelf]) -> Bool {
-  carrying = shelves.count(shelf => shelf.is_carried)
-  measured = shelves.count(shelf => shelf.is_carried and weeks_that_count(shelf.sales) > 0)
-  total = shelves.sum(shelf => if shelf.is_carried { exact_average(shelf.sales) } else { 0 })
+  (carrying, measured) = (carrying_stores(shelves), measured_stores(shelves))
   shown = found else return carrying > 0 and measured == 0
   if carrying == 0 { return shown.units == 0 }
-  is_rounded_half_up(shown.units, total * (100 * carrying), parts * measured)
+  is_rounded_half_up(shown.units, sum_of_averages(shelves) * (100 * carrying), parts * measured)
 }
 
 spec fn is_rounded_half_up(rounded: Int, numerator: Int, denominator: Int) -> Bool {
