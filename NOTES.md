@@ -1,7 +1,9 @@
 # Notes
 
 ## Open questions
-None.
+1. Rule 5 used to compare what products earned. The stock plan's ticket has `ranking_margin` decide
+   the band, so it now compares that, and a launch can be in a higher band than a product that really
+   earned more. Is that as you meant it?
 
 ## Rules that must always hold
 1. Each established product has exactly one class in each of its regions that has a store, and none
@@ -13,7 +15,8 @@ None.
 4. A week when an item was promoted or wasn't carried never counts against its steadiness. That's
    judged store by store. And when the weeks in which no store of the region promoted it are enough
    to grade it, its measured grade is never worse than those weeks alone give.
-5. A product never qualifies for a lower band than one that earned less in its category and region.
+5. A product never qualifies for a lower band than one with a smaller `ranking_margin` in its
+   category and region.
 6. No override takes effect unless a lead approved it.
 7. A file is loaded whole or not at all, and loading it again doesn't count its sales twice.
 8. A saved review never changes.
