@@ -31,6 +31,7 @@ Once it's up, load some data and run a review:
     api /reviews --json '{"month": "2026-11"}'
     api /reviews/latest/classes     # Tea is a_steady in spite of its promotion.
     api /reviews/latest/grid
+    api /reviews/latest/stock.csv
 
 Then add a lead, who approves an override:
 
@@ -128,6 +129,7 @@ the same key, which is in bold. Dates are written 2026-11-23, and `ends` is the 
 
 On four cores shared with Postgres, sales load at about 40,000 rows a second. A review took 9 s for
 a year of 10 million sales (slow/national_size.py), and 28 s for 50,000 products in each of 10 regions.
+At that size, `stock.csv` takes 2 to 4 s.
 
 ## What's proved, and what's tested
 Proved, for the code that decides one category in one region:

@@ -48,18 +48,27 @@ with service.running() as server:
         "/sales", "sku,store,week,units",
         (pair + (week, rng.getrandbits(4)) for week in map(str, weeks) for pair in every_pair())))
 
+    # One product in a hundred is dropped in January, and so is discontinued in the last review.
+    dropped = range(0, products, 100)
+    load_in_files("/listings", "sku,store,starts,ends",
+                  ((f"p{p}", f"s{s}", weeks[0], "2025-01-01") for p in dropped for s in range(stores)))
+
     # One region is merged into another before the last review.
     for month, regions_left in [("2024-12", regions), ("2025-01", regions), ("2025-02", regions - 1)]:
         service.load("/stores", "store,region", [(f"s{s}", f"r{s % regions % regions_left}") for s in range(stores)])
         timed(f"review of {month}", lambda: service.review(month))
-        for report in ["classes", "classes?pending=true", "classes?sku=p7", "movements", "grid"]:
+        for report in ["classes", "classes?pending=true", "classes?sku=p7", "movements", "discontinued", "stock", "grid"]:
             status, reply = timed(report, lambda: service.call("GET", f"/reviews/latest/{report}"))
             assert status == 200, reply
-        assert sum(cell["products"] for cell in reply["cells"]) == regions_left * products
+        assert reply["discontinued"] == (regions_left * len(dropped) if month == "2025-02" else 0)
+        classed = regions_left * products - reply["discontinued"]
+        assert sum(cell["products"] for cell in reply["cells"]) == classed
+        assert timed("stock.csv", lambda: sum(1 for _ in service.open_csv("/reviews/latest/stock.csv"))) == classed
         moves = timed("every page of movements", lambda: service.every_item("/reviews/latest/movements"))
         assert sum(move["cause"] == "region_closed" for move in moves) == (regions - regions_left) * products
+        assert sum(move["cause"] == "discontinued" for move in moves) == reply["discontinued"]
 
     items = timed("every page of classes", lambda: service.every_item("/reviews/latest/classes"))
-    assert len(items) == regions_left * products
+    assert len(items) == classed
     with open(f"/proc/{server.pid}/status") as status:
         print(next(line for line in status if line.startswith("VmHWM")), end="")
