@@ -1,9 +1,13 @@
 # Notes
 
 ## Open questions
-1. Rule 5 used to compare what products earned. The stock plan's ticket has `ranking_margin` decide
-   the band, so it now compares that, and a launch can be in a higher band than a product that really
-   earned more. Is that as you meant it?
+1. May an `until_qualified` override give a product its class after only one review? The ticket ends
+   it in the first review where the product qualifies, with that class as the product's own. If the
+   product holds another class and didn't qualify for this one in the review before, that breaks
+   rule 3, and ending it with the old class breaks rule 13. So in just that case it stays `approved`,
+   and ends once the product both qualifies for the class and holds it. That's one review later if
+   it qualifies again. Ending it sooner needs an exception to rule 3, and one odd month would then
+   be enough to make the class the product's own.
 
 ## Rules that must always hold
 1. Each established product has exactly one class in each of its regions that has a store, and none
@@ -25,6 +29,8 @@
 11. No review is saved while a region that carries products has no sales rows for its last week.
 12. What a store sold in a week when it promoted a product, or didn't carry it, never changes that
     product's `weekly_demand`.
+13. An override that ends by itself leaves planners seeing the class that it gave.
+14. A review never ends an override that wasn't asked for and approved with `until_qualified`.
 
 ## Other rules that a user would notice
 Loading
@@ -97,6 +103,10 @@ Overrides and accounts
 - An override lasts until a lead ends it, or approves another for that product and region. If its
   region closes or its product is discontinued it can still be ended, and until then it applies
   whenever the product has a class there.
+- One with `until_qualified` also ends in the first review, saved after its approval, in which the
+  product qualifies for its class in that region and holds it. A first class counts, and so does one
+  that the product held all along. An approval while that review is being worked out is in time.
+- `until_qualified` can't be null, and can't be changed once the override has been asked for.
 - Approving or ending one changes the latest review's reports, and not those of earlier reviews.
 - An admin can do what a planner can, but not what a lead can. An account's role never changes.
 - An admin can add a lead or issue a lead's token, and approve an override with that, even the
