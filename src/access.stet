@@ -183,7 +183,7 @@ pub type Overrides {}
 
 Overrides is tables.Shared {
   name = "override"
-  fixed = ["sku", "region", "class", "reason", "requested_by"]
+  fixed = ["sku", "region", "class", "reason", "until_qualified", "requested_by"]
 }
 
 pub fn overrides() -> sql.Rows<Overrides> { Overrides.rows().read_only() }

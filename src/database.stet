@@ -459,5 +459,14 @@ pub Migrations is db.Schema {
         """,
     ),
     db.step("add_weekly_demand", "alter table standing add column weekly_demand numeric(18, 2)"),
+    db.step(
+      "add_until_qualified",
+      "alter table override add column until_qualified boolean not null default false",
+    ),
+    db_rules.on_update(
+      "until_qualified_is_as_asked",
+      "override",
+      "new.until_qualified = old.until_qualified",
+    ),
   ]
 }

@@ -297,6 +297,19 @@ test "an override can't be altered, moved or revived" {
   })
 }
 
+test "until_qualified can't be changed, before an approval or after it" {
+  with_an_override(() => {
+    expect send("update override set until_qualified = true where id = 2")
+      == "until_qualified_is_as_asked"
+    expect send("""
+      update override set until_qualified = true, status = 'ended', until_month = '2026-12',
+        ended_by = 2
+      where id = 1
+      """)
+      == "until_qualified_is_as_asked"
+  })
+}
+
 test "an override can't begin in a review where its product has no class" {
   with_an_override(() => {
     expect send("""

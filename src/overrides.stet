@@ -34,6 +34,7 @@ data Override is Row {
   region: Text,
   class: Class,
   reason: Text,
+  until_qualified: Bool,
   status: Status,
   requested_by: Int,
   requested_at: Moment,
@@ -72,14 +73,22 @@ fn list(_: User, filter: Filter, paging: Paging) -> Page<Override> {
 type Reason = Text
   where not it.is_blank() and it.char_count() <= 2000, "must be 1 to 2000 characters"
 
-data NewOverride is Json { sku: Code, region: Code, class: Class, reason: Reason }
+data NewOverride is Json {
+  sku: Code,
+  region: Code,
+  class: Class,
+  reason: Reason,
+  until_qualified: Bool = false,
+}
+
 data Receipt is Json, Row { id: Int, status: Status }
 
 fn request(caller: User, edit tx: Tx, new: NewOverride) -> Created<Receipt> {
   _ = latest_month_with_class(edit tx, new.sku, new.region)
   Created(row.required(tx.execute_one<Receipt>("""
-    insert into {access.pending_overrides()} (sku, region, class, reason, requested_by)
-    values ({new.sku}, {new.region}, {new.class}, {new.reason}, {caller.id})
+    insert into {access.pending_overrides()}
+      (sku, region, class, reason, until_qualified, requested_by)
+    values ({new.sku}, {new.region}, {new.class}, {new.reason}, {new.until_qualified}, {caller.id})
     returning *
     """)))
 }

@@ -47,6 +47,27 @@ test "a rejection is final, and a lead can't approve their own request" {
   })
 }
 
+test "until_qualified is true or false, and false if it's left out" {
+  with_server(() => {
+    load_north()
+    run_review("2026-11")
+    _ = ask_for_override(admin(), "oats", "a_steady")
+    fields = `"sku":"oats","region":"north","class":"a_steady","reason":"a contract"`
+    for (value, status) in [
+      ("true", 201),
+      ("false", 201),
+      (`"yes"`, 400),
+      ("1", 400),
+      ("null", 400),
+    ] {
+      expect admin().post("/overrides", "\{{fields},\"until_qualified\":{value}}").status()
+        == status
+    }
+
+    expect listed("/overrides", ["until_qualified"]) == ["false", "true", "false"]
+  })
+}
+
 test "an override can't give a class to a new product" {
   with_server(() => {
     load_north()
