@@ -155,6 +155,7 @@ pub data ReviewTables {
   standings: Table<Standings>,
   new_products: Table<NewProducts>,
   discontinued: Table<Discontinued>,
+  endable_overrides: Table<Overrides>,
 }
 
 // package.stet lets only reviews.stet call this.
@@ -164,10 +165,11 @@ pub fn review_tables() -> ReviewTables {
     standings: Standings.rows(),
     new_products: NewProducts.rows(),
     discontinued: Discontinued.rows(),
+    endable_overrides: Overrides.rows().where("status = 'approved' and until_qualified"),
   }
 }
 
-// Only a lead changes these.
+// Only a lead changes these, apart from the overrides that a review may end.
 
 pub type Targets {}
 

@@ -34,6 +34,10 @@ fn Class.of(band: Band, grade: Grade) -> Class {
 // The class that a product holds after a review, and the one that it qualified for in that review.
 pub data Standing { held: Class, qualified: Class }
 
+// Whether the reviews have caught up with an override to `class`, so that it can end by itself.
+// Qualifying isn't enough, since the product may still hold another class for one more review.
+pub fn Standing.has_caught_up(self, class: Class) -> Bool { @qualified == class and @held == class }
+
 // `grade` is none if there were too few ordinary weeks to tell.
 fn next_standing(last: Standing?, band: Band, grade: Grade?) -> Standing {
   claim result.qualified.band == band

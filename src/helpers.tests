@@ -131,8 +131,16 @@ pub fn listed(path: Str, fields: [Str]) -> List<Text> {
   })
 }
 
-pub fn ask_for_override(client: TestClient, sku: Str, class: Str, region: Str = "north") -> Reply {
-  body = json.object().text("sku", sku).text("region", region).text("class", class)
+// `until_qualified` is left out unless it's true.
+pub fn ask_for_override(
+  client: TestClient,
+  sku: Str,
+  class: Str,
+  region: Str = "north",
+  until_qualified: Bool = false,
+) -> Reply {
+  var body = json.object().text("sku", sku).text("region", region).text("class", class)
+  if until_qualified { body = body.put("until_qualified", true) }
   client.post("/overrides", body.text("reason", "a contract").finish())
 }
 

@@ -1,5 +1,6 @@
 // A planner asks for a product to have another class in a region, and a lead decides. An approved
-// override is shown in place of the class that the reviews give, which they go on tracking.
+// override is shown in place of the class that the reviews give, which they go on tracking. One
+// with `until_qualified` is ended by the review that catches up with it.
 import error
 import json { Json }
 import sql { Row }
@@ -28,6 +29,7 @@ Status is Row
 
 // `from_month` and `until_month` are the reviews that were the latest when it was approved and when
 // it was ended. It applies to the first and not to the second, so an older review stays as it was.
+// If it ended by itself, `until_month` is the review that ended it, and `ended_by` is none.
 data Override is Row {
   id: Int,
   sku: Text,

@@ -181,6 +181,7 @@ fn save(caller: User, edit tx: Tx, draft: Draft) -> Created<Review> {
 
   tables = access.review_tables()
   tx.insert(tables.reviews, review)
+  end_overrides(edit tx, review, draft)
   for (group, outcome) in draft.outcomes {
     _ = tx.insert_all(
       tables.standings,
@@ -197,6 +198,29 @@ fn save(caller: User, edit tx: Tx, draft: Draft) -> Created<Review> {
   }
 
   Created(review)
+}
+
+data Endable is Row { id: Int, spot: Spot, class: Class }
+
+// These aren't part of the draft, since a lead may approve or end one while it's worked out.
+fn end_overrides(edit tx: Tx, review: Review, draft: Draft) {
+  endable = access.review_tables().endable_overrides
+  found = tx.all<Endable>("select id, sku, region, class from {endable}")
+  if found.is_empty() { return }
+
+  by_spot = Map.of(found, each => (each.spot, each))
+  var ids = List<Int>()
+  for (group, outcome) in draft.outcomes {
+    for each in outcome.classed {
+      override = by_spot.get(Spot { sku: each.item.sku, region: group.region }) else continue
+      if each.standing.has_caught_up(override.class) { ids.push(override.id) }
+    }
+  }
+
+  tx.execute("""
+    update {endable} set status = 'ended', ended_at = {review.run_at}, until_month = {review.month}
+    where id = any({ids})
+    """)
 }
 
 // The columns that every product in a review has.
