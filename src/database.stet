@@ -468,5 +468,19 @@ pub Migrations is db.Schema {
       "override",
       "new.until_qualified = old.until_qualified",
     ),
+    // Once this one has ended, the review shows `held`. It's checked only as the override ends,
+    // since a review never changes, and `always` would fire a trigger for each of a review's rows.
+    db_rules.on_update(
+      "override_ends_when_caught_up",
+      "override",
+      """
+        (new.status <> 'ended' or new.ended_by is not null
+          or (new.until_qualified and new.until_month > new.from_month and exists (
+            select 1 from standing
+            where standing.sku = new.sku and standing.region = new.region
+              and standing.month = new.until_month
+              and standing.held = new.class and standing.qualified = new.class)))
+        """,
+    ),
   ]
 }

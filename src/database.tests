@@ -263,6 +263,10 @@ fn with_an_override(scene: fn()) {
   })
 }
 
+fn end_as_the_lead() -> Text {
+  send("update override set status = 'ended', until_month = '2026-12', ended_by = 2 where id = 1")
+}
+
 fn approve_rival(from_month: Str) -> Text {
   send("""
     update override set status = 'approved', decided_by = 2, from_month = {from_month} where id = 2
@@ -271,8 +275,7 @@ fn approve_rival(from_month: Str) -> Text {
 
 test "an override can't begin until the one before it has ended" {
   with_an_override(() => {
-    expect send("update override set status = 'ended', until_month = '2026-12' where id = 1")
-      == "saved"
+    expect end_as_the_lead() == "saved"
     expect approve_rival("2026-11") == "overrides_never_overlap"
     expect approve_rival("2026-12") == "saved"
   })
@@ -286,11 +289,11 @@ test "an override can't be altered, moved or revived" {
     expect send("update override set from_month = '2026-12' where id = 1")
       == "override_stays_as_decided"
     expect send("""
-      update override set status = 'ended', until_month = '2026-12', sku = 'tea' where id = 1
+      update override set status = 'ended', until_month = '2026-12', ended_by = 2, sku = 'tea'
+      where id = 1
       """)
       == "override_stays_as_decided"
-    expect send("update override set status = 'ended', until_month = '2026-12' where id = 1")
-      == "saved"
+    expect end_as_the_lead() == "saved"
     expect send("update override set status = 'approved', until_month = null where id = 1")
       == "override_stays_as_decided"
     expect approve_rival("2026-12") == "override_stays_as_decided"
@@ -307,6 +310,44 @@ test "until_qualified can't be changed, before an approval or after it" {
       where id = 1
       """)
       == "until_qualified_is_as_asked"
+  })
+}
+
+test "an override only ends by itself if it asked to, in a later review that has caught up" {
+  after_november(() => {
+    lee = new_user("lee", "lead")
+    for (sku, class, until_qualified) in [
+      ("tea", "c_steady", true),
+      ("jam", "b_variable", true),
+      ("oats", "c_occasional", false),
+    ] {
+      id = ask_for_override(admin(), sku, class, until_qualified: until_qualified).int_at("id")
+      expect lee.post("/overrides/{id}/approve", "").status() == 200
+    }
+
+    // Tea holds a_steady, and has qualified once for c_steady.
+    expect save_december([Line { ..unchanged("tea", "a_steady"), qualified: "c_steady" }])
+      == "saved"
+    for (sku, month, outcome) in [
+      ("tea", "2026-12", "override_ends_when_caught_up"),
+      ("oats", "2026-12", "override_ends_when_caught_up"),
+      ("jam", "2026-11", "override_ends_when_caught_up"),
+      ("jam", "2026-12", "saved"),
+    ] {
+      expect send("update override set status = 'ended', until_month = {month} where sku = {sku}")
+        == outcome
+    }
+  })
+}
+
+test "an override doesn't end by itself on a class that's held, but wasn't qualified for" {
+  after_november(() => {
+    _ = ask_for_override(admin(), "tea", "a_steady", until_qualified: true)
+    expect new_user("lee", "lead").post("/overrides/1/approve", "").status() == 200
+    expect save_december([Line { ..unchanged("tea", "a_steady"), qualified: "c_steady" }])
+      == "saved"
+    expect send("update override set status = 'ended', until_month = '2026-12'")
+      == "override_ends_when_caught_up"
   })
 }
 

@@ -1,10 +1,15 @@
 // Overrides that end by themselves.
 import keys
+import sql
+import server/db { Schema }
 import server/scenarios { Reply, TestClient }
+import server/test_db
+import ./database
 import ./helpers {
-  admin, ask_for_override, carry, listed, load_tea_and_jam, must_load, new_user, sell_weeks,
-  test_keys, with_server,
+  admin, ask_for_override, carry, listed, load_tea_and_jam, must_load, new_user, run_review,
+  sell_weeks, test_keys, with_server,
 }
+import ./main
 
 with scenarios
 with Keys, keys.KeyChecks = test_keys()
@@ -177,5 +182,28 @@ test "an override to the class that's held only ends once the product qualifies 
     set_tea_margin("1.00")
     team.review("2026-08")
     expect tea_in("2026-08") == "b_steady b_steady b_steady null"
+  })
+}
+
+test "an override from before there was until_qualified doesn't end by itself" {
+  june: Sql = """
+    insert into account (name, role) values ('lee', 'lead');
+    insert into store (code, region) values ('leeds', 'north');
+    insert into product (sku, name, category) values ('tea', 'Tea', 'food');
+    with classed as (
+      insert into standing (month, sku, region, category, stores, margin, rank, ordinary_weeks,
+        held, qualified)
+      values ('2026-06', 'tea', 'north', 'food', 1, 520, 1, 52, 'a_steady', 'a_steady'))
+    insert into review values ('2026-06', null, '2025-06-30', '2026-06-28', 1, now());
+    insert into override (sku, region, class, reason, requested_by, status, decided_by, from_month)
+    values ('tea', 'north', 'a_steady', 'a contract', 1, 'approved', 2, '2026-06')
+    """
+
+  test_db.run(main.main, database.Migrations.steps[..35], inserts: [june], () => {
+    load_tea_and_jam()
+    sell_weeks("tea", "leeds", 10, 1, 56)
+    run_review("2026-07")
+    expect listed("/overrides", ["status", "until_qualified"]) == ["approved false"]
+    expect tea_in("2026-07") == "a_steady a_steady a_steady 1"
   })
 }
