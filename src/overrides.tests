@@ -152,9 +152,15 @@ type Person = lee | max | ann  // Ann is a planner, and the others are leads.
 type Verb = approve | reject | end
 
 // A decision is on the request that has this many after it, going round if there are fewer.
-type Action = ask(Person, Spot, Class) | decide(Person, Verb, u8) | review
+type Action = ask(Person, Spot, Class, until_qualified: Bool) | decide(Person, Verb, u8) | review
 
-data Asked { by: Person, spot: Spot, class: Class, status: Status = :pending }
+data Asked {
+  by: Person,
+  spot: Spot,
+  class: Class,
+  until_qualified: Bool,
+  status: Status = :pending,
+}
 
 // `shown` has each spot's class in each review so far.
 data Model { requests: List<Asked> = [], shown: List<List<Class>> = [] }
@@ -180,6 +186,16 @@ fn Model.decide(edit self, person: Person, verb: Verb, at: Int) -> Int {
 
   @shown[@shown.size - 1] = @classes()
   200
+}
+
+fn Model.review(edit self) {
+  // Ending an override doesn't change what planners see.
+  @shown.push(@classes())
+  for edit each in @requests {
+    if each.status == :approved and each.until_qualified and each.class == each.spot.held {
+      each.status = :ended
+    }
+  }
 }
 
 fn Model.classes(self) -> List<Class> {
@@ -219,10 +235,11 @@ fn compare_with_model(actions: [Action]) {
     var model = Model {}
     for action in [Action.review] + actions {
       match action {
-        :ask(by, spot, class) => {
-          expect ask_for_override(clients[Int(by)], spot.sku, class.name, spot.region).status()
-            == 201
-          model.requests.push(Asked { by, spot, class })
+        :ask(by, spot, class, until_qualified) => {
+          client = clients[Int(by)]
+          reply = ask_for_override(client, spot.sku, class.name, spot.region, until_qualified)
+          expect reply.status() == 201
+          model.requests.push(Asked { by, spot, class, until_qualified })
         }
         :decide(person, verb, back) => if not model.requests.is_empty() {
           id = model.requests.size - Int(back) % model.requests.size
@@ -231,7 +248,7 @@ fn compare_with_model(actions: [Action]) {
         }
         :review => if months.get(model.shown.size) is some(month) {
           run_review(month)
-          model.shown.push(model.classes())
+          model.review()
         }
       }
     }
@@ -249,16 +266,31 @@ test "overrides agree with a plain model" (actions: Actions) {
 
 test "an override leaves other regions and products alone, and can't be rejected once approved" {
   compare_with_model([
-    :ask(:ann, :oats_north, :b_steady),
+    :ask(:ann, :oats_north, :b_steady, until_qualified: false),
     :decide(:lee, :approve, 0),
     :review,
-    :ask(:ann, :jam_north, :c_steady),
+    :ask(:ann, :jam_north, :c_steady, until_qualified: false),
     :decide(:lee, :approve, 0),
     :review,
-    :ask(:lee, :oats_south, :c_variable),
+    :ask(:lee, :oats_south, :c_variable, until_qualified: false),
     :decide(:max, :approve, 0),
     :decide(:max, :reject, 0),
     :review,
     :decide(:max, :end, 2),
+  ])
+}
+
+test "a review only ends the overrides that it has caught up with, and that asked for that" {
+  compare_with_model([
+    :ask(:ann, :oats_north, each(Class.c_occasional, :a_steady), until_qualified: true),
+    :decide(:lee, :approve, 0),
+    :ask(:ann, :oats_south, :a_steady, until_qualified: each(true, false)),
+    :decide(:lee, :approve, 0),
+    :ask(:ann, :jam_north, each(Class.c_occasional, :b_variable), until_qualified: true),
+    :decide(:lee, :approve, 0),
+    :review,
+    :ask(:ann, :oats_north, :b_steady, until_qualified: false),
+    :decide(:lee, :approve, 0),
+    :review,
   ])
 }

@@ -16,11 +16,12 @@ type Area = east | north | west
 type Shop = leeds | york | hull
 
 // An approval or an end is of the request that has this many after it, going round.
-type Action = move(Shop, Area) | review | ask(Area, Chosen) | approve(u8) | end(u8)
-type Chosen = a_steady | b_steady
+type Action = move(Shop, Area) | review | ask(Area, Chosen, Lasting) | approve(u8) | end(u8)
+type Chosen = a_steady | b_steady | c_steady
+type Lasting = until_ended | until_qualified
 type Status = pending | approved | ended
 
-data Asked { area: Area, class: Chosen, status: Status = :pending }
+data Asked { area: Area, class: Chosen, lasting: Lasting, status: Status = :pending }
 
 // `shown` is the class that planners see.
 data Tea { held: Text, qualified: Text, shown: Text, is_sold: Bool }
@@ -51,6 +52,15 @@ fn Model.review(edit self) {
     } else if is_sold {
       next[area] = Tea { held: qualified, qualified, shown: qualified, is_sold }
     }
+  }
+
+  // An override ends if tea qualifies for its class, and may have that by the two-review rule.
+  for edit asked in @requests {
+    if asked.status != :approved or asked.lasting != :until_qualified { continue }
+    class = asked.class.name
+    last = @reviews[@reviews.size - 1].get(asked.area)
+    is_allowed = last is none or last?.held == class or last?.qualified == class
+    if next.get(asked.area)?.qualified == class and is_allowed { asked.status = :ended }
   }
 
   @reviews.push(next)
@@ -97,11 +107,11 @@ fn Model.act(edit self, lead: TestClient, action: Action) {
       run_review(months.get(@reviews.size) else return)
       @review()
     }
-    :ask(area, class) => {
+    :ask(area, class, lasting) => {
       has_class = @latest().has(area)
-      expect outcome(ask_for_override(admin(), "tea", class.name, area.name))
-        == if has_class { "pending" } else { "not_established" }
-      if has_class { @requests.push(Asked { area, class }) }
+      reply = ask_for_override(admin(), "tea", class.name, area.name, lasting == :until_qualified)
+      expect outcome(reply) == if has_class { "pending" } else { "not_established" }
+      if has_class { @requests.push(Asked { area, class, lasting }) }
     }
     :approve(back) | :end(back) => if not @requests.is_empty() {
       id = @requests.size - Int(back) % @requests.size
@@ -117,6 +127,7 @@ fn Model.act(edit self, lead: TestClient, action: Action) {
 }
 
 fn Model.expect_reports(self) {
+  expect listed("/overrides", ["status"]) == @requests.map(each => "{each.status.name}")
   var before = Map<Area, Tea>()
   for at, now in @reviews {
     expect listed("/reviews/{months[at]}/classes", ["region", "class", "qualified"])
@@ -167,9 +178,9 @@ test "a product is classed or discontinued in each of its regions that has a sto
 
 test "an override outlasts its region's closing, but no other can be approved meanwhile" {
   compare_with_model([
-    :ask(:east, each(Chosen.all)),
+    :ask(:east, each(Chosen.all), each(Lasting.all)),
     :approve(0),
-    :ask(:east, :b_steady),
+    :ask(:east, :b_steady, :until_ended),
     :move(:york, :west),
     :review,
     :approve(0),
@@ -194,9 +205,9 @@ test "a region keeps its products while it has any store, and forgets them once 
 
 test "an override outlasts its product's time as discontinued, but doesn't keep it classed" {
   compare_with_model([
-    :ask(:north, :b_steady),
+    :ask(:north, :b_steady, :until_ended),
     :approve(0),
-    :ask(:north, :a_steady),
+    :ask(:north, :a_steady, :until_ended),
     :move(:leeds, :west),
     :review,
     :move(:york, :west),
@@ -204,5 +215,20 @@ test "an override outlasts its product's time as discontinued, but doesn't keep 
     :approve(0),
     each(Action.review, :end(1)),
     :move(:leeds, :north),
+  ])
+}
+
+test "an override ends by itself in its own region, whether tea is dropped there or returns" {
+  class = each(Chosen.all)
+  compare_with_model([
+    :ask(:north, class, :until_qualified),
+    :ask(:east, class, :until_qualified),
+    :move(:leeds, :west),
+    each(Action.review, :approve(1)),
+    :approve(0),
+    :approve(1),
+    :review,
+    :move(:leeds, :north),
+    :review,
   ])
 }
