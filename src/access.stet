@@ -191,6 +191,9 @@ Overrides is tables.Shared {
 pub fn overrides() -> sql.Rows<Overrides> { Overrides.rows().read_only() }
 pub fn overrides_for_lead(_: Lead) -> Table<Overrides> { Overrides.rows() }
 
+// Until the commit, others can read them, but can't change or lock any.
+pub fn lock_overrides(edit tx: Tx) { tx.execute("lock table override in exclusive mode") }
+
 // Anyone may add a request, but can't give it another status.
 pub fn pending_overrides() -> Table<Overrides> {
   Overrides.rows().restrict_to("status = 'pending'")

@@ -159,6 +159,10 @@ fn each_past(edit tx: Tx, month: YearMonth?, visit: fn(Spot, Past)) {
 // ## Saving it
 
 fn save(caller: User, edit tx: Tx, draft: Draft) -> Created<Review> {
+  // Each write to an override conflicts with this transaction, which would have to start again, and
+  // a large review would never be saved. So they wait, but reads go on.
+  access.lock_overrides(edit tx)
+
   if latest(edit tx)?.month != draft.previous {
     fail error.conflict("another review was saved while this one ran", code: "already_reviewed")
   }

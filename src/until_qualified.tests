@@ -1,13 +1,14 @@
 // Overrides that end by themselves.
 import keys
 import sql
+import tasks
 import server/db { Schema }
-import server/scenarios { Reply, TestClient }
+import server/scenarios { Reply, TestClient, wait }
 import server/test_db
 import ./database
 import ./helpers {
-  admin, ask_for_override, carry, listed, load_tea_and_jam, must_load, new_user, run_review,
-  sell_weeks, test_keys, with_server,
+  admin, ask_for_override, carry, held_up, listed, load_tea_and_jam, must_load, new_user,
+  run_review, sell_weeks, test_keys, with_server,
 }
 import ./main
 
@@ -182,6 +183,79 @@ test "an override to the class that's held only ends once the product qualifies 
     set_tea_margin("1.00")
     team.review("2026-08")
     expect tea_in("2026-08") == "b_steady b_steady b_steady null"
+  })
+}
+
+// `act` begins while August's review is kept waiting by `lock`.
+fn Team.during_august(self, lock: sql.Statement, act: concurrent fn()) {
+  with db.Pool = db.new_pool(), db.Db = test_db.of_scene() {
+    _ = held_up(
+      lock,
+      () => tasks.all(
+        () => @review("2026-08"),
+        () => {
+          wait(300ms)
+          act()
+        },
+      ),
+      _ => {},
+    )
+  }
+}
+
+test "a lead's decisions while a review is worked out come before it" {
+  after_july(team => {
+    team.approve(team.ask("a_steady"))
+    until_qualified = each(true, false)
+    team.during_august("lock table promotion", () => {
+      team.approve(team.ask("a_steady", until_qualified))
+    })
+
+    last: Text = if until_qualified {
+      "ended 2026-07 2026-08 null"
+    } else {
+      "approved 2026-07 null null"
+    }
+
+    expect overrides() == ["ended 2026-07 2026-07 3", last]
+  })
+}
+
+test "an approval waits for a review that's being saved, and doesn't make it start again" {
+  after_july(team => {
+    id = team.ask("a_steady")
+    team.during_august("lock table standing in share mode", () => team.approve(id))
+    expect overrides() == ["approved 2026-08 null null"]
+  })
+}
+
+test "an override that a review is ending isn't also ended or replaced by a lead" {
+  after_july(team => {
+    team.approve(team.ask("a_steady"))
+    id = team.ask("a_steady")
+    team.during_august("lock table standing in share mode", () => {
+      (ending, _) = tasks.all(() => team.lee.post("/overrides/1/end", ""), () => team.approve(id))
+      expect ending.text_at("code") == "wrong_status"
+    })
+
+    expect overrides() == ["ended 2026-07 2026-08 null", "approved 2026-08 null null"]
+    expect tea_in("2026-08") == "a_steady a_steady a_steady 2"
+  })
+}
+
+test "an approval that races a review is ended by it only if it came first" {
+  set_time_limit(120s)
+  after_july(team => {
+    id = team.ask("a_steady")
+    _ = tasks.all(
+      () => team.review("2026-08"),
+      () => {
+        wait(each(0..12) * 15ms)
+        team.approve(id)
+      },
+    )
+
+    expect overrides() is ["ended 2026-07 2026-08 null"] | ["approved 2026-08 null null"]
   })
 }
 
