@@ -6,21 +6,33 @@ import json { Json }
 import sql { Row }
 import time { YearMonth }
 import server/db { Page, Tx }
-import server/http { Created }
+import server/http { CallKey, Created, Request }
 import server/row
 import server/verbs { Verbs }
 import ./access { Lead, User }
 import ./classes { Class }
 import ./paging { Paging }
 import ./reviews
+import ./turns
 import ./uploads { Code }
 
 pub fn add_routes(edit router: access.Router) {
   router.read("GET /overrides", list)
-  router.change("POST /overrides", request)
-  router.change("POST /overrides/:id/approve", approve)
-  router.change("POST /overrides/:id/reject", reject)
-  router.change("POST /overrides/:id/end", end)
+  router.change_after("POST /overrides", wait_to_ask, request)
+  router.change_after("POST /overrides/:id/approve", wait_to_decide, approve)
+  router.change_after("POST /overrides/:id/reject", wait_to_decide, reject)
+  router.change_after("POST /overrides/:id/end", wait_to_decide, end)
+}
+
+// These writes take turns, since each holds a connection for as long as a review is being saved.
+fn wait_to_ask(_: User, take _key: CallKey, call: Request, take new: NewOverride) -> NewOverride {
+  turns.wait_for(:override, call)
+  new
+}
+
+fn wait_to_decide(_: Lead, take _key: CallKey, call: Request, id: Int) -> Int {
+  turns.wait_for(:override, call)
+  id
 }
 
 type Status = pending | approved | rejected | ended

@@ -1,5 +1,5 @@
-// Loads and reviews hold a database connection for a long time. They take turns, so that they leave
-// most of the 16 connections for everyone else.
+// Loads and reviews hold a database connection for a long time, and so does a write to an override
+// that waits for a review. They take turns, so that they leave some of the 16 for everyone else.
 import error
 import tasks
 import server/http { Arrived, OrderSteps, Request, Response }
@@ -9,6 +9,7 @@ import ./access { Bearer }
 pub table Work | at_once: Int {
   load         | 4
   review       | 1
+  override     | 2
 }
 
 // The turn lasts until the request ends. One from server/slots couldn't cover both halves of a

@@ -229,6 +229,34 @@ test "an approval waits for a review that's being saved, and doesn't make it sta
   })
 }
 
+test "writes that wait for a review to be saved don't keep out other callers" {
+  after_july(team => {
+    ids = List.filled_by(16, _ => team.ask("a_steady"))
+    verb = each("ask", "approve", "reject", "end")
+    team.during_august("lock table standing in share mode", () => {
+      (statuses, _) = tasks.all(
+        () => tasks.map_index(16, at => {
+          if verb == "ask" {
+            return ask_for_override(team.ann, "tea", "a_steady").status()
+          }
+
+          team.lee.post("/overrides/{ids[at]}/{verb}", "").status()
+        }),
+        () => {
+          wait(200ms)
+          expect admin().with_timeout(100ms).get("/targets").end is :status(200)
+        },
+      )
+
+      expect statuses == List.filled(16, match verb {
+        "ask" => 201
+        "end" => 409
+        else => 200
+      })
+    })
+  })
+}
+
 test "an override that a review is ending isn't also ended or replaced by a lead" {
   after_july(team => {
     team.approve(team.ask("a_steady"))
