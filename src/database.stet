@@ -468,18 +468,26 @@ pub Migrations is db.Schema {
       "override",
       "new.until_qualified = old.until_qualified",
     ),
-    // Once this one has ended, the review shows `held`. It's checked only as the override ends,
-    // since a review never changes, and `always` would fire a trigger for each of a review's rows.
-    db_rules.on_update(
+    // With db_rules, this would fire a trigger for each row of a review. It needs no locks, since a
+    // saved review never changes, and neither does an override that has ended.
+    db.step(
       "override_ends_when_caught_up",
-      "override",
       """
-        (new.status <> 'ended' or new.ended_by is not null
-          or (new.until_qualified and new.until_month > new.from_month and exists (
+        create function override_ends_when_caught_up() returns trigger language plpgsql as $$
+        begin
+          if not (new.until_qualified and new.until_month > new.from_month and exists (
             select 1 from standing
-            where standing.sku = new.sku and standing.region = new.region
-              and standing.month = new.until_month
-              and standing.held = new.class and standing.qualified = new.class)))
+            where sku = new.sku and region = new.region and month = new.until_month
+              and held = new.class and qualified = new.class))
+          then
+            raise check_violation using constraint = 'override_ends_when_caught_up';
+          end if;
+          return null;
+        end $$;
+        create constraint trigger ends_when_caught_up after insert or update on override
+          deferrable initially deferred for each row
+          when (new.status = 'ended' and new.ended_by is null)
+          execute function override_ends_when_caught_up()
         """,
     ),
   ]
