@@ -192,7 +192,13 @@ pub fn overrides() -> sql.Rows<Overrides> { Overrides.rows().read_only() }
 pub fn overrides_for_lead(_: Lead) -> Table<Overrides> { Overrides.rows() }
 
 // Until the commit, others can read them, but can't change or lock any.
-pub fn lock_overrides(edit tx: Tx) { tx.execute("lock table override in exclusive mode") }
+pub fn lock_overrides(edit tx: Tx) {
+  tx.execute("lock table override in exclusive mode")
+
+  // One may have been written since the transaction began. Reading them all finds that conflict
+  // now, while it's still cheap to start again.
+  _ = tx.one<Int>("select count(*) from {overrides()}")
+}
 
 // Anyone may add a request, but can't give it another status.
 pub fn pending_overrides() -> Table<Overrides> {
