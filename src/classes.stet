@@ -216,3 +216,18 @@ pub proof fn a_new_grade_was_measured_twice(
   spec grade = next_standing(middle, second.0, second.1).held.grade
   claim grade == middle.held.grade or (first.1 == some(grade) and second.1 == some(grade))
 }
+
+// A review catches up with a class when, and only when, the product qualifies for it and may have
+// it by the two-review rule. It then holds that class, so planners see no change.
+pub proof fn catches_up_as_soon_as_allowed(
+  last: Standing?,
+  band: Band,
+  grade: Grade?,
+  class: Class,
+) {
+  spec next = next_standing(last, band, grade)
+  spec is_allowed =
+    last is none or (last is some(was) and (was.held == class or was.qualified == class))
+  claim next.has_caught_up(class) == (next.qualified == class and is_allowed)
+  claim if next.has_caught_up(class) { next.held == class }
+}
