@@ -8,7 +8,9 @@ import itertools
 import os
 import random
 import sys
+import threading
 import time
+from concurrent.futures import ThreadPoolExecutor
 from datetime import date, timedelta
 
 sys.dont_write_bytecode = True
@@ -36,6 +38,29 @@ def every_pair():
     return ((f"p{p}", f"s{s}") for p in range(products) for s in range(stores))
 
 
+def override_some(lead):
+    """Overrides one row in a hundred to the class that it has, so that most of them end by themselves."""
+    for row in service.every_item("/reviews/latest/classes")[::100]:
+        service.approved_override(lead, until_qualified=True, **{key: row[key] for key in ["sku", "region", "class"]})
+
+
+def review_among_approvals(month, lead):
+    """They mustn't make it start again, since a large review would then never be saved."""
+    is_saved = threading.Event()
+
+    def approve():
+        while not is_saved.wait(0.1):
+            service.approved_override(lead, sku="p1", region="r0", until_qualified=True, **{"class": "a_occasional"})
+
+    with ThreadPoolExecutor() as pool:
+        approvals = pool.submit(approve)
+        try:
+            service.review(month)
+        finally:
+            is_saved.set()
+        approvals.result()
+
+
 with service.running() as server:
     service.load("/stores", "store,region", [(f"s{s}", f"r{s % regions}") for s in range(stores)])
     service.load("/products", "sku,name,category", [(f"p{p}", "A product", f"c{p % 40}") for p in range(products)])
@@ -53,10 +78,18 @@ with service.running() as server:
     load_in_files("/listings", "sku,store,starts,ends",
                   ((f"p{p}", f"s{s}", weeks[0], "2025-01-01") for p in dropped for s in range(stores)))
 
+    lead = service.new_lead()
+
     # One region is merged into another before the last review.
     for month, regions_left in [("2024-12", regions), ("2025-01", regions), ("2025-02", regions - 1)]:
         service.load("/stores", "store,region", [(f"s{s}", f"r{s % regions % regions_left}") for s in range(stores)])
-        timed(f"review of {month}", lambda: service.review(month))
+        if month == "2025-01":
+            override_some(lead)
+            timed(f"review of {month}, among approvals", lambda: review_among_approvals(month, lead))
+            ended = [each for each in service.every_item("/overrides") if each["status"] == "ended"]
+            assert sum(each["ended_by"] is None for each in ended) > regions * products / 200
+        else:
+            timed(f"review of {month}", lambda: service.review(month))
         for report in ["classes", "classes?pending=true", "classes?sku=p7", "movements", "discontinued", "stock", "grid"]:
             status, reply = timed(report, lambda: service.call("GET", f"/reviews/latest/{report}"))
             assert status == 200, reply

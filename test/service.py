@@ -13,11 +13,11 @@ TOKEN = "the-admin-token-for-scripts"
 URL = os.environ["URL"]
 
 
-def call(method, path, body=None):
+def call(method, path, body=None, token=TOKEN):
     """Sends text as CSV and anything else as JSON. Returns the status and the decoded reply."""
     kind = "text/csv" if isinstance(body, str) else "application/json"
     data = None if body is None else (body if isinstance(body, str) else json.dumps(body)).encode()
-    headers = {"Authorization": f"Bearer {TOKEN}", "Content-Type": kind}
+    headers = {"Authorization": f"Bearer {token}", "Content-Type": kind}
     try:
         reply = urllib.request.urlopen(urllib.request.Request(URL + path, data, headers, method=method))
     except urllib.error.HTTPError as refusal:
@@ -34,6 +34,19 @@ def load(path, header, rows):
 def review(month):
     reply = call("POST", "/reviews", {"month": month})
     assert reply[0] == 201, reply
+
+
+def new_lead():
+    """Returns the token."""
+    account = call("POST", "/accounts", {"name": "Lee", "role": "lead"})[1]
+    return call("POST", f"/accounts/{account['id']}/token")[1]["token"]
+
+
+def approved_override(lead, **fields):
+    status, asked = call("POST", "/overrides", {"reason": "A contract", **fields})
+    assert status == 201, asked
+    reply = call("POST", f"/overrides/{asked['id']}/approve", token=lead)
+    assert reply[0] == 200, reply
 
 
 def every_item(path):
