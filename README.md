@@ -77,6 +77,16 @@ until each region that carries a product on that day has some sales loaded for t
   that planners saw. Its `to_class`, `rank` and `margin` are null. If the region has a store again
   later, its products start afresh.
 
+## Overrides that end by themselves
+`POST /overrides` takes an optional `until_qualified`, which is false unless it's sent. Such an override
+is approved, ended and replaced like any other. It also ends in the first review, saved after its
+approval, in which the product qualifies for its class in that region and holds it. So a product that
+holds another class still has to qualify twice in a row, and the override covers it until then.
+
+The class is then the product's own, so its row has no `override_id`, and the ending is no movement.
+The override's `until_month` is that review, its `ended_at` is the review's `run_at`, and its
+`ended_by` is null.
+
 ## The stock plan
 It has a row for each row of `classes`, with the class that planners see and today's target for it.
 
@@ -129,7 +139,8 @@ the same key, which is in bold. Dates are written 2026-11-23, and `ends` is the 
 
 On four cores shared with Postgres, sales load at about 40,000 rows a second. A review took 9 s for
 a year of 10 million sales (slow/national_size.py), and 28 s for 50,000 products in each of 10 regions.
-At that size, `stock.csv` takes 2 to 4 s.
+At that size, `stock.csv` takes 2 to 4 s, and writes to overrides wait for up to 20 s while a review
+is saved.
 
 ## What's proved, and what's tested
 Proved, for the code that decides one category in one region:
@@ -142,6 +153,9 @@ Proved, for the code that decides one category in one region:
   lower band, and the highest qualifies as an A if it's above zero.
 - A held class changes when, and only when, the product qualifies for the new one twice in a row. So
   it never changes in two reviews running.
+- A review is taken to have caught up with an override when, and only when, the product qualifies for
+  its class, and either had no class, held that one, or qualified for it in the review before. The
+  product then holds that class. Finding the overrides and ending them is only tested.
 - Each measure's grade is the one that's described above, with a store's usual sales rounded down to a
   millionth of a unit. A week when a store promoted the product, didn't carry it or reported nothing
   is left out for that store. It isn't taken as a week of no sales, and what was sold has no effect.
@@ -177,6 +191,9 @@ Checked by the database at run time, whichever route writes:
 - An override in force was approved by a lead other than the one who asked. Its product, class
   and start can't be altered afterward, and no two apply to one product, region and review.
 - An override begins in a review where its product has a class in that region.
+- An override only ends with no `ended_by` if it was asked for with `until_qualified`, which can't be
+  altered. It has to end in a later review than its first, where its product holds its class and
+  qualifies for it.
 
 Only tested:
 - Reading the loaded data, and the figures that are shown beside a class, such as `rank` and
@@ -185,11 +202,14 @@ Only tested:
 - That a file is loaded whole or not at all. Sales files are tried with crashes and lost replies.
 - That a review is refused while a region's sales for its last week are missing.
 - Which class the reports show under an override, against a model in src/overrides.tests.
+- That a review ends every override that it has caught up with, against that model and the next. And
+  that a lead's decision during a review comes wholly before it or wholly after it.
 - The classes, movements and overrides of regions that close and reopen, and of products that are
   discontinued and return, against a model in src/regions.tests.
 - That `stock.csv` has the plan as it was when the download began, and that stalled downloads don't
   keep other callers out.
 - That a token which is revoked while a request waits or works can't then start saving.
-- That other callers are answered during a flood of loads or reviews, with the default 16 connections.
+- That other callers are answered during a flood of loads, reviews or writes to overrides, with the
+  default 16 connections.
 - That a long history of margins or promotions doesn't stop a load or a review.
 - Roles. src/access.tests tries every route, and fails if a planner may call one that it doesn't list.
