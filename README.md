@@ -143,38 +143,47 @@ At that size, `stock.csv` takes 2 to 4 s, and writes to overrides wait for up to
 is saved.
 
 ## What's proved, and what's tested
-Proved, for the code that decides one category in one region:
+The rules below are proved for the code that decides one category in one region that has a store.
+The proofs start from the 52 weeks, margins, sales, dates, counts of stores and last review that the
+code is given. Finding those, including which stores' promotions apply, is only tested. So is passing
+each product's measured demand on to its class and plan, and saving and showing the results. That a
+review finishes is only tested too.
+
+Classes:
 - Each product is exactly one of established, new and discontinued, by the rules above. An established
   one gets exactly one class. The others get none, and affect nobody's band.
-- A product that had a class keeps one if any store carries it, or did in the review before.
-- `ranking_margin` is the margin scaled as above, given the two numbers of weeks. Finding the launch
-  and counting those weeks is only tested.
-- A product qualifies for its band by the 80% and 95% lines. A higher `ranking_margin` never means a
-  lower band, and the highest qualifies as an A if it's above zero.
+- A product that had a class keeps one if a store carried it on the last Sunday of this review, or of
+  the one before.
 - A held class changes when, and only when, the product qualifies for the new one twice in a row. So
-  it never changes in two reviews running.
-- A review is taken to have caught up with an override when, and only when, the product qualifies for
-  its class, and either had no class, held that one, or qualified for it in the review before. The
-  product then holds that class. Finding the overrides and ending them is only tested.
-- Each measure's grade is the one that's described above, with a store's usual sales rounded down to a
-  millionth of a unit. A week when a store promoted the product, didn't carry it or reported nothing
-  is left out for that store. It isn't taken as a week of no sales, and what was sold has no effect.
-- The second measure is used when, and only when, both give a grade and its grade is steadier.
+  it never changes in two reviews running. A first class applies at once.
+- An `until_qualified` override is due to end when, and only when, the product both qualifies for its
+  class and holds it. Finding those overrides and ending them is only tested.
+
+The band that a product qualifies for, which may not be the one that it holds:
+- It follows the 80% and 95% lines. A higher `ranking_margin` never means a lower band, and the highest
+  is an A if it's above zero.
+- `ranking_margin` is the margin scaled as above. Finding the launch, and counting the weeks for the
+  scale, is only tested.
+
+Grades:
+- Both measures of demand follow the rules above, with a store's usual sales rounded down to a
+  millionth of a unit. The second is used when, and only when, both give a grade and it's the steadier.
+- A week when a store promoted the product, didn't carry it or reported nothing is left out for that
+  store. It isn't taken as a week of no sales, and what was sold has no effect on the grade. The stores
+  that are left may still be less steady than the whole region.
 - If the weeks when no store promoted a product are enough to grade it, its measured grade is never
   worse than they give alone. If they give steady or variable, it always has a measured grade.
-- If each store sells its own even amount in the weeks that count, and any sells something, demand is
-  steady or can't be measured. That's so whichever other weeks were promoted or not carried.
-- Demand is measured when, and only when, it has those eight weeks store by store.
-- If there are too few weeks to measure, a product holds and qualifies for the grade that it had, or
-  steady if it had none. So a held grade only changes to one that was measured twice in a row.
+- If each store sells its own fixed amount in every week that counts, and some store sells something,
+  demand is steady or can't be measured. That's so whichever other weeks were promoted or not carried.
+- Demand is measured when, and only when, the first measure has the eight weeks that a grade takes.
+- With fewer weeks, a product holds and qualifies for the grade that it had, or steady if it had none.
+  So a held grade only changes to one that was measured twice in a row.
+
+The stock plan:
 - `weekly_demand` is the sum that's described above, exactly rounded. What a store sold in a week when
   it promoted the product or didn't carry it never changes it.
 - `units_to_hold` is the fewest whole units that cover that demand for the target's weeks. Finding
   the target is only tested.
-
-Those proofs start from the 52 weeks, margins, sales, dates, counts of stores and last review that the
-code is given. Finding them, including which stores' promotions apply, is only tested. So is saving
-and showing the results.
 
 It's also proved that every route but `GET /healthz` needs a token, including any that's added later.
 Whether a token is valid, and which roles may call a route, are only tested.
