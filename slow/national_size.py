@@ -78,7 +78,7 @@ with service.running() as server:
     load_in_files("/listings", "sku,store,starts,ends",
                   ((f"p{p}", f"s{s}", weeks[0], "2025-01-01") for p in dropped for s in range(stores)))
 
-    lead = service.new_lead()
+    lead = service.new_user("lead")
 
     # One region is merged into another before the last review.
     for month, regions_left in [("2024-12", regions), ("2025-01", regions), ("2025-02", regions - 1)]:

@@ -13,16 +13,18 @@ TOKEN = "the-admin-token-for-scripts"
 URL = os.environ["URL"]
 
 
-def call(method, path, body=None, token=TOKEN):
+def call(method, path, body=None, token=TOKEN, key=None):
     """Sends text as CSV and anything else as JSON. Returns the status and the decoded reply."""
     kind = "text/csv" if isinstance(body, str) else "application/json"
     data = None if body is None else (body if isinstance(body, str) else json.dumps(body)).encode()
     headers = {"Authorization": f"Bearer {token}", "Content-Type": kind}
+    if key:
+        headers["Idempotency-Key"] = key
     try:
         reply = urllib.request.urlopen(urllib.request.Request(URL + path, data, headers, method=method))
     except urllib.error.HTTPError as refusal:
         reply = refusal
-    return reply.status, json.loads(reply.read())
+    return reply.status, json.loads(reply.read() or "null")
 
 
 def load(path, header, rows):
@@ -36,9 +38,9 @@ def review(month):
     assert reply[0] == 201, reply
 
 
-def new_lead():
+def new_user(role):
     """Returns the token."""
-    account = call("POST", "/accounts", {"name": "Lee", "role": "lead"})[1]
+    account = call("POST", "/accounts", {"name": "Lee", "role": role})[1]
     return call("POST", f"/accounts/{account['id']}/token")[1]["token"]
 
 
