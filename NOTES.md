@@ -107,7 +107,7 @@ Overrides and accounts
   product qualifies for its class in that region and holds it. A first class counts, and so does one
   that the product held all along. An approval while that review is being worked out is in time.
 - While a review is being saved, requests and decisions on overrides wait, and then come after it.
-  One that has waited for 30 s fails, and can be sent again.
+  Each has an hour, as a review does. No other write waits for a review, and no read does.
 - `until_qualified` can't be null, and can't be changed once the override has been asked for.
 - Approving or ending one changes the latest review's reports, and not those of earlier reviews.
 - An admin can do what a planner can, but not what a lead can. An account's role never changes.

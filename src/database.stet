@@ -490,5 +490,15 @@ pub Migrations is db.Schema {
           execute function override_ends_when_caught_up()
         """,
     ),
+    // No foreign key can use a partial index, so a change of token then needn't wait for a
+    // transaction that refers to its account, such as a review's.
+    db.step(
+      "token_is_not_a_key",
+      """
+        alter table account drop constraint account_token_hash_key;
+        create unique index account_token_hash_key on account (token_hash)
+          where token_hash is not null
+        """,
+    ),
   ]
 }

@@ -18,10 +18,12 @@ import ./uploads { Code }
 
 pub fn add_routes(edit router: access.Router) {
   router.read("GET /overrides", list)
-  router.change_after("POST /overrides", wait_to_ask, request)
-  router.change_after("POST /overrides/:id/approve", wait_to_decide, approve)
-  router.change_after("POST /overrides/:id/reject", wait_to_decide, reject)
-  router.change_after("POST /overrides/:id/end", wait_to_decide, end)
+  router.with(http.Options { time_limit: reviews.time_limit }, group => {
+    group.change_after("POST /overrides", wait_to_ask, request)
+    group.change_after("POST /overrides/:id/approve", wait_to_decide, approve)
+    group.change_after("POST /overrides/:id/reject", wait_to_decide, reject)
+    group.change_after("POST /overrides/:id/end", wait_to_decide, end)
+  })
 }
 
 // These writes take turns, since each holds a connection for as long as a review is being saved.

@@ -19,9 +19,11 @@ import ./turns
 import ./usual_sales { WeeklyDemand }
 import ./weeks { Window }
 
+pub const time_limit = 1h
+
 pub fn add_routes(edit router: access.Router) {
   router.read("GET /reviews", list)
-  limits = http.Options { time_limit: 1h, cpu: 10s, memory: 4 << 30 }
+  limits = http.Options { time_limit, cpu: 10s, memory: 4 << 30 }
   router.with(limits, group => group.change_after("POST /reviews", work_out, save))
 }
 
