@@ -86,7 +86,8 @@ Reviews
 - A region only closes if it has no stores when a review runs. One that loses them all and has one
   again before the next review keeps its classes.
 - A review gets 409 `regions_changed` if, while it runs, one of its regions loses its last store, or
-  one that it would close gains a store. Nothing is saved, so it can be run again.
+  one that it would close gains a store. Nothing is saved, so it can be run again. A load that comes
+  once the review has begun to be saved is after it, and causes neither this nor `no_sales`.
 - A product is pending while the class that it last qualified for isn't the one that it holds.
 - A grid counts a product once per region, and shows today's targets, even for an old review.
 

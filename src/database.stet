@@ -500,5 +500,85 @@ pub Migrations is db.Schema {
           where token_hash is not null
         """,
     ),
+    // Stores may move while a review's rows are written. So it notes which regions are open as it's
+    // added, and the checks at its commit go by those. They're null in older reviews.
+    db.step(
+      "review_notes_open_regions",
+      """
+        alter table review add column open_regions text[];
+        create function review_notes_open_regions() returns trigger language plpgsql as $$
+        begin
+          new.open_regions := array(select distinct region from store);
+          return new;
+        end $$;
+        create trigger notes_open_regions before insert on review
+          for each row execute function review_notes_open_regions();
+
+        create or replace function review_regions_have_stores() returns trigger language plpgsql as $$
+        begin
+          if exists (
+            select region from standing where month = new.month
+            union select region from new_product where month = new.month
+            union select region from discontinued where month = new.month
+            except select unnest(new.open_regions))
+          then
+            raise check_violation using constraint = 'region_has_a_store';
+          end if;
+          return null;
+        end $$;
+
+        create or replace function review_follows_the_last() returns trigger language plpgsql as $$
+        begin
+          if exists (
+            select sku, region from (
+              select sku, region, held, qualified from standing
+              where month = new.previous and region = any(new.open_regions)
+              except
+              select sku, region, last_held, last_qualified from standing where month = new.month) lost
+            except
+            select sku, region from discontinued where month = new.month and last_held is not null)
+          then
+            raise check_violation using constraint = 'last_classes_carry_over';
+          end if;
+
+          if exists (
+            select sku, region, last_held, last_category from discontinued
+            where month = new.month and last_held is not null
+            except
+            select sku, region, held, category from standing where month = new.previous and stores = 0)
+          then
+            raise check_violation using constraint = 'discontinued_after_two_reviews';
+          end if;
+
+          if (select count(last_held) from standing where month = new.month)
+              + (select count(last_held) from discontinued where month = new.month)
+            <> (select count(*) from standing
+              where month = new.previous and region = any(new.open_regions))
+          then
+            raise check_violation using constraint = 'no_last_class_is_made_up';
+          end if;
+
+          if exists (
+            select sku, region from standing where month = new.month
+            intersect
+            select sku, region from new_product where month = new.month)
+          then
+            raise check_violation using constraint = 'classed_or_new';
+          end if;
+
+          if exists (
+            select sku, region from discontinued where month = new.month
+            intersect (
+              select sku, region from standing where month = new.month
+              union all
+              select sku, region from new_product where month = new.month))
+          then
+            raise check_violation using constraint = 'only_discontinued';
+          end if;
+
+          return null;
+        end $$
+        """,
+    ),
   ]
 }

@@ -171,10 +171,6 @@ fn save(caller: User, edit tx: Tx, draft: Draft) -> Created<Review> {
 
   // Stores and listings may have been loaded while it ran.
   check_each_region_has_sales(edit tx, draft.window)
-  open = catalog.open_regions(edit tx)
-  if open.has_any(draft.closed) or draft.outcomes.any(((group, _)) => not open.has(group.region)) {
-    fail error.conflict("a region closed or reopened while it ran", code: "regions_changed")
-  }
 
   review = Review {
     month: draft.month,
@@ -187,6 +183,7 @@ fn save(caller: User, edit tx: Tx, draft: Draft) -> Created<Review> {
 
   tables = access.review_tables()
   tx.insert(tables.reviews, review)
+  check_regions_are_unchanged(edit tx, draft)
   end_overrides(edit tx, review, draft)
   for (group, outcome) in draft.outcomes {
     _ = tx.insert_all(
@@ -204,6 +201,17 @@ fn save(caller: User, edit tx: Tx, draft: Draft) -> Created<Review> {
   }
 
   Created(review)
+}
+
+// The database notes the open regions as a review is added. A later move is left for the next one.
+fn check_regions_are_unchanged(edit tx: Tx, draft: Draft) {
+  open = Set.of(
+    tx.all<Text>("select unnest(open_regions) from {access.reviews()} where month = {draft.month}")
+  )
+
+  if open.has_any(draft.closed) or draft.outcomes.any(((group, _)) => not open.has(group.region)) {
+    fail error.conflict("a region closed or reopened while it ran", code: "regions_changed")
+  }
 }
 
 data Endable is Row { id: Int, spot: Spot, class: Class }
