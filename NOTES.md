@@ -31,6 +31,8 @@
     product's `weekly_demand`.
 13. An override that ends by itself leaves planners seeing the class that it gave.
 14. A review never ends an override that wasn't asked for and approved with `until_qualified`.
+15. A review is never refused merely because other people are using the service.
+16. Each load, and each decision on an override, falls wholly before a review or wholly after it.
 
 ## Other rules that a user would notice
 Loading

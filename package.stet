@@ -7,7 +7,7 @@ limits src/main.stet
 
   // One file says which rows a statement can reach. Plain SQL can reach any.
   only src/access may use server/tables
-  only src/reviews may use src/access.review_tables
+  only src/reviews may use src/access.lock_review_tables
   nobody may use db.unchecked
 
   // Its callers check their token again inside the transaction, which the library's don't.

@@ -57,25 +57,25 @@ fn Bearer.confirmed_id(self, edit tx: Tx) -> Int {
 }
 
 // Any account.
-pub check User { pub readonly id: Int }
+pub check User { pub readonly id: Int, bearer: Bearer }
 
 pub User is verbs.Caller<Bearer> {
   checks = ["token"]
 
   fn admit(take by: SignedIn<Bearer>, _: (), edit tx: Tx) -> User {
-    User { id: by.id.confirmed_id(edit tx) }
+    User { id: by.id.confirmed_id(edit tx), bearer: by.id }
   }
 }
 
 // An admin isn't a lead, although the library ranks that role higher.
-pub check Lead { pub readonly id: Int }
+pub check Lead { pub readonly id: Int, bearer: Bearer }
 
 pub Lead is verbs.Caller<Bearer> {
   checks = ["token", "lead"]
 
   fn admit(take by: SignedIn<Bearer>, _: (), edit tx: Tx) -> Lead {
     if by.role != Int(Role.lead) { fail error.forbidden("only a lead may do that") }
-    Lead { id: by.id.confirmed_id(edit tx) }
+    Lead { id: by.id.confirmed_id(edit tx), bearer: by.id }
   }
 }
 
@@ -159,7 +159,8 @@ pub data ReviewTables {
 }
 
 // package.stet lets only reviews.stet call this.
-pub fn review_tables() -> ReviewTables {
+pub fn lock_review_tables(edit tx: Tx, caller: User) -> ReviewTables {
+  lock_overrides(edit tx, caller.bearer)
   ReviewTables {
     reviews: Reviews.rows(),
     standings: Standings.rows(),
@@ -189,18 +190,21 @@ Overrides is tables.Shared {
 }
 
 pub fn overrides() -> sql.Rows<Overrides> { Overrides.rows().read_only() }
-pub fn overrides_for_lead(_: Lead) -> Table<Overrides> { Overrides.rows() }
 
-// Until the commit, others can read them, but can't change or lock any.
-pub fn lock_overrides(edit tx: Tx) {
-  tx.execute("lock table override in exclusive mode")
-
-  // One may have been written since the transaction began. Reading them all finds that conflict
-  // now, while it's still cheap to start again.
-  _ = tx.one<Int>("select count(*) from {overrides()}")
+pub fn lock_overrides_for_lead(edit tx: Tx, lead: Lead) -> Table<Overrides> {
+  lock_overrides(edit tx, lead.bearer)
+  Overrides.rows()
 }
 
 // Anyone may add a request, but can't give it another status.
-pub fn pending_overrides() -> Table<Overrides> {
+pub fn lock_pending_overrides(edit tx: Tx, caller: User) -> Table<Overrides> {
+  lock_overrides(edit tx, caller.bearer)
   Overrides.rows().restrict_to("status = 'pending'")
+}
+
+// Nobody can write a review or an override without this lock, on any copy of the server. So what's
+// read of either after taking it stays true until the commit. Reads don't wait for it.
+fn lock_overrides(edit tx: Tx, bearer: Bearer) {
+  tx.execute("lock table override in exclusive mode")
+  _ = bearer.confirmed_id(edit tx)  // It may have been revoked during the wait.
 }

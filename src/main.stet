@@ -59,9 +59,10 @@ pub fn main() {
   // Check the settings first, since a migration can't be undone.
   http_config.validate(host)
 
-  // Transactions behave as if they ran one at a time, across all copies of the server. So what a
-  // handler has checked is still true when it commits.
-  var opened = db.open_from_settings(db.all_serializable())
+  // At serializable, other people's writes would keep making a large review start again. So reviews
+  // and overrides share a lock (see access.stet), and a load only relies on rows that can't be
+  // deleted.
+  var opened = db.open_from_settings(db.all_read_committed())
 
   // Between two of a transaction's statements, its core may compute for four loads and a review.
   opened.idle_transaction_timeout = 1m

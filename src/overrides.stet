@@ -100,9 +100,10 @@ data NewOverride is Json {
 data Receipt is Json, Row { id: Int, status: Status }
 
 fn request(caller: User, edit tx: Tx, new: NewOverride) -> Created<Receipt> {
+  pending = access.lock_pending_overrides(edit tx, caller)
   _ = latest_month_with_class(edit tx, new.sku, new.region)
   Created(row.required(tx.execute_one<Receipt>("""
-    insert into {access.pending_overrides()}
+    insert into {pending}
       (sku, region, class, reason, until_qualified, requested_by)
     values ({new.sku}, {new.region}, {new.class}, {new.reason}, {new.until_qualified}, {caller.id})
     returning *
@@ -160,7 +161,8 @@ fn Override.decided(self, lead: Lead, status: Status) -> Override {
 }
 
 fn find(edit tx: Tx, lead: Lead, id: Int, needed: Status) -> Override {
-  found = error.found(tx.find_for_update<Override>(access.overrides_for_lead(lead), id))
+  locked = access.lock_overrides_for_lead(edit tx, lead)
+  found = error.found(tx.find<Override>(locked, id))
   if found.status != needed {
     fail error.conflict("that override is {found.status}", code: "wrong_status")
   }
@@ -169,6 +171,7 @@ fn find(edit tx: Tx, lead: Lead, id: Int, needed: Status) -> Override {
 }
 
 fn save(edit tx: Tx, lead: Lead, before: Override, after: Override) -> Receipt {
-  tx.save(access.overrides_for_lead(lead), before, after)
+  locked = access.lock_overrides_for_lead(edit tx, lead)
+  tx.save(locked, before, after)
   Receipt { id: after.id, status: after.status }
 }

@@ -7,7 +7,7 @@ import time { Date, YearMonth }
 import server/db { Page, Tx }
 import server/http { CallKey, Created, Request }
 import server/verbs { Verbs }
-import ./access { User }
+import ./access { Overrides, Table, User }
 import ./bands { Percent }
 import ./catalog
 import ./classes { Class, Classed, Item, LastRow, Outcome, Past, Standing }
@@ -161,10 +161,7 @@ fn each_past(edit tx: Tx, month: YearMonth?, visit: fn(Spot, Past)) {
 // ## Saving it
 
 fn save(caller: User, edit tx: Tx, draft: Draft) -> Created<Review> {
-  // Each write to an override conflicts with this transaction, which would have to start again, and
-  // a large review would never be saved. So they wait, but reads go on.
-  access.lock_overrides(edit tx)
-
+  tables = access.lock_review_tables(edit tx, caller)
   if latest(edit tx)?.month != draft.previous {
     fail error.conflict("another review was saved while this one ran", code: "already_reviewed")
   }
@@ -181,10 +178,9 @@ fn save(caller: User, edit tx: Tx, draft: Draft) -> Created<Review> {
     run_at: Clock.now(),
   }
 
-  tables = access.review_tables()
   tx.insert(tables.reviews, review)
   check_regions_are_unchanged(edit tx, draft)
-  end_overrides(edit tx, review, draft)
+  end_overrides(edit tx, tables.endable_overrides, review, draft)
   for (group, outcome) in draft.outcomes {
     _ = tx.insert_all(
       tables.standings,
@@ -217,8 +213,7 @@ fn check_regions_are_unchanged(edit tx: Tx, draft: Draft) {
 data Endable is Row { id: Int, spot: Spot, class: Class }
 
 // These aren't part of the draft, since a lead may approve or end one while it's worked out.
-fn end_overrides(edit tx: Tx, review: Review, draft: Draft) {
-  endable = access.review_tables().endable_overrides
+fn end_overrides(edit tx: Tx, endable: Table<Overrides>, review: Review, draft: Draft) {
   found = tx.all<Endable>("select id, sku, region, class from {endable}")
   if found.is_empty() { return }
 
