@@ -117,6 +117,22 @@ pub fn sell_weeks(sku: Str, store: Str, units: Int, first: Int, last: Int) {
   must_load("/sales", ["week,sku,store,units"] + lines)
 }
 
+// In Leeds, jam, oil and tea sell 100, 50 and 10 a week. In June 2026, rye is new and oats are
+// discontinued.
+pub fn load_five_foods() {
+  must_load("/stores", ["store,region", "leeds,north"])
+  names = ["Jam", "Oil", "Tea", "Rye", "Oats"]
+  must_load("/products", ["sku,name,category"] + names.map(name => "{name.lower_ascii()},{name},food"))
+  for (sku, units) in [("jam", 100), ("oil", 50), ("tea", 10)] {
+    must_load("/margins", ["sku,starts,unit_margin", "{sku},2025-01-01,1.00"])
+    carry(sku, "leeds")
+    sell_weeks(sku, "leeds", units, 1, 70)
+  }
+
+  carry("rye", "leeds", "2026-06-01")
+  carry("oats", "leeds", ends: "2025-01-31")
+}
+
 pub fn ask_for_review(month: Str) -> Reply {
   admin().post("/reviews", json.object().text("month", month).finish())
 }
