@@ -33,6 +33,7 @@
 14. A review never ends an override that wasn't asked for and approved with `until_qualified`.
 15. A review is never refused merely because other people are using the service.
 16. Each load, and each decision on an override, falls wholly before a review or wholly after it.
+17. Following a report's pages to the end gives rows from one review only.
 
 ## Other rules that a user would notice
 Loading
@@ -92,6 +93,8 @@ Reviews
   once the review has begun to be saved is after it, and causes neither this nor `no_sales`.
 - A product is pending while the class that it last qualified for isn't the one that it holds.
 - A grid counts a product once per region, and shows today's targets, even for an old review.
+- A report of a month that has no review gets 404, whatever its `after` is. A `next` from a build
+  whose pages had no `month` gets 400, since it doesn't say which review it's from.
 
 The stock plan
 - `stock.csv` has the review, overrides and targets from the moment that its download began.

@@ -135,7 +135,10 @@ the same key, which is in bold. Dates are written 2026-11-23, and `ends` is the 
 | `POST /accounts`, `GET /accounts` | Adds a `planner`, `lead` or `admin`, or lists them | Admin |
 | `POST`, `DELETE /accounts/:id/token` | Issues a new token, or revokes it | Admin |
 
-`:month` may be `latest`, and a review's reports take `region`, `category` and `sku`.
+`:month` may be `latest`, and a review's reports take `region`, `category` and `sku`. Each page of a
+report has its review's `month`, and its `next` goes on in that review, even if that's no longer the
+latest. If the path names another month, it gets 400. Each page shows the overrides and targets as
+they are when it's read.
 
 On four cores shared with Postgres, sales load at about 40,000 rows a second. A review took 9 s for
 a year of 10 million sales (slow/national_size.py), and 28 s for 50,000 products in each of 10 regions.

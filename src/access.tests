@@ -28,7 +28,7 @@ const closed_to_planners: [Str] = [
 fn set_up(name: Str) -> Customer {
   (planner, lead) = (new_user("{name} planner", "planner"), new_user("{name} lead", "lead"))
   manager = new_user("{name} admin", "admin")
-  must_load("/stores", ["store,region", "{name},north"])
+  must_load("/stores", ["store,region", "{name},north", "{name} too,south"])
   must_load("/products", ["sku,name,category"] + ["", "2", "3"].map(n => "{name}{n},{name},food"))
   must_load("/margins", ["sku,starts,unit_margin", "{name},2025-01-01,1"])
   must_load("/listings", [
@@ -37,6 +37,9 @@ fn set_up(name: Str) -> Customer {
     "{name},{name},2025-02-01,",
     "{name}2,{name},2026-11-01,",
     "{name}3,{name},2025-01-01,2025-12-31",
+    "{name},{name} too,2025-01-01,",
+    "{name}2,{name} too,2026-11-01,",
+    "{name}3,{name} too,2025-01-01,2025-12-31",
   ])
   must_load("/promotions", [
     "sku,store,starts,ends",
@@ -55,8 +58,15 @@ fn set_up(name: Str) -> Customer {
     "week,sku,store,units",
     "2026-11-23,{name},{name},1",
     "2026-12-21,{name},{name},1",
+    "2026-11-23,{name},{name} too,1",
+    "2026-12-21,{name},{name} too,1",
   ])
   run_review(if name == access_test.names[0] { "2026-11" } else { "2026-12" })
+  for report in ["classes", "stock", "movements", "new-products", "discontinued"] {
+    next = planner.get("/reviews/latest/{report}?limit=1").text_at("next")
+    expect planner.get("/reviews/latest/{report}?after={next}").status() == 200
+  }
+
   ended = ask_for_override(planner, name, "a_variable").int_at("id")
   for step in ["approve", "end"] { _ = lead.post("/overrides/{ended}/{step}", "") }
   approved = ask_for_override(planner, name, "b_steady").int_at("id")

@@ -122,7 +122,10 @@ pub fn sell_weeks(sku: Str, store: Str, units: Int, first: Int, last: Int) {
 pub fn load_five_foods() {
   must_load("/stores", ["store,region", "leeds,north"])
   names = ["Jam", "Oil", "Tea", "Rye", "Oats"]
-  must_load("/products", ["sku,name,category"] + names.map(name => "{name.lower_ascii()},{name},food"))
+  must_load(
+    "/products",
+    ["sku,name,category"] + names.map(name => "{name.lower_ascii()},{name},food"),
+  )
   for (sku, units) in [("jam", 100), ("oil", 50), ("tea", 10)] {
     must_load("/margins", ["sku,starts,unit_margin", "{sku},2025-01-01,1.00"])
     carry(sku, "leeds")

@@ -45,3 +45,14 @@ test "a path that names a month only takes that review's pages" {
     expect admin().get("/reviews/latest/movements").body == `{"month":"2026-07","items":[]}`
   })
 }
+
+test "an after that no page gave is refused" {
+  between_two_pages("stock", next => {
+    place = next.trim_prefix("2026-06_")
+    for after in ["x", "2026-06", "2026-06_", "2026-06_x", "{place}", "2026-05_{place}"] {
+      for month in ["latest", "2026-06"] {
+        expect admin().get("/reviews/{month}/stock?after={after}").status() == 400
+      }
+    }
+  })
+}

@@ -13,6 +13,7 @@ import ./demand { Ratio }
 import ./margins { Money }
 import ./overrides
 import ./paging { Paging }
+import ./report_pages { ReportPage }
 import ./reviews { Review }
 import ./targets { Target }
 import ./uploads { Code }
@@ -92,9 +93,9 @@ fn list_classes(
   scope: Scope,
   filter: ClassFilter,
   paging: Paging,
-) -> Page<Entry> {
-  all = entries(reviews.find(edit tx, month).month)
-  page_of_entries(edit tx, all, scope, filter, paging.page())
+) -> ReportPage<Entry> {
+  wanted = report_pages.wanted(edit tx, month, paging)
+  wanted.reply(page_of_entries(edit tx, entries(wanted.review.month), scope, filter, wanted.page))
 }
 
 pub fn page_of_entries(
@@ -138,9 +139,10 @@ fn list_new_products(
   month: Str,
   scope: Scope,
   paging: Paging,
-) -> Page<Unclassed> {
-  rows = scope.narrow(new_products(reviews.find(edit tx, month)))
-  tx.page<Unclassed>(rows, "region, sku", paging.page())
+) -> ReportPage<Unclassed> {
+  wanted = report_pages.wanted(edit tx, month, paging)
+  rows = scope.narrow(new_products(wanted.review))
+  wanted.reply(tx.page<Unclassed>(rows, "region, sku", wanted.page))
 }
 
 fn discontinued(review: Review) -> sql.Rows<Unclassed> {
@@ -157,9 +159,10 @@ fn list_discontinued(
   month: Str,
   scope: Scope,
   paging: Paging,
-) -> Page<Unclassed> {
-  rows = scope.narrow(discontinued(reviews.find(edit tx, month)))
-  tx.page<Unclassed>(rows, "region, sku", paging.page())
+) -> ReportPage<Unclassed> {
+  wanted = report_pages.wanted(edit tx, month, paging)
+  rows = scope.narrow(discontinued(wanted.review))
+  wanted.reply(tx.page<Unclassed>(rows, "region, sku", wanted.page))
 }
 
 // ## The grid
@@ -288,11 +291,11 @@ fn list_movements(
   month: Str,
   scope: Scope,
   paging: Paging,
-) -> Page<Movement> {
-  review = reviews.find(edit tx, month)
-  changes = scope.narrow(changes_of_class(review))
-  page = page_of_movements(edit tx, changes, paging.page())
-  losses = losses_of_class(edit tx, review) else return page
+) -> ReportPage<Movement> {
+  wanted = report_pages.wanted(edit tx, month, paging)
+  changes = scope.narrow(changes_of_class(wanted.review))
+  page = page_of_movements(edit tx, changes, wanted.page)
+  losses = losses_of_class(edit tx, wanted.review) else return wanted.reply(page)
 
   // Postgres sorts the whole of a union for each page, so it's given no more changes than it needs.
   both: sql.Rows<Movement> = """
@@ -300,7 +303,7 @@ fn list_movements(
     union all
     select * from {scope.narrow(losses)}
     """
-  page_of_movements(edit tx, both, paging.page())
+  wanted.reply(page_of_movements(edit tx, both, wanted.page))
 }
 
 // The one row past the end of a page shows that there's another page.

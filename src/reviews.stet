@@ -46,11 +46,14 @@ pub fn latest(edit tx: Tx) -> Review? {
   tx.one<Review>("select * from {access.reviews()} order by month desc limit 1")
 }
 
+pub fn of_month(edit tx: Tx, month: YearMonth) -> Review? {
+  tx.one<Review>("select * from {access.reviews()} where month = {month}")
+}
+
 // `name` is a month, or "latest".
 pub fn find(edit tx: Tx, name: Str) -> Review {
   if name == "latest" { return error.found(latest(edit tx)) }
-  month = error.found(YearMonth.parse(name))
-  error.found(tx.one<Review>("select * from {access.reviews()} where month = {month}"))
+  error.found(of_month(edit tx, error.found(YearMonth.parse(name))))
 }
 
 // ## Working it out

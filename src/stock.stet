@@ -9,6 +9,7 @@ import ./access { User }
 import ./classes { Class }
 import ./overrides
 import ./paging { Paging }
+import ./report_pages { ReportPage }
 import ./reports { ClassFilter, Entry, Scope }
 import ./reviews
 import ./targets { ClassTarget, ServiceLevel, WeeksOfCover }
@@ -65,11 +66,13 @@ fn list(
   scope: Scope,
   filter: ClassFilter,
   paging: Paging,
-) -> Page<Line> {
-  entries = reports.entries(reviews.find(edit tx, month).month)
-  page = reports.page_of_entries(edit tx, entries, scope, filter, paging.page())
+) -> ReportPage<Line> {
+  wanted = report_pages.wanted(edit tx, month, paging)
+  entries = reports.entries(wanted.review.month)
+  page = reports.page_of_entries(edit tx, entries, scope, filter, wanted.page)
   all_targets = targets.of_each_class(edit tx)
-  Page { items: page.items.map(entry => Line.of(entry, all_targets)), next: page.next }
+  lines = page.items.map(entry => Line.of(entry, all_targets))
+  wanted.reply(Page { items: lines, next: page.next })
 }
 
 // Each page is read in a transaction of its own, so a slow client holds no connection, and needs no
