@@ -10,5 +10,8 @@ limits src/main.stet
   only src/reviews may use src/access.lock_review_tables
   nobody may use db.unchecked
 
+  // A load can change a product at any time, so no report may read one.
+  only src/catalog, src/evidence, src/listings, src/margins, src/promotions, src/sales may use src/access.products
+
   // Its callers check their token again inside the transaction, which the library's don't.
   only src/access may use http.SignedIn.admit, http.Staff.admit, http.MaybeStaff.admit, verbs.HasRole.admit

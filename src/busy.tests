@@ -212,7 +212,8 @@ test "a load while a review is worked out is wholly left for the next" {
     })
 
     expect review.status() == 201
-    expect listed("/reviews/2026-12/classes?sku=tea", ["category", "margin"]) == ["food 4420.00"]
+    expect listed("/reviews/2026-12/classes?sku=tea", ["name", "category", "margin"])
+      == ["Tea food 4420.00"]
   })
 }
 

@@ -28,7 +28,7 @@ type Load =
   | promotion(Sku, Shop, Period)
   | sales(Sku, Shop, u8)
 
-type Loads = List<Load> where it.size <= 5
+type Loads = List<Load> where it.size <= 6
 
 fn Load.send(self) {
   dates = "sku,store,starts,ends"
@@ -104,4 +104,43 @@ test "a report's pages add up to the review that the first came from" (
 
 test "so do the pages of a closed region's movements, once it has reopened" {
   expect_pages_from_july([:store(:york, :west)], [:store(:york, :south)])
+}
+
+fn all_reports(month: Str) -> List<Text> {
+  (paged + ["grid", "stock.csv"]).map(report => {
+    reply = admin().get("/reviews/{month}/{report}")
+    expect reply.status() == 200
+    reply.body
+  })
+}
+
+fn expect_july_to_stay(before: Loads, after: Loads) {
+  with_two_regions(() => {
+    run_review("2026-06")
+    review_after(before, "2026-07")
+    shown = all_reports("2026-07")
+    for load in after { load.send() }
+    expect all_reports("latest") == shown
+    run_review("2026-09")
+    expect all_reports("2026-07") == shown
+  })
+}
+
+test "no later load changes a byte of any report" (before: Loads, after: Loads) {
+  set_time_limit(120s)
+  expect_july_to_stay(before, after)
+}
+
+test "nor does one of each kind, after a region has closed" {
+  expect_july_to_stay(
+    [:store(:york, :west)],
+    [
+      :store(:york, :south),
+      :product(:tea, 1, :home),
+      :margin(:tea, 20),
+      :listing(:jam, :leeds, :long_ago),
+      :promotion(:oil, :leeds, :always),
+      :sales(:rye, :leeds, 9),
+    ],
+  )
 }
