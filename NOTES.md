@@ -23,7 +23,7 @@
    category and region.
 6. No override takes effect unless a lead approved it.
 7. A file is loaded whole or not at all, and loading it again doesn't count its sales twice.
-8. A saved review never changes.
+8. A saved review never changes, and no later load changes anything that it shows.
 9. Every route but the health check needs a token, and refuses the roles that README.md doesn't list.
 10. Once a token is revoked, no request that used it can begin to save.
 11. No review is saved while a region that carries products has no sales rows for its last week.
@@ -77,6 +77,7 @@ Classes
 Reviews
 - Any account may run one, and a saved one can't be withdrawn.
 - Data that's corrected after a review only affects later ones.
+- A `discontinued` movement has the name from its own review, and the category from the one before.
 - It has to be for a later month than the last, whose final week is over (in UTC) and has some sales
   loaded. Months may be skipped, and the reviews on either side are then consecutive.
 - It's refused if one product's margin in a region is over a trillion either way, or if a classed

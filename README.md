@@ -77,6 +77,10 @@ until each region that carries a product on that day has some sales loaded for t
   that planners saw. Its `to_class`, `rank` and `margin` are null. If the region has a store again
   later, its products start afresh.
 
+Every report shows the name that a product had when that review was run, and a `region_closed`
+movement has the one from the review before. A review that was saved before names were kept has those
+from when the service was upgraded.
+
 ## Overrides that end by themselves
 `POST /overrides` takes an optional `until_qualified`, which is false unless it's sent. Such an override
 is approved, ended and replaced like any other. It also ends in the first review, saved after its

@@ -150,11 +150,16 @@ pub type Discontinued {}
 Discontinued is tables.Shared { name = "discontinued" }
 pub fn discontinued() -> sql.Rows<Discontinued> { Discontinued.rows().read_only() }
 
+pub type ReviewNames {}
+ReviewNames is tables.Shared { name = "review_name" }
+pub fn review_names() -> sql.Rows<ReviewNames> { ReviewNames.rows().read_only() }
+
 pub data ReviewTables {
   reviews: Table<Reviews>,
   standings: Table<Standings>,
   new_products: Table<NewProducts>,
   discontinued: Table<Discontinued>,
+  names: Table<ReviewNames>,
   endable_overrides: Table<Overrides>,
 }
 
@@ -166,6 +171,7 @@ pub fn lock_review_tables(edit tx: Tx, caller: User) -> ReviewTables {
     standings: Standings.rows(),
     new_products: NewProducts.rows(),
     discontinued: Discontinued.rows(),
+    names: ReviewNames.rows(),
     endable_overrides: Overrides.rows().where("status = 'approved' and until_qualified"),
   }
 }

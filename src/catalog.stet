@@ -56,6 +56,12 @@ fn list_products(_: User, paging: Paging) -> Page<Product> {
   db.page<Product>(access.products(), "sku", paging.page())
 }
 
+pub data Named is Row { sku: Text, name: Text }
+
+pub fn names(edit tx: Tx, skus: Set<Text>) -> List<Named> {
+  tx.all<Named>("select sku, name from {access.products()} where sku = any({skus})")
+}
+
 fn read_products(_: User, take _key: CallKey, request: Request, body: Body) -> List<Product> {
   uploads.read<Product>(request, body).map(line => line.row)
 }

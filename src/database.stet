@@ -580,5 +580,43 @@ pub Migrations is db.Schema {
         end $$
         """,
     ),
+    // A review has one name for each of its products. Older ones get those that they show now. An
+    // older build would show today's names again, and couldn't save a review.
+    db.step(
+      "create_review_name",
+      """
+        create table review_name (
+          month text collate "C" not null references review,
+          sku text not null,
+          name text not null,
+          primary key (month, sku));
+        insert into review_name
+          select month, sku, name
+          from (
+              select month, sku from standing
+              union select month, sku from new_product
+              union select month, sku from discontinued) reviewed
+            join product using (sku);
+        create trigger saved_whole after insert on review_name referencing new table as added
+          for each statement execute function review_is_saved_whole();
+
+        create function review_has_names() returns trigger language plpgsql as $$
+        begin
+          if exists (
+            select sku from standing where month = new.month
+            union select sku from new_product where month = new.month
+            union select sku from discontinued where month = new.month
+            except select sku from review_name where month = new.month)
+          then
+            raise check_violation using constraint = 'product_has_a_name';
+          end if;
+          return null;
+        end $$;
+        create constraint trigger with_names after insert on review
+          deferrable initially deferred for each row execute function review_has_names()
+        """,
+    ).block_rollback(),
+    db_rules.on_update("review_name_is_final", "review_name", "false"),
+    db_rules.on_delete("review_name_is_kept", "review_name", "false"),
   ]
 }

@@ -38,6 +38,7 @@ fn first_class(sku: Str, class: Str) -> Line { Line { ..unchanged(sku, class), l
 // Jam and oats are always saved as they were.
 fn add_december(edit tx: db.Tx, lines: [Line], new: [Str]) {
   tx.execute("insert into review values ('2026-12', '2026-11', now(), now(), 1, now())")
+  tx.execute("insert into review_name select '2026-12', sku, name from product")
   for line in [unchanged("jam", "b_variable"), unchanged("oats", "c_occasional")] + lines {
     tx.execute("""
       insert into standing (month, sku, region, category, stores, margin, rank, ordinary_weeks,
@@ -164,6 +165,33 @@ test "nothing in a saved review can be changed, removed or added" {
   })
 }
 
+test "a review has a name for each of its products, which can't be changed or removed" {
+  after_november(() => {
+    expect send("update review_name set name = 'Bleach'") == "review_name_is_final"
+    expect send("delete from review_name") == "review_name_is_kept"
+    expect send("insert into review_name values ('2026-11', 'ale', 'Ale')")
+      == "review_is_saved_whole"
+
+    expect send("insert into product (sku, name, category) values ('ale', 'Ale', 'food')")
+      == "saved"
+    for unnamed in ["tea", "mop", "ale"] {
+      expect send("""
+        with named as (
+            insert into review_name select '2026-12', sku, name from product where sku <> {unnamed}),
+          added as (insert into new_product values ('2026-12', 'mop', 'north', 'home', 1, 0)),
+          gone as (insert into discontinued values ('2026-12', 'ale', 'north', 'food', 0, 0)),
+          kept as (
+            insert into standing (month, sku, region, category, stores, margin, rank,
+              ordinary_weeks, held, qualified, last_held, last_qualified)
+            select '2026-12', sku, region, category, 1, 0, 1, 52, held, qualified, held, qualified
+            from standing)
+        insert into review values ('2026-12', '2026-11', now(), now(), 1, now())
+        """)
+        == "product_has_a_name"
+    }
+  })
+}
+
 test "a review can't start afresh, or skip the one before it" {
   after_november(() => {
     run_review("2026-12")
@@ -204,6 +232,7 @@ fn discontinue(gone: Gone, unclassed: Str = "") -> Text {
         insert into discontinued values ('2026-12', {gone.sku}, {gone.region}, 'food', {gone.stores},
           0, null, {gone.last.map(last => last.0)}, {gone.last.map(last => last.1)})),
       added as (insert into new_product values ('2026-12', 'mop', 'north', 'home', 1, 0)),
+      named as (insert into review_name select '2026-12', sku, name from product),
       kept as (
         insert into standing (month, sku, region, category, stores, margin, rank, ordinary_weeks,
           held, qualified, last_held, last_qualified)

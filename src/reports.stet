@@ -37,6 +37,12 @@ fn Scope.narrow<R: Row + sql.Named>(self, take all: sql.Rows<R>) -> sql.Rows<R> 
   rows
 }
 
+// Look each name up in a subquery. Postgres takes a new month to have no rows, so in a join it
+// might read all of its names for each product.
+fn names(month: YearMonth?) -> sql.Rows<access.ReviewNames> {
+  access.review_names().where("month = {month}")
+}
+
 // ## Classes
 
 // `class` is the override's if there is one, and otherwise `held`.
@@ -71,12 +77,12 @@ pub fn entries(month: YearMonth?) -> sql.Rows<Entry> {
 
 pub fn entries_under(in_force: sql.Rows<access.Overrides>, month: YearMonth?) -> sql.Rows<Entry> {
   """
-    select standing.region, standing.category, rank, standing.sku, name,
+    select standing.region, standing.category, rank, standing.sku,
+      (select name from {names(month)} where sku = standing.sku) as name,
       coalesce(chosen.class, held) as class, chosen.id as override_id, held, qualified,
       margin, coalesce(ranking_margin, margin) as ranking_margin, share_ahead,
       ordinary_weeks, variation, idle_share, stores, weekly_demand
     from {access.standings()}
-      join {access.products()} on product.sku = standing.sku
       left join {in_force} chosen
         on chosen.sku = standing.sku and chosen.region = standing.region
     where month = {month}
@@ -127,9 +133,8 @@ Unclassed is Json { writes_null = true }
 
 fn new_products(review: Review) -> sql.Rows<Unclassed> {
   """
-    select new_product.*, name
-    from {access.new_products()} join {access.products()} on product.sku = new_product.sku
-    where month = {review.month}
+    select *, (select name from {names(review.month)} where sku = new_product.sku) as name
+    from {access.new_products()} where month = {review.month}
     """
 }
 
@@ -147,9 +152,8 @@ fn list_new_products(
 
 fn discontinued(review: Review) -> sql.Rows<Unclassed> {
   """
-    select discontinued.*, name
-    from {access.discontinued()} join {access.products()} on product.sku = discontinued.sku
-    where month = {review.month}
+    select *, (select name from {names(review.month)} where sku = discontinued.sku) as name
+    from {access.discontinued()} where month = {review.month}
     """
 }
 
@@ -217,7 +221,7 @@ Movement is Json { writes_null = true }
 // only counts if the product had a class then.
 fn changes_of_class(review: Review) -> sql.Rows<Movement> {
   """
-    select standing.*, name,
+    select standing.*, (select name from {names(review.month)} where sku = standing.sku) as name,
       coalesce(earlier.class, last_held) as from_class,
       coalesce(chosen.class, held) as to_class,
       case
@@ -227,7 +231,6 @@ fn changes_of_class(review: Review) -> sql.Rows<Movement> {
         else 'requalified'
       end as cause
     from {access.standings()}
-      join {access.products()} on product.sku = standing.sku
       left join {overrides.in_force(review.month)} chosen
         on chosen.sku = standing.sku and chosen.region = standing.region
       left join {overrides.in_force(review.previous)} earlier
@@ -248,10 +251,10 @@ fn losses_of_class(edit tx: Tx, review: Review) -> sql.Rows<Movement>? {
 
   losses: sql.Rows<Movement> = """
     select discontinued.region, last_category as category, null::integer as rank, discontinued.sku,
-      name, coalesce(earlier.class, last_held) as from_class, null as to_class,
+      (select name from {names(review.month)} where sku = discontinued.sku) as name,
+      coalesce(earlier.class, last_held) as from_class, null as to_class,
       'discontinued' as cause, null::numeric as margin
     from {dropped}
-      join {access.products()} on product.sku = discontinued.sku
       left join {overrides.in_force(review.previous)} earlier
         on earlier.sku = discontinued.sku and earlier.region = discontinued.region
     where last_category is not null

@@ -9,7 +9,7 @@ import server/http { CallKey, Created, Request }
 import server/verbs { Verbs }
 import ./access { Overrides, Table, User }
 import ./bands { Percent }
-import ./catalog
+import ./catalog { Named }
 import ./classes { Class, Classed, Item, LastRow, Outcome, Past, Standing }
 import ./demand { Ratio }
 import ./evidence { Group, Pasts }
@@ -65,6 +65,7 @@ data Draft {
   previous: YearMonth?,
   window: Window,
   outcomes: List<(Group, Outcome)>,
+  names: List<Named> = [],
   // The regions that had classed or discontinued products, and now have no stores.
   closed: Set<Text> = Set(),
 }
@@ -98,10 +99,14 @@ fn Draft.fill(edit self, edit tx: Tx) {
   }
 
   last = @carry_over(edit tx)
+  var skus = Set<Text>()
   for group, items in evidence.gather(edit tx, @window, last) {
     if not tasks.yield_now() { fail error.unavailable("the review was stopped") }
     @outcomes.push((group, classes.classify(items, @window)))
+    for item in items { skus.add(item.sku) }
   }
+
+  @names = catalog.names(edit tx, skus)
 
   // This comes last because every other refusal, even of a margin, takes precedence.
   check_each_region_has_sales(edit tx, @window)
@@ -184,6 +189,7 @@ fn save(caller: User, edit tx: Tx, draft: Draft) -> Created<Review> {
   tx.insert(tables.reviews, review)
   check_regions_are_unchanged(edit tx, draft)
   end_overrides(edit tx, tables.endable_overrides, review, draft)
+  _ = tx.insert_all(tables.names, draft.names.map(named => NameRow { month: draft.month, named }))
   for (group, outcome) in draft.outcomes {
     _ = tx.insert_all(
       tables.standings,
@@ -234,6 +240,8 @@ fn end_overrides(edit tx: Tx, endable: Table<Overrides>, review: Review, draft: 
     where id = any({ids})
     """)
 }
+
+data NameRow is Row { month: YearMonth, named: Named }
 
 // The columns that every product in a review has.
 data Summary is Row {

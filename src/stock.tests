@@ -129,12 +129,13 @@ test "a file with no rows still has its header, and a bad request gets no file" 
 }
 
 test "a spreadsheet can't run a product's name, and other text is left as it is" {
-  with_four_stores(() => {
-    for (name, cell) in [("=1+1", "'=1+1"), ("007", "007"), ("3-4", "3-4")] {
-      must_load("/products", ["sku,name,category", "jam,{name},food"])
-      var rows = csv.named_reader(file_for("sku=jam"), ',')
-      expect rows.next() and rows.get("name") == cell
-    }
+  with_server(() => {
+    (name, cell) = each(("=1+1", "'=1+1"), ("007", "007"), ("3-4", "3-4"))
+    load_north()
+    must_load("/products", ["sku,name,category", "jam,{name},food"])
+    run_review("2026-11")
+    var rows = csv.named_reader(file_for("sku=jam"), ',')
+    expect rows.next() and rows.get("name") == cell
   })
 }
 
@@ -146,7 +147,7 @@ test "a file has the overrides and targets that there were when it began"
     _ = lee.post("/overrides/1/approve", "")
     before = file_for("")
     during = held_up(
-      "lock table product",
+      "lock table review_name",
       () => file_for(""),
       _ => {
         expect lee.post("/overrides/1/end", "").status() == 200
