@@ -1,6 +1,8 @@
 import keys
 import server/scenarios { anonymous }
-import ./helpers { admin, must_load, new_user, refusal_of, test_keys, upload, with_server }
+import ./helpers {
+  admin, listed, load_five_foods, must_load, new_user, refusal_of, test_keys, upload, with_server,
+}
 
 with scenarios
 with Keys, keys.KeyChecks = test_keys()
@@ -32,5 +34,24 @@ test "a bad file is refused whole, with the line at fault" {
     expect refusal_of("/stores", ["store,region", "n1,north", "n2,a\u{0}b"]).ends_with("on line 3")
     expect admin().call_with_bytes("POST", "/stores", [0xff]).status() == 400
     expect admin().get("/stores").int_at("items.size") == 0
+  })
+}
+
+test "two files that are joined end to end are refused at the second header" {
+  with_server(() => {
+    load_five_foods()
+    for second in ["sku,name,category", "\u{feff}sku,name,category", "name,sku,category"] {
+      expect refusal_of("/products", [
+        "sku,name,category",
+        "figs,Figs,food",
+        second,
+        "nuts,Nuts,food",
+      ]).ends_with("on line 3")
+    }
+
+    expect refusal_of("/stores", ["store,region", "york,north", "store,region"])
+      .ends_with("on line 3")
+    expect listed("/products", ["sku"]).size == 5 and listed("/stores", ["store"]) == ["leeds"]
+    must_load("/products", ["sku,name,category", "sku,Figs,food"])
   })
 }
