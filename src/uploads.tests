@@ -1,6 +1,7 @@
 import keys
+import random
 import server/scenarios
-import ./helpers { admin, load_catalog, test_keys, upload, with_server }
+import ./helpers { admin, load_catalog, must_load, refusal_of, test_keys, upload, with_server }
 
 with scenarios
 with Keys, keys.KeyChecks = test_keys()
@@ -34,5 +35,40 @@ test "a bad cell is refused with its line, in every column of every file" {
         }
       }
     }
+  })
+}
+
+// The first header has a column that's ignored, so the second may have one anywhere.
+test "a later header is refused as one in every file, however it's ordered, spaced or marked" (
+  seed: u64,
+) {
+  set_time_limit(120s)
+  with_server(() => {
+    load_catalog()
+    var rng = random.new(seed)
+    for (path, header, row) in files {
+      var cells = "{header},note".split(',')
+        .map(name => { ["{name}", " {name}\t", "\"{name} \""][rng.below(3)] })
+
+      rng.shuffle(edit cells)
+      mark = if rng.below(2) == 0 { "\u{feff}" } else { "" }
+      second = "{mark}{cells.join(",")}"
+      why = if second.starts_with("\u{feff}\"") {
+        "an unquoted cell contains a quote"
+      } else {
+        "it's a second header"
+      }
+
+      expect refusal_of(path, ["{header},note", "{row},", "", second]) == "{why}, on line 4"
+    }
+  })
+}
+
+test "a row that lacks any one of the column names is loaded" {
+  with_server(() => {
+    must_load("/stores", ["store,region", "store,store", "region,region"])
+    must_load("/products", [
+      "sku,name,category", "x,name,category", "sku,x,category", "name,sku,Category",
+    ])
   })
 }
