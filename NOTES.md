@@ -38,6 +38,8 @@
 ## Other rules that a user would notice
 Loading
 - A file with a bad row, an unknown store or product, or the same key twice gets 400, with the line.
+- So does a file with a second header. That's a row whose trimmed cells include all of the route's
+  column names, in any order, with or without a byte-order mark before it.
 - Cells are trimmed, extra columns are ignored, and codes are case-sensitive.
 - A sale is refused if its week hasn't begun, or if it isn't 0 and the product has no margin then.
 - A week's units in one store are within a million either way, and a unit margin within a billion.

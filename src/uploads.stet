@@ -45,6 +45,7 @@ fn parse<T: FileRow + csv.Csv + Copy + Owned>(bytes: [u8]) -> List<Line<T>> {
     match e {
       csv.ParseError(problem) => fail problem.error()
       csv.RecordError(problem) => fail problem.error()
+      error.Error(refusal) => fail refusal
     }
   }
 
@@ -64,12 +65,23 @@ fn parse<T: FileRow + csv.Csv + Copy + Owned>(bytes: [u8]) -> List<Line<T>> {
 
 fn decode<T: csv.Csv + Owned>(text: Str) -> List<Line<T>> {
   var reader = csv.named_reader(text, ','), lines = List<Line<T>>()
+  columns = csv.column_names<T>()
   while reader.next() {
+    if is_header(reader.row, columns) {
+      fail error.bad_request("it's a second header, on line {reader.line}")
+    }
+
     row = reader.decode<T>(csv.RecordOptions { trim_cells: true })
     lines.push(Line { number: reader.line, row })
   }
 
   lines
+}
+
+// Two files that are joined end to end have two headers, and each may have a byte-order mark.
+fn is_header(cells: [Text], columns: [Text]) -> Bool {
+  first = cells[0].trim_prefix("\u{feff}").trim()
+  columns.all(column => first == column or cells.any(cell => cell.trim() == column))
 }
 
 pub fn Line.refusal<T>(self, why: error.Sentence) -> error.Error {
