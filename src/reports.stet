@@ -216,12 +216,24 @@ data Movement is Row {
 
 Movement is Json { writes_null = true }
 
+// A Movement whose name hasn't been looked up yet.
+data Unnamed is Row {
+  region: Text,
+  category: Text,
+  rank: Int?,
+  sku: Text,
+  from_class: Class?,
+  to_class: Class?,
+  cause: Cause,
+  margin: Money?,
+}
+
 // Compares the classes that this review shows with those that the one before it shows, so each
 // change is in one review's table. An override can outlast its product's class, so an earlier one
 // only counts if the product had a class then.
-fn changes_of_class(review: Review) -> sql.Rows<Movement> {
+fn changes_of_class(review: Review) -> sql.Rows<Unnamed> {
   """
-    select standing.*, (select name from {names(review.month)} where sku = standing.sku) as name,
+    select standing.region, category, rank, standing.sku,
       coalesce(earlier.class, last_held) as from_class,
       coalesce(chosen.class, held) as to_class,
       case
@@ -229,7 +241,8 @@ fn changes_of_class(review: Review) -> sql.Rows<Movement> {
         when chosen.id is not null then 'override'
         when earlier.id is not null then 'override_ended'
         else 'requalified'
-      end as cause
+      end as cause,
+      margin
     from {access.standings()}
       left join {overrides.in_force(review.month)} chosen
         on chosen.sku = standing.sku and chosen.region = standing.region
@@ -241,7 +254,7 @@ fn changes_of_class(review: Review) -> sql.Rows<Movement> {
 }
 
 // The products that were discontinued or whose region closed in this review, if there are any.
-fn losses_of_class(edit tx: Tx, review: Review) -> sql.Rows<Movement>? {
+fn losses_of_class(edit tx: Tx, review: Review) -> sql.Rows<Unnamed>? {
   closed = closed_regions(edit tx, review)
   dropped = access.discontinued().where("month = {review.month} and last_held is not null")
   if closed.is_empty()
@@ -249,9 +262,8 @@ fn losses_of_class(edit tx: Tx, review: Review) -> sql.Rows<Movement>? {
     return none
   }
 
-  losses: sql.Rows<Movement> = """
+  losses: sql.Rows<Unnamed> = """
     select discontinued.region, last_category as category, null::integer as rank, discontinued.sku,
-      (select name from {names(review.month)} where sku = discontinued.sku) as name,
       coalesce(earlier.class, last_held) as from_class, null as to_class,
       'discontinued' as cause, null::numeric as margin
     from {dropped}
@@ -259,7 +271,7 @@ fn losses_of_class(edit tx: Tx, review: Review) -> sql.Rows<Movement>? {
         on earlier.sku = discontinued.sku and earlier.region = discontinued.region
     where last_category is not null
     union all
-    select region, category, null, sku, name, class, null, 'region_closed', null
+    select region, category, null, sku, class, null, 'region_closed', null
     from {entries(review.previous)} where region = any({closed})
     """
   losses
@@ -297,30 +309,45 @@ fn list_movements(
 ) -> ReportPage<Movement> {
   wanted = report_pages.wanted(edit tx, month, paging)
   changes = scope.narrow(changes_of_class(wanted.review))
-  page = page_of_movements(edit tx, changes, wanted.page)
+  page = page_of_movements(edit tx, wanted.review, changes, wanted.page)
   losses = losses_of_class(edit tx, wanted.review) else return wanted.reply(page)
 
   // Postgres sorts the whole of a union for each page, so it's given no more changes than it needs.
-  both: sql.Rows<Movement> = """
-    select * from {up_to_first_after(edit tx, changes, page.next)}
+  both: sql.Rows<Unnamed> = """
+    select * from {up_to_first_after(edit tx, wanted.review, changes, page.next)}
     union all
     select * from {scope.narrow(losses)}
     """
-  wanted.reply(page_of_movements(edit tx, both, wanted.page))
+  wanted.reply(page_of_movements(edit tx, wanted.review, both, wanted.page))
 }
 
 // The one row past the end of a page shows that there's another page.
-fn up_to_first_after(edit tx: Tx, changes: sql.Rows<Movement>, next: Text?) -> sql.Rows<Movement> {
+fn up_to_first_after(
+  edit tx: Tx,
+  review: Review,
+  changes: sql.Rows<Unnamed>,
+  next: Text?,
+) -> sql.Rows<Unnamed> {
   after = next else return changes
-  following = page_of_movements(edit tx, changes, db.PageRequest { after, limit: 1 })
+  following = page_of_movements(edit tx, review, changes, db.PageRequest { after, limit: 1 })
   first = following.items.first() else return changes
   changes.where("(region, category, rank) <= ({first.region}, {first.category}, {first.rank})")
 }
 
+// The names are added last, since inside a union Postgres would look one up for every row it sorts.
 fn page_of_movements(
   edit tx: Tx,
-  rows: sql.Rows<Movement>,
+  review: Review,
+  rows: sql.Rows<Unnamed>,
   wanted: db.PageRequest,
 ) -> Page<Movement> {
-  tx.page<Movement>(rows, "region, category, rank, sku", wanted)
+  named: sql.Rows<Movement> = """
+    select *,
+      case cause
+        when 'region_closed' then (select name from {names(review.previous)} where sku = moved.sku)
+        else (select name from {names(review.month)} where sku = moved.sku)
+      end as name
+    from {rows} moved
+    """
+  tx.page<Movement>(named, "region, category, rank, sku", wanted)
 }
