@@ -254,3 +254,18 @@ test "a write to an override isn't saved if its token was revoked while it waite
     expect listed("/overrides", ["status"]) == ["pending"]
   })
 }
+
+test "a repeated key gets its first answer, while a review is saved and afterward" {
+  after_november(team => {
+    (ann, bo) = (with_key(team.ann, true, "k"), with_key(team.bo, true, "k"))
+    asked = ask_for_override(bo, "tea", "b_steady").body
+    review = review_while(ann, :saving, () => {
+      expect ask_for_override(bo.with_timeout(5s), "tea", "b_steady").body == asked
+    })
+
+    expect review.status() == 201
+    expect ann.post("/reviews", `{"month":"2026-12"}`).body == review.body
+    expect listed("/reviews", ["month"]) == ["2026-12", "2026-11"]
+    expect listed("/overrides", ["id"]) == ["1"]
+  })
+}
