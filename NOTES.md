@@ -1,13 +1,7 @@
 # Notes
 
 ## Open questions
-1. May an `until_qualified` override give a product its class after only one review? The ticket ends
-   it in the first review where the product qualifies, with that class as the product's own. If the
-   product holds another class and didn't qualify for this one in the review before, that breaks
-   rule 3, and ending it with the old class breaks rule 13. So in just that case it stays `approved`,
-   and ends once the product both qualifies for the class and holds it. That's one review later if
-   it qualifies again. Ending it sooner needs an exception to rule 3, and one odd month would then
-   be enough to make the class the product's own.
+None.
 
 ## Rules that must always hold
 1. Each established product has exactly one class in each of its regions that has a store, and none

@@ -197,9 +197,10 @@ Whether a token is valid, and which roles may call a route, are only tested.
 
 Checked by the database at run time, whichever route writes:
 - The reviews form one chain. A saved one can't be changed, added to or removed.
-- When a review is saved, it has no product in a region that has no stores. In every other region,
-  each product that had a class in the review before still has one, unless it's discontinued and its
-  `stores` is 0 in both reviews. Its row has exactly the class that it held then and, if it's still
+- A review has one name for each of its products, which is as final as the rest of it.
+- As a review begins to be saved, it has no product in a region that has no stores. In every other
+  region, each product that had a class in the review before still has one, unless it's discontinued and
+  its `stores` is 0 in both reviews. Its row has exactly the class that it held then and, if it's still
   classed, the one that it qualified for. No other row has any.
 - A product has at most one class per region and review, and is never more than one of classed, new
   and discontinued there.
@@ -217,6 +218,11 @@ Only tested:
   products and plans of eight reviews by the built program with a separate, slow model.
 - That a file is loaded whole or not at all. Sales files are tried with crashes and lost replies.
 - That a review is refused while a region's sales for its last week are missing.
+- That a review is saved at its first try among any mix of other writes, which all succeed, and that
+  only writes to overrides wait for it. src/busy.tests draws mixes, and slow/busy_day.py tries three at
+  500,000 rows.
+- That a report's pages all come from one review, and that no later load changes any report, with drawn
+  loads in src/saved_reviews.tests. Also that the names which a review saves are the right ones.
 - Which class the reports show under an override, against a model in src/overrides.tests.
 - That a review ends every override that it has caught up with, against that model and the next. And
   that a lead's decision during a review comes wholly before it or wholly after it.

@@ -152,7 +152,7 @@ test "an override outlasts its product's time as discontinued, and ends with its
   })
 }
 
-// These two keep the two-review rule. See the open question in NOTES.md.
+// These two keep the two-review rule.
 test "an override waits for the second review if its product holds another class" {
   after_june(team => {
     team.approve(team.ask("a_steady"))
