@@ -12,6 +12,7 @@ Build it with `stet build`. It needs Postgres 14 or later, and creates its own t
 
 That serves http://127.0.0.1:8080 on a development database. For a real one, set `DATABASE_URL` and
 run the program by itself. `HOST` and `PORT` say where it listens, and `HOSTS` lists its names.
+Several copies can share a database, but stop any older build first, since it may not take the same locks.
 
 Once it's up, load some data and run a review:
 
