@@ -3,9 +3,7 @@ import keys
 import server/access_test { Customer }
 import server/scenarios
 import server/test_db
-import ./helpers {
-  admin, ask_for_override, must_load, new_user, run_review, test_keys, with_server,
-}
+import ./helpers { ask_for_override, must_load, new_user, run_review, test_keys, with_server }
 
 with scenarios
 with Keys, keys.KeyChecks = test_keys()

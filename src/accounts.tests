@@ -2,7 +2,7 @@ import keys
 import tasks
 import server/scenarios { anonymous, fill_in_path, served_routes, wait }
 import server/test_db
-import ./helpers { new_user, admin, held_up, load_north, test_keys, with_server }
+import ./helpers { admin, held_up, load_north, new_user, test_keys, with_server }
 
 with scenarios
 with Keys, keys.KeyChecks = test_keys()

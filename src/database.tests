@@ -5,7 +5,7 @@ import sql
 import server/scenarios
 import server/test_db
 import ./helpers {
-  admin, ask_for_override, new_user, carry, load_north, run_review, test_keys, with_server,
+  admin, ask_for_override, carry, load_north, new_user, run_review, test_keys, with_server,
 }
 
 with scenarios

@@ -2,8 +2,8 @@
 import keys
 import server/scenarios
 import ./helpers {
-  admin, ask_for_override, carry, listed, load_tea_and_jam, must_load, run_review, sell_weeks,
-  test_keys, with_server,
+  admin, ask_for_override, carry, listed, load_tea_and_jam, must_load, run_review, sell, test_keys,
+  with_server,
 }
 
 with scenarios
@@ -13,9 +13,9 @@ with Keys, keys.KeyChecks = test_keys()
 fn with_jam_dropped(months: [Str], scene: fn()) {
   with_server(() => {
     load_tea_and_jam()
-    sell_weeks("tea", "leeds", 10, 1, 70)
+    sell("tea", "leeds", [10], 1, 70)
     carry("jam", "leeds", ends: "2026-07-12")
-    sell_weeks("jam", "leeds", 100, 1, 54)
+    sell("jam", "leeds", [100], 1, 54)
     for month in months { run_review(month) }
     scene()
   })
@@ -69,7 +69,7 @@ test "a discontinued product moves once, and has a class as soon as it's carried
     expect moves_in("2026-09") == ["tea b_steady a_steady requalified"]
 
     carry("jam", "leeds", "2026-10-05")
-    sell_weeks("jam", "leeds", 100, 67, 70)
+    sell("jam", "leeds", [100], 67, 70)
     run_review("2026-10")
     expect gone_in("2026-10").is_empty()
     expect listed("/reviews/2026-10/classes?sku=jam", ["class", "ranking_margin"])
@@ -109,7 +109,7 @@ test "a discontinued product isn't new again if its listing is deleted" {
 test "discontinued products are paged among the other movements" {
   with_server(() => {
     load_tea_and_jam()
-    sell_weeks("tea", "leeds", 10, 1, 70)
+    sell("tea", "leeds", [10], 1, 70)
     skus: List<Text> = ["a1", "a2", "a3", "a4", "b4", "c1", "c2", "c4"]
     must_load("/products", ["sku,name,category"] + skus.map(sku => "{sku},{sku},{sku[..1]}"))
     for sku in skus {

@@ -57,31 +57,33 @@ pub fn load_catalog() {
   must_load("/margins", ["sku,starts,unit_margin"] + margins)
 }
 
-// Week 0 begins on 2025-12-01. The reviews for 2026-11, 2026-12, 2027-01 and 2027-02 end with weeks
-// 51, 55, 60 and 64.
-pub fn monday_of(week: Int) -> Date { Date.from_day_number(20_423 + 7 * week) }
+// Every test numbers its weeks this way. Week 1 begins on 2025-06-30, so the review for 2026-06 has
+// weeks 1 to 52. The later ones end with these:
+//
+//     2026-07  2026-08  2026-09  2026-10  2026-11  2026-12  2027-01  2027-02
+//          56       61       65       69       74       78       83       87
+pub fn monday_of(week: Int) -> Date { Date.from_day_number(20_262 + 7 * week) }
 
 pub fn carry(sku: Str, store: Str, starts: Str = "2025-01-01", ends: Str = "") {
   must_load("/listings", ["sku,store,starts,ends", "{sku},{store},{starts},{ends}"])
 }
 
-// Loads this pattern of units, over and over, for the weeks from `first` to 64.
-pub fn sell(sku: Str, store: Str, pattern: [Int], first: Int = 0) {
-  var lines: List<Text> = ["week,sku,store,units"]
-  for week in first..=64 {
-    lines.push("{monday_of(week)},{sku},{store},{pattern[week % pattern.size]}")
-  }
+// Loads this pattern of units, over and over, for the weeks from `first` to `last`.
+pub fn sell(sku: Str, store: Str, pattern: [Int], first: Int, last: Int) {
+  lines = List.filled_by(last - first + 1, at => {
+    "{monday_of(first + at)},{sku},{store},{pattern[at % pattern.size]}"
+  })
 
-  must_load("/sales", lines)
+  must_load("/sales", ["week,sku,store,units"] + lines)
 }
 
-// In n1, tea is a steady A, jam a variable B and oats an occasional C.
+// In n1, tea is a steady A, jam a variable B and oats an occasional C, from 2026-11 to 2027-02.
 pub fn load_north() {
   load_catalog()
   for sku in ["tea", "jam", "oats"] { carry(sku, "n1") }
-  sell("tea", "n1", [85])
-  sell("jam", "n1", [2, 20])
-  sell("oats", "n1", [0, 8])
+  sell("tea", "n1", [85], 23, 87)
+  sell("jam", "n1", [2, 20], 23, 87)
+  sell("oats", "n1", [0, 8], 23, 87)
 }
 
 // Tea is the only product. It earns 1.00 a unit, and each of these stores carries it from `starts`.
@@ -92,29 +94,11 @@ pub fn load_tea(stores: [Str], region: Str, starts: Str = "2025-01-01") {
   for store in stores { carry("tea", store, starts) }
 }
 
-// Weeks 1 to 52 are those of the review for 2026-06.
-pub fn tea_monday(week: Int) -> Date { monday_of(week - 23) }
-
-// Loads this pattern of units, over and over, for the weeks from `first` to `last`.
-pub fn sell_tea(store: Str, pattern: [Int], first: Int = 1, last: Int = 52) {
-  lines = List.filled_by(last - first + 1, at => {
-    "{tea_monday(first + at)},tea,{store},{pattern[at % pattern.size]}"
-  })
-
-  must_load("/sales", ["week,sku,store,units"] + lines)
-}
-
 // Leeds, in the north, carries tea. Jam earns the same, and isn't carried yet.
 pub fn load_tea_and_jam() {
   load_tea(["leeds"], "north")
   must_load("/products", ["sku,name,category", "jam,Jam,food"])
   must_load("/margins", ["sku,starts,unit_margin", "jam,2020-01-01,1.00"])
-}
-
-// The weeks are numbered as for `tea_monday`.
-pub fn sell_weeks(sku: Str, store: Str, units: Int, first: Int, last: Int) {
-  lines = List.filled_by(last - first + 1, at => "{tea_monday(first + at)},{sku},{store},{units}")
-  must_load("/sales", ["week,sku,store,units"] + lines)
 }
 
 // In Leeds, jam, oil and tea sell 100, 50 and 10 a week. In June 2026, rye is new and oats are
@@ -129,7 +113,7 @@ pub fn load_five_foods() {
   for (sku, units) in [("jam", 100), ("oil", 50), ("tea", 10)] {
     must_load("/margins", ["sku,starts,unit_margin", "{sku},2025-01-01,1.00"])
     carry(sku, "leeds")
-    sell_weeks(sku, "leeds", units, 1, 70)
+    sell(sku, "leeds", [units], 1, 70)
   }
 
   carry("rye", "leeds", "2026-06-01")

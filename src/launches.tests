@@ -1,8 +1,8 @@
 import keys
 import server/scenarios
 import ./helpers {
-  admin, ask_for_review, carry, listed, load_tea_and_jam, must_load, run_review, sell_weeks,
-  test_keys, with_server,
+  admin, ask_for_review, carry, listed, load_tea_and_jam, must_load, run_review, sell, test_keys,
+  with_server,
 }
 
 with scenarios
@@ -17,9 +17,9 @@ expect Exposure { reported: 0, since_launch: 0 }.scale(0) == 0
 fn with_a_launch(tea_from: Int, scene: fn()) {
   with_server(() => {
     load_tea_and_jam()
-    sell_weeks("tea", "leeds", 10, tea_from, 52)
+    sell("tea", "leeds", [10], tea_from, 52)
     carry("jam", "leeds", "2026-03-30")
-    sell_weeks("jam", "leeds", 9, 40, 52)
+    sell("jam", "leeds", [9], 40, 52)
     scene()
   })
 }
@@ -52,8 +52,8 @@ test "a launch is only scaled up to the weeks that have been loaded" {
 test "a week is loaded if any store of the region has a row, even one without the product" {
   with_a_launch(27, () => {
     must_load("/stores", ["store,region", "hull,north", "bath,south"])
-    sell_weeks("tea", "hull", 0, 14, 30)
-    sell_weeks("tea", "bath", 1, 1, 52)
+    sell("tea", "hull", [0], 14, 30)
+    sell("tea", "bath", [1], 1, 52)
     expect margins_in_june() == ["jam 117.00 351.00", "tea 260.00 260.00"]
   })
 }
@@ -62,7 +62,7 @@ test "a sale or a return before the listing is the launch, and a row of 0 isn't"
   with_a_launch(1, () => {
     (units, jam) =
       each((1, "jam 118.00 409.06"), (-1, "jam 116.00 402.13"), (0, "jam 117.00 468.00"))
-    sell_weeks("jam", "leeds", units, 38, 38)
+    sell("jam", "leeds", [units], 38, 38)
     expect margins_in_june()[1] == jam
     expect plan_in_june()[1] == "jam 9.00 18"
   })
@@ -81,9 +81,9 @@ test "the trillion limit applies to a ranking margin, which a new product doesn'
       each(("2026-03-30", 250, 201), ("2026-03-30", 251, 409), ("2026-03-31", 251, 201))
     load_tea_and_jam()
     must_load("/margins", ["sku,starts,unit_margin", "jam,2020-01-01,{each("", "-")}1000000000"])
-    sell_weeks("tea", "leeds", 10, 1, 52)
+    sell("tea", "leeds", [10], 1, 52)
     carry("jam", "leeds", starts)
-    sell_weeks("jam", "leeds", units, 52, 52)
+    sell("jam", "leeds", [units], 52, 52)
     reply = ask_for_review("2026-06")
     expect reply.status() == status
     if status == 409 {

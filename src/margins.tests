@@ -53,12 +53,12 @@ test "the margins that are read for some weeks are the latest by each Sunday" (d
   with_server(() => {
     load_catalog()
     must_load("/products", ["sku,name,category", "ale,Ale,food"])
-    lines = days.map(day => "ale,{Date.from_day_number(monday_of(0).day_number() + day)},{day}")
+    lines = days.map(day => "ale,{Date.from_day_number(monday_of(23).day_number() + day)},{day}")
     must_load("/margins", ["sku,starts,unit_margin", "tea,2025-12-02,99"] + lines)
     with db.Pool = db.new_pool(), db.Db = test_db.of_scene() {
-      found = db.snapshot(tx => of_products(edit tx, [4, 5], monday_of(0), monday_of(2)))
+      found = db.snapshot(tx => of_products(edit tx, [4, 5], monday_of(23), monday_of(25)))
       for week in 0..=2 {
-        expect found.in_week(5, monday_of(week)).map(margin => margin.units / 100)
+        expect found.in_week(5, monday_of(23 + week)).map(margin => margin.units / 100)
           == days.filter(day => day < 7 * week + 7).map(day => Int(day)).max()
       }
     }

@@ -3,7 +3,7 @@ import tasks
 import server/scenarios { TestClient }
 import server/test_db
 import ./helpers {
-  admin, ask_for_override, ask_for_review, carry, sell, listed, load_north, new_user, run_review,
+  admin, ask_for_override, ask_for_review, carry, listed, load_north, new_user, run_review, sell,
   test_keys, with_server,
 }
 
@@ -231,7 +231,7 @@ fn compare_with_model(actions: [Action]) {
     clients = [new_user("lee", "lead"), new_user("max", "lead"), new_user("ann", "planner")]
     load_north()
     carry("oats", "s1")
-    sell("oats", "s1", [1])
+    sell("oats", "s1", [1], 23, 87)
     var model = Model {}
     for action in [Action.review] + actions {
       match action {

@@ -2,7 +2,7 @@
 import keys
 import server/scenarios { TestClient }
 import ./helpers {
-  admin, ask_for_override, listed, load_tea, must_load, new_user, run_review, sell_tea, test_keys,
+  admin, ask_for_override, listed, load_tea, must_load, new_user, run_review, sell, test_keys,
   with_server,
 }
 
@@ -158,7 +158,7 @@ fn compare_with_model(actions: [Action]) {
     must_load("/stores", ["store,region", "hull,north"])
     for (shop, area) in [("leeds", "north"), ("york", "east")] {
       load_tea([shop], area)
-      sell_tea(shop, [10], last: 74)
+      sell("tea", shop, [10], 1, 74)
     }
 
     var model = Model {}

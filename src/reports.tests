@@ -2,7 +2,7 @@ import keys
 import server/scenarios { TestClient }
 import ./helpers {
   admin, ask_for_override, carry, listed, load_catalog, load_north, load_tea, monday_of, must_load,
-  new_user, run_review, sell, sell_tea, tea_monday, test_keys, with_server,
+  new_user, run_review, sell, test_keys, with_server,
 }
 
 with scenarios
@@ -35,9 +35,9 @@ test "classes are listed by rank, with the figures behind them" {
 test "a new product is held apart in each region, however much it earns" {
   with_server(() => {
     load_north()
-    carry("tea", "s1", "{monday_of(48)}")
-    sell("tea", "s1", [9000], first: 48)
-    sell("jam", "s1", [1])  // Nobody has said when this was carried.
+    carry("tea", "s1", "{monday_of(71)}")
+    sell("tea", "s1", [9000], 71, 87)
+    sell("jam", "s1", [1], 23, 87)  // Nobody has said when this was carried.
     run_review("2026-12")
     expect classes_in("region=south").is_empty()
     expect listed("/reviews/latest/new-products", ["region", "sku", "first_carried"])
@@ -52,22 +52,22 @@ test "a new product is held apart in each region, however much it earns" {
 test "promotions, days off the shelf and weeks with no file don't unsettle demand" {
   with_server(() => {
     load_catalog()
-    carry("tea", "n1", ends: "{monday_of(50)}")
+    carry("tea", "n1", ends: "{monday_of(73)}")
     carry("tea", "n2")
-    sell("tea", "n1", [100], first: 30)
-    sell("tea", "n2", [10], first: 30)
+    sell("tea", "n1", [100], 53, 87)
+    sell("tea", "n2", [10], 53, 87)
     must_load("/sales", [
       "week,sku,store,units",
-      "{monday_of(35)},tea,n1,5000",
-      "{monday_of(40)},tea,n2,700",
-      "{monday_of(50)},tea,n1,3",
+      "{monday_of(58)},tea,n1,5000",
+      "{monday_of(63)},tea,n2,700",
+      "{monday_of(73)},tea,n1,3",
     ])
 
-    sell("tea", "n1", [0], first: 51)
+    sell("tea", "n1", [0], 74, 87)
     must_load("/promotions", [
       "sku,store,starts,ends",
-      "tea,n1,{monday_of(35)},{monday_of(35)}",
-      "tea,,{monday_of(40)},{monday_of(40)}",
+      "tea,n1,{monday_of(58)},{monday_of(58)}",
+      "tea,,{monday_of(63)},{monday_of(63)}",
     ])
 
     run_review("2027-02")
@@ -80,10 +80,10 @@ test "promotions, days off the shelf and weeks with no file don't unsettle deman
 // Both stores sell `before` until Leeds starts a promotion, in week `from`, that lasts all year.
 fn promote_in_leeds(before: [Int], from: Int, then_in_york: [Int]) {
   load_tea(["leeds", "york"], "north")
-  for store in ["leeds", "york"] { sell_tea(store, before) }
-  must_load("/promotions", ["sku,store,starts,ends", "tea,leeds,{tea_monday(from)},2026-06-28"])
-  sell_tea("leeds", [40], first: from)
-  sell_tea("york", then_in_york, first: from)
+  for store in ["leeds", "york"] { sell("tea", store, before, 1, 52) }
+  must_load("/promotions", ["sku,store,starts,ends", "tea,leeds,{monday_of(from)},2026-06-28"])
+  sell("tea", "leeds", [40], from, 52)
+  sell("tea", "york", then_in_york, from, 52)
 }
 
 fn demand_in_june() -> List<Text> {
@@ -119,9 +119,9 @@ test "a promotion in another region, or in a store without the product, has no e
   with_server(() => {
     promote_in_leeds([10], 13, [2, 18])
     load_tea(["bath"], "south")
-    sell_tea("bath", [10])
+    sell("tea", "bath", [10], 1, 52)
     must_load("/stores", ["store,region", "hull,north"])
-    sell_tea("hull", [0])
+    sell("tea", "hull", [0], 1, 52)
     must_load("/promotions", [
       "sku,store,starts,ends", "tea,bath,2025-01-01,2026-12-31", "tea,hull,2025-01-01,2026-12-31",
     ])
@@ -208,7 +208,7 @@ test "the grid has all nine classes, with their totals and targets" {
   with_server(() => {
     load_north()
     carry("tea", "s1")
-    sell("tea", "s1", [1])
+    sell("tea", "s1", [1], 23, 87)
     carry("mop", "s1", "2027-02-01")
     run_review("2027-02")
     grid = admin().get("/reviews/latest/grid")
@@ -270,7 +270,7 @@ fn after_a_region_closes(scene: fn(TestClient)) {
     lee = new_user("lee", "lead")
     for (store, region) in [("leeds", "north"), ("york", "nroth")] {
       load_tea([store], region)
-      sell_tea(store, [10], last: 66)
+      sell("tea", store, [10], 1, 66)
     }
 
     run_review("2026-06")

@@ -3,7 +3,7 @@ import server/scenarios { Reply, move_clock }
 import server/test_db
 import ./helpers {
   admin, ask_for_review, carry, held_up, listed, load_north, load_tea, must_load, run_review, sell,
-  sell_tea, test_keys, with_server,
+  test_keys, with_server,
 }
 
 with scenarios
@@ -19,7 +19,7 @@ test "a review classes each category in each region" {
     load_north()
     for (sku, store) in [("mop", "n2"), ("oats", "s1")] {
       carry(sku, store)
-      sell(sku, store, [1])
+      sell(sku, store, [1], 23, 87)
     }
 
     reply = ask_for_review("2027-02")
@@ -50,11 +50,11 @@ test "a review waits for each region's last week, and one store's row of 0 is en
   with_server(() => {
     load_tea(["leeds"], "north")
     load_tea(["bath", "wells"], "south")
-    sell_tea("leeds", [10])
+    sell("tea", "leeds", [10], 1, 52)
     expect_no_sales_in("south")
-    sell_tea("bath", [10], last: 51)
+    sell("tea", "bath", [10], 1, 51)
     expect_no_sales_in("south")
-    sell_tea("bath", [0], first: 52)
+    sell("tea", "bath", [0], 52, 52)
     run_review("2026-06")
     expect saved("2026-06") == ["north tea a_steady", "south tea a_steady"]
   })
@@ -71,7 +71,7 @@ test "a region that doesn't carry anything yet needs no sales" {
   with_server(() => {
     load_tea(["leeds"], "north")
     load_tea(["bath"], "south", starts: "2026-06-29")
-    sell_tea("leeds", [10])
+    sell("tea", "leeds", [10], 1, 52)
     run_review("2026-06")
   })
 }
@@ -98,11 +98,11 @@ test "a review is refused when, and only when, a region that carries something h
   set_time_limit(120s)
   with_server(() => {
     load_tea(["leeds"], "north")
-    sell_tea("leeds", [10], first: 52)
+    sell("tea", "leeds", [10], 52, 52)
     for at, shop in shops {
       must_load("/stores", ["store,region", "s{at},{shop.area.name}"])
       if shop.shelf is some(shelf) { carry("tea", "s{at}", shelf.starts, shelf.ends) }
-      if shop.sale is some((week, units)) { sell_tea("s{at}", [units], week, week) }
+      if shop.sale is some((week, units)) { sell("tea", "s{at}", [units], week, week) }
     }
 
     missing = Area.all.filter(area => {
@@ -119,7 +119,7 @@ test "a review is refused when, and only when, a region that carries something h
 test "a review's refusal names every region that has no sales, however many there are" {
   with_server(() => {
     load_tea(["leeds"], "north")
-    sell_tea("leeds", [10], first: 52)
+    sell("tea", "leeds", [10], 52, 52)
     regions = List.filled_by(200, n => "{n.zero_pad(3)}".pad_end(100, 'x'))
     must_load("/stores", ["store,region"] + regions.map(name => "{name},{name}"))
     must_load(
@@ -170,7 +170,7 @@ test "a review is refused if one of its regions closes or reopens while it runs"
   with_server(() => {
     load_north()
     carry("tea", "s1")
-    sell("tea", "s1", [1])
+    sell("tea", "s1", [1], 23, 87)
     run_review("2026-12")
     for region in ["north", "south", "north"] {
       reply = review_during("2027-01", "update store set region = {region} where code = 's1'")

@@ -3,7 +3,7 @@ import json
 import keys
 import server/scenarios { Reply }
 import ./helpers {
-  admin, carry, load_five_foods, must_load, run_review, sell_weeks, test_keys, with_server,
+  admin, carry, load_five_foods, must_load, run_review, sell, test_keys, with_server,
 }
 
 with scenarios
@@ -41,7 +41,7 @@ fn Load.send(self) {
     :listing(sku, shop, period) => carry(sku.name, shop.name, period.starts, period.ends)
     :promotion(sku, shop, period) =>
       must_load("/promotions", [dates, "{sku},{shop},{period.starts},{period.ends}"])
-    :sales(sku, shop, units) => sell_weeks(sku.name, shop.name, units, 40, 60)
+    :sales(sku, shop, units) => sell(sku.name, shop.name, [units], 40, 60)
   }
 }
 
@@ -56,7 +56,7 @@ fn with_two_regions(scene: fn()) {
       Load.margin(sku, 1).send()
     }
 
-    sell_weeks("tea", "york", 1, 1, 70)
+    sell("tea", "york", [1], 1, 70)
     scene()
   })
 }

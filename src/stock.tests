@@ -5,8 +5,8 @@ import server/scenarios { TestClient }
 import server/test_db
 import ./database
 import ./helpers {
-  admin, ask_for_override, carry, held_up, listed, load_north, load_tea_and_jam, must_load,
-  new_user, run_review, sell_weeks, tea_monday, test_keys, with_server,
+  admin, ask_for_override, carry, held_up, listed, load_north, load_tea_and_jam, monday_of,
+  must_load, new_user, run_review, sell, test_keys, with_server,
 }
 import ./main
 
@@ -26,21 +26,21 @@ fn with_four_stores(scene: fn()) {
     must_load("/products", ["sku,name,category", `tea,"Tea, ""fine""",food`])
     must_load("/promotions", [
       "sku,store,starts,ends",
-      "tea,leeds,{tea_monday(20)},{tea_monday(20)}",
+      "tea,leeds,{monday_of(20)},{monday_of(20)}",
       "jam,,2025-01-01,2026-12-31",
     ])
 
-    sell_weeks("tea", "leeds", 10, 1, 52)
-    sell_weeks("tea", "leeds", 500, 20, 20)
+    sell("tea", "leeds", [10], 1, 52)
+    sell("tea", "leeds", [500], 20, 20)
     carry("tea", "york")
-    sell_weeks("tea", "york", -3, 1, 1)
-    sell_weeks("tea", "york", 5, 2, 52)
+    sell("tea", "york", [-3], 1, 1)
+    sell("tea", "york", [5], 2, 52)
     carry("tea", "hull", ends: "2026-06-14")
-    sell_weeks("tea", "hull", 100, 1, 50)
+    sell("tea", "hull", [100], 1, 50)
     carry("tea", "ripon", "2026-06-25")
-    sell_weeks("tea", "ripon", 1, 52, 52)
+    sell("tea", "ripon", [1], 52, 52)
     carry("jam", "leeds")
-    sell_weeks("jam", "leeds", 1, 1, 52)
+    sell("jam", "leeds", [1], 1, 52)
     run_review("2026-06")
     scene()
   })
@@ -80,7 +80,7 @@ test "the plan follows overrides and today's targets, but not corrected sales" {
     expect plan_for_tea() == ["b_variable 22.36 90"]
     set_cover(lee, "b_variable", "2.5")
     expect plan_for_tea() == ["b_variable 22.36 56"]
-    sell_weeks("tea", "leeds", 30, 1, 52)
+    sell("tea", "leeds", [30], 1, 52)
     expect plan_for_tea() == ["b_variable 22.36 56"]
 
     tea = `north,food,tea,"Tea, ""fine""",b_variable,3,22.36,95.0,2.5,56`
@@ -177,7 +177,7 @@ test "a review from before there were plans has no demand, and counts as the rev
     expect admin().get("/reviews/latest/grid").int_at("discontinued") == 0
 
     load_tea_and_jam()
-    sell_weeks("tea", "leeds", 10, 1, 56)
+    sell("tea", "leeds", [10], 1, 56)
     run_review("2026-07")
     expect listed("/reviews/latest/movements?sku=jam", ["cause"]) == ["discontinued"]
   })

@@ -8,7 +8,7 @@ import server/test_db
 import ./database
 import ./helpers {
   admin, ask_for_override, carry, held_up, listed, load_tea_and_jam, must_load, new_user,
-  run_review, sell_weeks, test_keys, with_server,
+  run_review, sell, test_keys, with_server,
 }
 import ./main
 
@@ -40,7 +40,7 @@ fn after_june(scene: fn(Team)) {
     team = Team { ann: new_user("ann", "planner"), lee: new_user("lee", "lead") }
     load_tea_and_jam()
     carry("jam", "leeds")
-    for (sku, units) in [("tea", 10), ("jam", 100)] { sell_weeks(sku, "leeds", units, 1, 70) }
+    for (sku, units) in [("tea", 10), ("jam", 100)] { sell(sku, "leeds", [units], 1, 70) }
     team.review("2026-06")
     set_tea_margin("20.00")
     scene(team)
@@ -303,7 +303,7 @@ test "an override from before there was until_qualified doesn't end by itself" {
 
   test_db.run(main.main, database.Migrations.steps[..35], inserts: [june], () => {
     load_tea_and_jam()
-    sell_weeks("tea", "leeds", 10, 1, 56)
+    sell("tea", "leeds", [10], 1, 56)
     run_review("2026-07")
     expect listed("/overrides", ["status", "until_qualified"]) == ["approved false"]
     expect tea_in("2026-07") == "a_steady a_steady a_steady 1"
