@@ -2,7 +2,7 @@ import keys
 import tasks
 import server/scenarios { anonymous, fill_in_path, served_routes, wait }
 import server/test_db
-import ./helpers { admin, held_up, load_north, new_user, test_keys, with_server }
+import ./helpers { admin, held_up, load_north, new_user, test_keys, with_server, with_token }
 
 with scenarios
 with Keys, keys.KeyChecks = test_keys()
@@ -24,6 +24,15 @@ test "a token stops working once it's replaced or revoked" {
     expect admin().post("/accounts/2/token", "").status() == 201
     expect admin().delete("/accounts/3/token").status() == 204
     expect ann.get("/accounts").status() == 401 and bo.get("/accounts").status() == 401
+  })
+}
+
+test "a token that's issued for account 1 works beside ADMIN_TOKEN, and is revoked without it" {
+  with_server(() => {
+    issued = with_token("issued", admin().post("/accounts/1/token", "").text_at("token"))
+    expect issued.get("/accounts").status() == 200 and admin().get("/accounts").status() == 200
+    expect admin().delete("/accounts/1/token").status() == 204
+    expect issued.get("/accounts").status() == 401 and admin().get("/accounts").status() == 200
   })
 }
 

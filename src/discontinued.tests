@@ -2,8 +2,8 @@
 import keys
 import server/scenarios
 import ./helpers {
-  admin, ask_for_override, carry, listed, load_tea_and_jam, must_load, run_review, sell, test_keys,
-  with_server,
+  admin, ask_for_override, carry, listed, load_tea_and_jam, load_three_foods, moves_in, must_load,
+  run_review, sell, test_keys, with_server,
 }
 
 with scenarios
@@ -28,10 +28,6 @@ fn gone_in(month: Str) -> List<Text> { listed("/reviews/{month}/discontinued", [
 
 fn plan_for_jam(month: Str) -> List<Text> {
   listed("/reviews/{month}/stock?sku=jam", ["stores", "weekly_demand", "units_to_hold"])
-}
-
-fn moves_in(month: Str) -> List<Text> {
-  listed("/reviews/{month}/movements", ["sku", "from_class", "to_class", "cause"])
 }
 
 test "a product is discontinued in the second review in which no store carries it" {
@@ -83,6 +79,21 @@ test "a product that had no class is discontinued at once, with no movement" {
   with_jam_dropped(["2026-07"], () => {
     expect gone_in("2026-07") == ["jam"] and classes_in("2026-07") == ["tea a_steady"]
     expect moves_in("2026-07") == ["tea null a_steady established"]
+  })
+}
+
+test "a product that's dropped while it's new stays new for its 13 weeks, and never moves" {
+  with_server(() => {
+    load_three_foods()
+    must_load("/products", ["sku,name,category", "rye,Rye,home"])
+    carry("rye", "leeds", "2026-06-01", "2026-06-14")
+    for month in summer { run_review(month) }
+    expect summer.map(month => listed("/reviews/{month}/new-products", ["sku", "stores"]))
+      == [["rye 0"], ["rye 0"], []]
+    expect summer.map(month => gone_in(month)) == [[], [], ["rye"]]
+    for month in summer {
+      expect listed("/reviews/{month}/movements?sku=rye", ["sku"]).is_empty()
+    }
   })
 }
 

@@ -20,7 +20,7 @@ pub fn test_keys() -> FakeKeys {
 
 pub fn with_server(scene: fn()) { test_db.run(main.main, database.Migrations.steps, scene) }
 
-fn with_token(name: Str, token: Str) -> TestClient {
+pub fn with_token(name: Str, token: Str) -> TestClient {
   as_user(name).with_header("authorization", "Bearer {token}")
 }
 
@@ -101,21 +101,22 @@ pub fn load_tea_and_jam() {
   must_load("/margins", ["sku,starts,unit_margin", "jam,2020-01-01,1.00"])
 }
 
-// In Leeds, jam, oil and tea sell 100, 50 and 10 a week. In June 2026, rye is new and oats are
-// discontinued.
-pub fn load_five_foods() {
+// In Leeds, in the north, jam, oil and tea sell 100, 50 and 10 a week, and earn 1.00 a unit. That
+// makes tea a steady B, and the others steady As.
+pub fn load_three_foods() {
   must_load("/stores", ["store,region", "leeds,north"])
-  names = ["Jam", "Oil", "Tea", "Rye", "Oats"]
-  must_load(
-    "/products",
-    ["sku,name,category"] + names.map(name => "{name.lower_ascii()},{name},food"),
-  )
+  must_load("/products", ["sku,name,category", "jam,Jam,food", "oil,Oil,food", "tea,Tea,food"])
   for (sku, units) in [("jam", 100), ("oil", 50), ("tea", 10)] {
     must_load("/margins", ["sku,starts,unit_margin", "{sku},2025-01-01,1.00"])
     carry(sku, "leeds")
     sell(sku, "leeds", [units], 1, 70)
   }
+}
 
+// Beside those three, rye is new in June 2026 and oats are discontinued.
+pub fn load_five_foods() {
+  load_three_foods()
+  must_load("/products", ["sku,name,category", "rye,Rye,food", "oats,Oats,food"])
   carry("rye", "leeds", "2026-06-01")
   carry("oats", "leeds", ends: "2025-01-31")
 }
@@ -132,6 +133,10 @@ pub fn listed(path: Str, fields: [Str]) -> List<Text> {
   List.filled_by(reply.int_at("items.size"), at => {
     fields.map(field => reply.json_at("items.{at}.{field}").replace(`"`, "")).join(" ")
   })
+}
+
+pub fn moves_in(month: Str) -> List<Text> {
+  listed("/reviews/{month}/movements", ["sku", "from_class", "to_class", "cause"])
 }
 
 // `until_qualified` is left out unless it's true.

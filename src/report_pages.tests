@@ -1,7 +1,10 @@
 // Following a report's pages while later reviews are saved.
 import keys
 import server/scenarios
-import ./helpers { admin, listed, load_five_foods, must_load, run_review, test_keys, with_server }
+import ./helpers {
+  admin, listed, load_five_foods, load_three_foods, must_load, new_user, run_review, test_keys,
+  with_server,
+}
 
 with scenarios
 with Keys, keys.KeyChecks = test_keys()
@@ -54,5 +57,24 @@ test "an after that no page gave is refused" {
         expect admin().get("/reviews/{month}/stock?after={after}").status() == 400
       }
     }
+  })
+}
+
+test "a later page and an older grid have today's targets" {
+  with_server(() => {
+    load_three_foods()
+    run_review("2026-06")
+    next = admin().get("/reviews/latest/stock?limit=2").text_at("next")
+    run_review("2026-07")
+    target = `{"service_level":97,"weeks_of_cover":5}`
+    expect new_user("lee", "lead").put("/targets/b_steady", target).status() == 204
+
+    page = "/reviews/latest/stock?limit=2&after={next}"
+    expect listed(page, ["sku", "weeks_of_cover", "units_to_hold"]) == ["tea 5.0 50"]
+    grid = admin().get("/reviews/2026-06/grid")
+    expect grid.text_at("cells.3.class") == "b_steady"
+    expect grid.json_at("cells.3.target.weeks_of_cover") == "5.0"
+    expect admin().get("/reviews/latest/stock.csv").header("content-disposition")
+      == `attachment; filename="stock-2026-07.csv"; filename*=UTF-8''stock-2026-07.csv`
   })
 }

@@ -1,8 +1,8 @@
 import keys
 import server/scenarios { TestClient }
 import ./helpers {
-  admin, ask_for_override, carry, listed, load_catalog, load_north, load_tea, monday_of, must_load,
-  new_user, run_review, sell, test_keys, with_server,
+  admin, ask_for_override, carry, listed, load_catalog, load_north, load_tea, monday_of, moves_in,
+  must_load, new_user, run_review, sell, test_keys, with_server,
 }
 
 with scenarios
@@ -222,10 +222,6 @@ test "the grid has all nine classes, with their totals and targets" {
       == [1, 0, 0, 0, 1, 0, 0, 0, 1]
     expect north.int_at("new_products") == 0
   })
-}
-
-fn moves_in(month: Str) -> List<Text> {
-  listed("/reviews/{month}/movements", ["sku", "from_class", "to_class", "cause"])
 }
 
 test "a product is pending after one review, and moves after the second" {

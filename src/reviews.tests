@@ -2,8 +2,8 @@ import keys
 import server/scenarios { Reply, move_clock }
 import server/test_db
 import ./helpers {
-  admin, ask_for_review, carry, held_up, listed, load_north, load_tea, must_load, run_review, sell,
-  test_keys, with_server,
+  admin, ask_for_review, carry, held_up, listed, load_north, load_tea, load_three_foods, moves_in,
+  must_load, run_review, sell, test_keys, with_server,
 }
 
 with scenarios
@@ -43,6 +43,21 @@ test "a review has to be later than the last, and to have its last week's sales"
     expect ask_for_review(each("2026-12", "2027-01")).text_at("code") == "already_reviewed"
     expect ask_for_review(each("2027-03", "9999-12")).text_at("code") == "too_early"
     expect admin().get("/reviews").int_at("items.size") == 1
+  })
+}
+
+test "the reviews on either side of a skipped month are consecutive, and it can't be run later" {
+  with_server(() => {
+    load_three_foods()
+    run_review("2026-06")
+    must_load("/margins", ["sku,starts,unit_margin", "tea,2025-01-01,20.00"])
+    run_review("2026-08")
+    expect listed("/reviews/latest/classes?pending=true", ["sku"]) == ["tea", "oil"]
+    expect ask_for_review("2026-10").text_at("previous") == "2026-08"
+    expect moves_in("2026-10")
+      == ["tea b_steady a_steady requalified", "oil a_steady b_steady requalified"]
+    refusal = ask_for_review("2026-09")
+    expect refusal.status() == 409 and refusal.text_at("code") == "already_reviewed"
   })
 }
 

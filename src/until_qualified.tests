@@ -7,7 +7,7 @@ import server/scenarios { Reply, TestClient, wait }
 import server/test_db
 import ./database
 import ./helpers {
-  admin, ask_for_override, carry, held_up, listed, load_tea_and_jam, must_load, new_user,
+  admin, ask_for_override, carry, held_up, listed, load_tea_and_jam, moves_in, must_load, new_user,
   run_review, sell, test_keys, with_server,
 }
 import ./main
@@ -58,10 +58,6 @@ fn after_july(scene: fn(Team)) {
 fn tea_in(month: Str) -> Text {
   listed("/reviews/{month}/classes?sku=tea", ["class", "held", "qualified", "override_id"])
     .join(", ")
-}
-
-fn moves_in(month: Str) -> List<Text> {
-  listed("/reviews/{month}/movements", ["sku", "from_class", "to_class", "cause"])
 }
 
 fn overrides() -> List<Text> {

@@ -1,7 +1,10 @@
 import keys
 import random
 import server/scenarios
-import ./helpers { admin, load_catalog, must_load, refusal_of, test_keys, upload, with_server }
+import ./helpers {
+  admin, listed, load_catalog, load_three_foods, must_load, refusal_of, test_keys, upload,
+  with_server,
+}
 
 with scenarios
 with Keys, keys.KeyChecks = test_keys()
@@ -70,5 +73,17 @@ test "a row that lacks any one of the column names is loaded" {
     must_load("/products", [
       "sku,name,category", "x,name,category", "sku,x,category", "name,sku,Category",
     ])
+  })
+}
+
+test "a file may have a byte-order mark and CRLF, and its codes are case-sensitive" {
+  with_server(() => {
+    load_three_foods()
+    file = "\u{feff}sku,name,category\r\nTEA,Loud tea,food\r\n"
+    expect admin().post("/products", file, :text).int_at("rows") == 1
+    expect listed("/products", ["sku", "category"])
+      == ["TEA food", "jam food", "oil food", "tea food"]
+    expect refusal_of("/sales", ["week,sku,store,units", "2026-06-22,tea,Leeds,1"])
+      == "there's no such store, on line 2"
   })
 }
