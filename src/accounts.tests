@@ -1,8 +1,8 @@
 import keys
 import tasks
 import server/scenarios { anonymous, fill_in_path, served_routes, wait }
-import server/test_db
-import ./helpers { admin, held_up, load_north, new_user, test_keys, with_server, with_token }
+import ./helpers { admin, load_north, new_user, review_while, test_keys, with_server, with_token }
+import ./plain_sql { held_up, send }
 
 with scenarios
 with Keys, keys.KeyChecks = test_keys()
@@ -36,23 +36,19 @@ test "a token that's issued for account 1 works beside ADMIN_TOKEN, and is revok
   })
 }
 
-test "a review isn't saved if its token was revoked while it ran"
-    with db.Pool = db.new_pool(), db.Db = test_db.of_scene() {
+test "a review isn't saved if its token was revoked while it ran" {
   with_server(() => {
     ann = new_user("ann", "planner")
     load_north()
-    reply = held_up(
-      "lock table review",
-      () => ann.post("/reviews", `{"month":"2027-02"}`),
-      _ => expect admin().delete("/accounts/2/token").status() == 204,
-    )
+    reply = review_while(ann, "2027-02", :working_out, () => {
+      expect admin().delete("/accounts/2/token").status() == 204
+    })
 
     expect reply.status() == 401 and admin().get("/reviews").int_at("items.size") == 0
   })
 }
 
-test "every route that writes refuses a token that was revoked while it waited"
-    with db.Pool = db.new_pool(), db.Db = test_db.of_scene() {
+test "every route that writes refuses a token that was revoked while it waited" {
   with_server(() => {
     (manager, lead) = (new_user("ann", "admin"), new_user("lee", "lead"))
     writes = served_routes().filter(((method, _)) => method != "GET")
@@ -67,7 +63,7 @@ test "every route that writes refuses a token that was revoked while it waited"
           (pattern, caller.call(method, fill_in_path(pattern, ["1"])[0], "").status())
         }),
       ),
-      tx => tx.execute("update account set token_hash = null"),
+      () => expect send("update account set token_hash = null") == "saved",
     )
 
     expect statuses.size > 10 and statuses.filter(((_, status)) => status != 401) == []

@@ -1,64 +1,24 @@
 // Reviews that run while other people use the service. slow/busy_day.py does so at full size.
 import keys
-import sql
 import tasks
 import time
-import server/db
 import server/scenarios { Reply, TestClient, main_host, served_routes, wait }
-import server/test_db
 import ./helpers {
-  admin, ask_for_override, held_up, listed, load_north, new_user, run_review, test_keys, upload,
-  with_server,
+  Stage, Team, admin, ask_for_override, ask_for_review, listed, load_north, review_while,
+  run_review, test_keys, upload, with_server,
 }
+import ./plain_sql { held_up }
 
 with scenarios
 with Keys, keys.KeyChecks = test_keys()
 
-// Ann runs the reviews, and has account 2. Bo is another planner, and Lee is a lead.
-data Team { ann: TestClient, bo: TestClient, lee: TestClient }
-
+// Ann runs December's review.
 fn after_november(scene: fn(Team)) {
   with_server(() => {
-    (ann, bo) = (new_user("ann", "planner"), new_user("bo", "planner"))
     load_north()
     run_review("2026-11")
-    scene(Team { ann, bo, lee: new_user("lee", "lead") })
+    scene(Team())
   })
-}
-
-// Its transactions can hold a lock for minutes.
-fn patient_database() -> db.Database {
-  var opened = test_db.of_scene()
-  opened.idle_transaction_timeout = none
-  opened
-}
-
-type Stage = working_out | saving
-
-fn Stage.lock(self) -> sql.Statement {
-  match self {
-    :working_out => "lock table discontinued"
-    :saving => "lock table standing in share mode"
-  }
-}
-
-// December's review spends two minutes in `stage`, and `others` begins a second into that.
-fn review_while(client: TestClient, stage: Stage, others: concurrent fn()) -> Reply {
-  with db.Pool = db.new_pool(), db.Db = patient_database() {
-    (reply, _) = held_up(
-      stage.lock(),
-      () => tasks.all(
-        () => client.with_timeout(1h).post("/reviews", `{"month":"2026-12"}`),
-        () => {
-          wait(1s)
-          others()
-        },
-      ),
-      _ => wait(2m),
-    )
-
-    reply
-  }
 }
 
 table Write      | route: Str                    | may_wait: Bool {
@@ -111,17 +71,13 @@ fn Team.prepare(self, write: Write, n: Int) -> Call {
       client: @bo,
       body: `{"sku":"tea","region":"north","class":"b_steady","reason":"a contract"}`,
     }
-    :approve | :reject => Call { client: @lee, id: @ask("oats", "c_occasional") }
+    :approve | :reject => Call { client: @lee, id: "{@ask("oats", "c_occasional")}" }
     :end => {
       id = @ask("jam", "a_steady")
-      _ = @lee.post("/overrides/{id}/approve", "")
-      Call { client: @lee, id }
+      @approve(id)
+      Call { client: @lee, id: "{id}" }
     }
   }
-}
-
-fn Team.ask(self, sku: Str, class: Str) -> Text {
-  ask_for_override(@bo, sku, class, until_qualified: true).json_at("id")
 }
 
 fn with_key(client: TestClient, has_key: Bool, key: Str) -> TestClient {
@@ -137,7 +93,7 @@ fn expect_all_to_succeed(mix: Mix, review_has_key: Bool) {
   after_november(team => {
     calls = List.filled_by(mix.size, n => team.prepare(mix[n].write, n))
     began = Clock.now()
-    review = review_while(with_key(team.ann, review_has_key, "review"), :saving, () => {
+    review = review_while(with_key(team.ann, review_has_key, "review"), "2026-12", :saving, () => {
       _ = tasks.map_index(mix.size, n => {
         (write, call) = (mix[n].write, calls[n])
         words = write.route
@@ -176,8 +132,7 @@ test "no mix of writes makes a review start again, or fails because of it" (
   expect_all_to_succeed(mix, has_key)
 }
 
-test "a review outlasts a flood of reads that hold every connection"
-    with db.Pool = db.new_pool(), db.Db = patient_database() {
+test "a review outlasts a flood of reads that hold every connection" {
   after_november(team => {
     (_, review) = held_up(
       "lock table target",
@@ -185,10 +140,10 @@ test "a review outlasts a flood of reads that hold every connection"
         () => tasks.map_index(16, _ => admin().get("/reviews/latest/stock.csv")),
         () => {
           wait(1s)
-          team.ann.with_timeout(1h).post("/reviews", `{"month":"2026-12"}`)
+          ask_for_review("2026-12", team.ann)
         },
       ),
-      _ => wait(1m),
+      () => wait(1m),
     )
 
     expect review.status() == 201
@@ -196,19 +151,18 @@ test "a review outlasts a flood of reads that hold every connection"
 }
 
 // Four loads may each compute for 5 s, between two of a review's statements.
-test "a review outlasts other work that keeps its core busy"
-    with db.Pool = db.new_pool(), db.Db = patient_database() {
+test "a review outlasts other work that keeps its core busy" {
   after_november(_ => {
-    held_up(Stage.saving.lock(), () => run_review("2026-12"), _ => main_host().pause(20s))
+    held_up(Stage.saving.lock(), () => run_review("2026-12"), () => main_host().pause(20s))
   })
 }
 
 test "a load while a review is worked out is wholly left for the next" {
   after_november(team => {
-    review = review_while(team.ann, :working_out, () => {
-      expect upload(team.bo, "/products", ["sku,name,category", "tea,Bleach,home"]).status() == 200
-      expect upload(team.bo, "/sales", ["week,sku,store,units", "2026-12-21,tea,n1,0"]).status()
-        == 200
+    bo = team.bo.with_timeout(5s)
+    review = review_while(team.ann, "2026-12", :working_out, () => {
+      expect upload(bo, "/products", ["sku,name,category", "tea,Bleach,home"]).status() == 200
+      expect upload(bo, "/sales", ["week,sku,store,units", "2026-12-21,tea,n1,0"]).status() == 200
     })
 
     expect review.status() == 201
@@ -223,7 +177,7 @@ test "a region that closes or reopens while a review is saved is left for the ne
     run_review("2026-11")
     (before, during) = each(("north", "west"), ("west", "north"))
     move_stores_to(before)
-    expect review_while(admin(), :saving, () => move_stores_to(during)).status() == 201
+    expect review_while(admin(), "2026-12", :saving, () => move_stores_to(during)).status() == 201
     expect listed("/reviews/2026-12/classes?sku=tea", ["region"]) == [before]
     run_review("2027-01")
     expect listed("/reviews/2027-01/classes?sku=tea", ["region"]) == [during]
@@ -238,10 +192,10 @@ fn move_stores_to(region: Str) {
 test "a write to an override isn't saved if its token was revoked while it waited for a review" {
   after_november(team => {
     id = team.ask("oats", "a_steady")
-    _ = review_while(team.ann, :saving, () => {
+    _ = review_while(team.ann, "2026-12", :saving, () => {
       _ = tasks.all(
-        () => expect team.lee.with_timeout(1h).post("/overrides/{id}/approve", "").status() == 401,
-        () => expect ask_for_override(team.bo.with_timeout(1h), "tea", "a_steady").status() == 401,
+        () => expect team.lee.post("/overrides/{id}/approve", "").status() == 401,
+        () => expect ask_for_override(team.bo, "tea", "a_steady").status() == 401,
         () => {
           wait(1s)
           for account in [3, 4] {
@@ -259,12 +213,12 @@ test "a repeated key gets its first answer, while a review is saved and afterwar
   after_november(team => {
     (ann, bo) = (with_key(team.ann, true, "k"), with_key(team.bo, true, "k"))
     asked = ask_for_override(bo, "tea", "b_steady").body
-    review = review_while(ann, :saving, () => {
+    review = review_while(ann, "2026-12", :saving, () => {
       expect ask_for_override(bo.with_timeout(5s), "tea", "b_steady").body == asked
     })
 
     expect review.status() == 201
-    expect ann.post("/reviews", `{"month":"2026-12"}`).body == review.body
+    expect ask_for_review("2026-12", ann).body == review.body
     expect listed("/reviews", ["month"]) == ["2026-12", "2026-11"]
     expect listed("/overrides", ["id"]) == ["1"]
   })

@@ -1,12 +1,11 @@
 // The database's own rules, tried with plain SQL, as a faulty build might send it.
-import error
 import keys
 import sql
 import server/scenarios
-import server/test_db
 import ./helpers {
   admin, ask_for_override, carry, load_north, new_user, run_review, test_keys, with_server,
 }
+import ./plain_sql { send, send_together }
 
 with scenarios
 with Keys, keys.KeyChecks = test_keys()
@@ -21,11 +20,6 @@ fn after_november(scene: fn()) {
   })
 }
 
-fn broken_rule(refusal: error.Error) -> Text {
-  if refusal.cause is :constraint(name) | :duplicate(name) | :foreign_key(name) { return name }
-  "{refusal}".trim_prefix("it broke the rule ")
-}
-
 // `last` is the held and the qualified class that the row says were November's.
 data Line { sku: Str, held: Str, qualified: Str, last: (Str, Str)?, region: Str = "north" }
 
@@ -36,11 +30,14 @@ fn unchanged(sku: Str, class: Str) -> Line {
 fn first_class(sku: Str, class: Str) -> Line { Line { ..unchanged(sku, class), last: none } }
 
 // Jam and oats are always saved as they were.
-fn add_december(edit tx: db.Tx, lines: [Line], new: [Str]) {
-  tx.execute("insert into review values ('2026-12', '2026-11', now(), now(), 1, now())")
-  tx.execute("insert into review_name select '2026-12', sku, name from product")
+fn save_december(lines: [Line], new: [Str] = ["mop"]) -> Text {
+  var statements: List<sql.Statement> = [
+    "insert into review values ('2026-12', '2026-11', now(), now(), 1, now())",
+    "insert into review_name select '2026-12', sku, name from product",
+  ]
+
   for line in [unchanged("jam", "b_variable"), unchanged("oats", "c_occasional")] + lines {
-    tx.execute("""
+    statements.push("""
       insert into standing (month, sku, region, category, stores, margin, rank, ordinary_weeks,
         held, qualified, last_held, last_qualified)
       values ('2026-12', {line.sku}, {line.region}, 'food', 1, 0, 1, 52, {line.held},
@@ -49,17 +46,10 @@ fn add_december(edit tx: db.Tx, lines: [Line], new: [Str]) {
   }
 
   for sku in new {
-    tx.execute("insert into new_product values ('2026-12', {sku}, 'north', 'home', 1, 0)")
-  }
-}
-
-// Returns "saved", or the name of the rule that refused it.
-fn save_december(lines: [Line], new: [Str] = ["mop"]) -> Text {
-  with db.Pool = db.new_pool(), db.Db = test_db.of_scene() {
-    db.transaction(tx => add_december(edit tx, lines, new)) catch e { return broken_rule(e) }
+    statements.push("insert into new_product values ('2026-12', {sku}, 'north', 'home', 1, 0)")
   }
 
-  "saved"
+  send_together(statements)
 }
 
 test "a review can't lose a product's class, or misstate what it was" {
@@ -135,14 +125,6 @@ test "a held class has to follow from the classes that were qualified for" {
       expect save_december([line]) == rule
     }
   })
-}
-
-fn send(statement: sql.Statement) -> Text {
-  with db.Pool = db.new_pool(), db.Db = test_db.of_scene() {
-    _ = db.execute(statement) catch e { return broken_rule(e) }
-  }
-
-  "saved"
 }
 
 test "nothing in a saved review can be changed, removed or added" {

@@ -10,6 +10,7 @@ import server/scenarios { Reply, TestClient, as_user, wait }
 import server/test_db
 import ./database
 import ./main
+import ./plain_sql { held_up }
 
 const admin_token: Str = "the admin's token for tests"
 
@@ -30,6 +31,25 @@ pub fn new_user(name: Str, role: Str) -> TestClient {
   body = json.object().text("name", name).text("role", role).finish()
   id = admin().post("/accounts", body).int_at("id")
   with_token(name, admin().post("/accounts/{id}/token", "").text_at("token"))
+}
+
+// Ann and Bo are planners, and Lee is a lead. Their accounts are 2, 4 and 3. They wait as long as a
+// review may take.
+pub data Team { ann: TestClient, bo: TestClient, lee: TestClient }
+
+pub fn Team.new() -> Team {
+  ann = new_user("ann", "planner").with_timeout(1h)
+  lee = new_user("lee", "lead").with_timeout(1h)
+  Team { ann, lee, bo: new_user("bo", "planner").with_timeout(1h) }
+}
+
+// Bo asks for an override in the north. Returns its id.
+pub fn Team.ask(self, sku: Str, class: Str, until_qualified: Bool = true) -> Int {
+  ask_for_override(@bo, sku, class, until_qualified: until_qualified).int_at("id")
+}
+
+pub fn Team.approve(self, id: Int) {
+  expect @lee.post("/overrides/{id}/approve", "").status() == 200
 }
 
 pub fn upload(client: TestClient, path: Str, lines: [Text]) -> Reply {
@@ -121,11 +141,44 @@ pub fn load_five_foods() {
   carry("oats", "leeds", ends: "2025-01-31")
 }
 
-pub fn ask_for_review(month: Str) -> Reply {
-  admin().post("/reviews", json.object().text("month", month).finish())
+pub fn ask_for_review(month: Str, client: TestClient = admin()) -> Reply {
+  client.post("/reviews", json.object().text("month", month).finish())
 }
 
 pub fn run_review(month: Str) { expect ask_for_review(month).status() == 201 }
+
+pub type Stage = working_out | saving
+
+// A review reads `discontinued` before any listings or sales, and writes `standing` once it has the
+// lock that it shares with overrides.
+pub fn Stage.lock(self) -> sql.Statement {
+  match self {
+    :working_out => "lock table discontinued"
+    :saving => "lock table standing in share mode"
+  }
+}
+
+// The review spends two minutes in `stage`, and `others` begins a second into that.
+pub fn review_while(
+  client: TestClient,
+  month: Str,
+  stage: Stage,
+  others: concurrent fn(),
+) -> Reply {
+  (reply, _) = held_up(
+    stage.lock(),
+    () => tasks.all(
+      () => ask_for_review(month, client.with_timeout(1h)),
+      () => {
+        wait(1s)
+        others()
+      },
+    ),
+    () => wait(2m),
+  )
+
+  reply
+}
 
 // Returns these fields of each item in a list, with spaces between them.
 pub fn listed(path: Str, fields: [Str]) -> List<Text> {
@@ -150,26 +203,4 @@ pub fn ask_for_override(
   var body = json.object().text("sku", sku).text("region", region).text("class", class)
   if until_qualified { body = body.put("until_qualified", true) }
   client.post("/overrides", body.text("reason", "a contract").finish())
-}
-
-// Any of `send`'s requests that need the locked tables are kept waiting until `meanwhile` has
-// ended.
-pub fn held_up<R: Owned>(
-  lock: sql.Statement,
-  send: concurrent fn() -> R,
-  meanwhile: concurrent fn(edit db.Tx),
-) -> R {
-  (_, result) = tasks.all(
-    () => db.transaction_no_retry(tx => {
-      tx.execute(lock)
-      wait(1s)
-      meanwhile(edit tx)
-    }),
-    () => {
-      wait(100ms)
-      send()
-    },
-  )
-
-  result
 }

@@ -1,12 +1,11 @@
-import error
 import keys
 import tasks
 import server/scenarios { anonymous, kill, start, wait }
-import server/test_db
 import ./helpers {
-  admin, ask_for_review, held_up, listed, load_north, must_load, new_user, run_review, test_keys,
+  admin, ask_for_review, listed, load_north, must_load, new_user, run_review, test_keys,
   with_server,
 }
+import ./plain_sql { held_up, send }
 
 with scenarios
 with Keys, keys.KeyChecks = test_keys()
@@ -60,21 +59,13 @@ test "the database itself refuses a second class, and a change after one review"
     load_north()
     run_review("2026-11")
     run_review("2026-12")
-    with db.Pool = db.new_pool(), db.Db = test_db.of_scene() {
-      expect db.execute("update standing set sku = 'tea' where sku = 'jam'") fails error.Error {
-        cause: :duplicate("one_class_per_region"),
-        ..,
-      }
-
-      expect db.execute(
-        "update standing set held = 'c_steady', qualified = 'c_steady'"
-      ) fails error.Error { cause: :constraint("changes_after_two_reviews"), .. }
-    }
+    expect send("update standing set sku = 'tea' where sku = 'jam'") == "one_class_per_region"
+    expect send("update standing set held = 'c_steady', qualified = 'c_steady'")
+      == "changes_after_two_reviews"
   })
 }
 
-test "no flood of loads or reviews keeps out other callers, and each of them is answered"
-    with db.Pool = db.new_pool(), db.Db = test_db.of_scene() {
+test "no flood of loads or reviews keeps out other callers, and each of them is answered" {
   with_server(() => {
     load_north()
     writes: List<(Text, Text)> = [
@@ -91,7 +82,7 @@ test "no flood of loads or reviews keeps out other callers, and each of them is 
     statuses = held_up(
       "lock table store, product, margin, listing, promotion, sale, review in share mode",
       () => tasks.map_index(16, _ => admin().post(path, body).status()),
-      _ => expect admin().with_timeout(1s).get("/targets").end is :status(200),
+      () => expect admin().with_timeout(1s).get("/targets").end is :status(200),
     )
 
     expect statuses.sorted()

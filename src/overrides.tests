@@ -1,11 +1,11 @@
 import keys
 import tasks
 import server/scenarios { TestClient }
-import server/test_db
 import ./helpers {
   admin, ask_for_override, ask_for_review, carry, listed, load_north, new_user, run_review, sell,
   test_keys, with_server,
 }
+import ./plain_sql { send }
 
 with scenarios
 with Keys, keys.KeyChecks = test_keys()
@@ -114,12 +114,8 @@ test "when two leads approve rival overrides during a review, the product still 
   })
 }
 
-fn approve_behind_the_routes(account: Int) -> Int {
-  with db.Pool = db.new_pool(), db.Db = test_db.of_scene() {
-    db.execute(
-      "update override set status = 'approved', from_month = '2026-11', decided_by = {account}"
-    )
-  }
+fn approve_behind_the_routes(account: Int) -> Text {
+  send("update override set status = 'approved', from_month = '2026-11', decided_by = {account}")
 }
 
 test "the database itself refuses an approval by an admin, a planner or the lead who asked" {
@@ -130,11 +126,12 @@ test "the database itself refuses an approval by an admin, a planner or the lead
     run_review("2026-11")
     _ = ask_for_override(lee, "oats", "a_steady")
     for account in 1..=3 {
-      expect approve_behind_the_routes(account) fails error.Error { .. }
+      expect approve_behind_the_routes(account) == "override_needs_a_lead"
     }
 
     expect oats_in("latest") == "c_occasional"
-    expect approve_behind_the_routes(4) == 1
+    expect approve_behind_the_routes(4) == "saved"
+    expect oats_in("latest") == "a_steady"
   })
 }
 

@@ -2,8 +2,8 @@ import keys
 import server/scenarios { Reply, move_clock }
 import server/test_db
 import ./helpers {
-  admin, ask_for_review, carry, held_up, listed, load_north, load_tea, load_three_foods, moves_in,
-  must_load, run_review, sell, test_keys, with_server,
+  admin, ask_for_review, carry, listed, load_north, load_tea, load_three_foods, moves_in, must_load,
+  review_while, run_review, sell, test_keys, with_server,
 }
 
 with scenarios
@@ -157,28 +157,19 @@ test "a review's other refusals come before a region's missing sales" {
   })
 }
 
-// `change` is committed after the review has begun to read, and before it's saved.
-fn review_during(month: Str, change: sql.Statement) -> Reply {
-  with db.Pool = db.new_pool(), db.Db = test_db.of_scene() {
-    held_up("lock table promotion", () => ask_for_review(month), tx => { _ = tx.execute(change) })
-  }
-}
-
 test "a region's sales have to be there both when a review is worked out and when it's saved" {
   with_server(() => {
     load_north()
-    listing: sql.Statement =
-      "insert into listing (product_id, store_id, starts) values (1, 3, '2025-01-01')"
-    expect review_during("2027-02", listing).text_at("code") == "no_sales"
-    expect review_during(
-      "2027-02",
-      """
-        with reported as (insert into store_week values ('2027-02-22', 3))
-        insert into sale values ('2027-02-22', 5, 1, 3)
-        """,
-    ).text_at("code") == "no_sales"
+    listed_late = review_while(admin(), "2027-02", :working_out, () => carry("tea", "s1"))
+    expect listed_late.text_at("code") == "no_sales"
+    sold_late = review_while(admin(), "2027-02", :working_out, () => sell("tea", "s1", [5], 87, 87))
+    expect sold_late.text_at("code") == "no_sales"
     run_review("2027-02")
   })
+}
+
+fn move_store(store: Str, region: Str) {
+  must_load("/stores", ["store,region", "{store},{region}"])
 }
 
 test "a review is refused if one of its regions closes or reopens while it runs" {
@@ -188,13 +179,13 @@ test "a review is refused if one of its regions closes or reopens while it runs"
     sell("tea", "s1", [1], 23, 87)
     run_review("2026-12")
     for region in ["north", "south", "north"] {
-      reply = review_during("2027-01", "update store set region = {region} where code = 's1'")
+      reply = review_while(admin(), "2027-01", :working_out, () => move_store("s1", region))
       expect reply.status() == 409 and reply.text_at("code") == "regions_changed"
     }
 
     // Any other move is left for the next review.
-    expect review_during("2027-01", "update store set region = 'west' where code = 'n2'").status()
-      == 201
+    reply = review_while(admin(), "2027-01", :working_out, () => move_store("n2", "west"))
+    expect reply.status() == 201
     expect saved("2027-01").all(row => row.starts_with("north"))
   })
 }
@@ -205,7 +196,7 @@ test "a region that only has discontinued products can't close or reopen during 
     carry("tea", "s1", ends: "2025-12-31")
     run_review("2026-12")
     for region in ["north", "south"] {
-      reply = review_during("2027-01", "update store set region = {region} where code = 's1'")
+      reply = review_while(admin(), "2027-01", :working_out, () => move_store("s1", region))
       expect reply.status() == 409 and reply.text_at("code") == "regions_changed"
     }
   })

@@ -2,9 +2,8 @@ import keys
 import tasks
 import server/scenarios
 import server/test_db
-import ./helpers {
-  admin, held_up, load_catalog, must_load, refusal_of, test_keys, upload, with_server,
-}
+import ./helpers { admin, load_catalog, must_load, refusal_of, test_keys, upload, with_server }
+import ./plain_sql { held_up }
 
 with scenarios
 with Keys, keys.KeyChecks = test_keys()
@@ -87,14 +86,13 @@ test "whatever fails, a file's sales and its reported weeks are saved together, 
   })
 }
 
-test "planners are still answered while many files are being loaded"
-    with db.Pool = db.new_pool(), db.Db = test_db.of_scene() {
+test "planners are still answered while many files are being loaded" {
   with_server(() => {
     load_catalog()
     statuses = held_up(
       "lock table sale",
       () => tasks.map_index(16, units => upload(admin(), "/sales", file_of(units)).status()),
-      _ => expect admin().with_timeout(1s).get("/targets").end is :status(200),
+      () => expect admin().with_timeout(1s).get("/targets").end is :status(200),
     )
 
     expect statuses.all(status => status == 200)

@@ -5,10 +5,11 @@ import server/scenarios { TestClient }
 import server/test_db
 import ./database
 import ./helpers {
-  admin, ask_for_override, carry, held_up, listed, load_north, load_tea_and_jam, monday_of,
-  must_load, new_user, run_review, sell, test_keys, with_server,
+  admin, ask_for_override, carry, listed, load_north, load_tea_and_jam, monday_of, must_load,
+  new_user, run_review, sell, test_keys, with_server,
 }
 import ./main
+import ./plain_sql { held_up }
 
 with scenarios
 with Keys, keys.KeyChecks = test_keys()
@@ -139,8 +140,7 @@ test "a spreadsheet can't run a product's name, and other text is left as it is"
   })
 }
 
-test "a file has the overrides and targets that there were when it began"
-    with db.Pool = db.new_pool(), db.Db = test_db.of_scene() {
+test "a file has the overrides and targets that there were when it began" {
   with_four_stores(() => {
     lee = new_user("lee", "lead")
     for sku in ["tea", "jam"] { _ = ask_for_override(admin(), sku, "b_variable") }
@@ -149,7 +149,7 @@ test "a file has the overrides and targets that there were when it began"
     during = held_up(
       "lock table review_name",
       () => file_for(""),
-      _ => {
+      () => {
         expect lee.post("/overrides/1/end", "").status() == 200
         expect lee.post("/overrides/2/approve", "").status() == 200
         set_cover(lee, "b_variable", "9")

@@ -7,27 +7,13 @@ import server/scenarios { Reply, TestClient, wait }
 import server/test_db
 import ./database
 import ./helpers {
-  admin, ask_for_override, carry, held_up, listed, load_tea_and_jam, moves_in, must_load, new_user,
-  run_review, sell, test_keys, with_server,
+  Team, admin, ask_for_override, ask_for_review, carry, listed, load_tea_and_jam, moves_in,
+  must_load, review_while, run_review, sell, test_keys, with_server,
 }
 import ./main
 
 with scenarios
 with Keys, keys.KeyChecks = test_keys()
-
-// Ann is a planner. Lee is a lead, and has account 3.
-data Team { ann: TestClient, lee: TestClient }
-
-fn Team.try_review(self, month: Str) -> Reply { @ann.post("/reviews", "\{\"month\":\"{month}\"}") }
-fn Team.review(self, month: Str) { expect @try_review(month).status() == 201 }
-
-fn Team.ask(self, class: Str, until_qualified: Bool = true) -> Int {
-  ask_for_override(@ann, "tea", class, until_qualified: until_qualified).int_at("id")
-}
-
-fn Team.approve(self, id: Int) {
-  expect @lee.post("/overrides/{id}/approve", "").status() == 200
-}
 
 // Tea qualifies as a steady B at 1.00, and as a steady A at 20.00. Jam is always a steady A.
 fn set_tea_margin(margin: Str) {
@@ -37,11 +23,11 @@ fn set_tea_margin(margin: Str) {
 // Tea is a steady B in June, and its margin has since been corrected to 20.00.
 fn after_june(scene: fn(Team)) {
   with_server(() => {
-    team = Team { ann: new_user("ann", "planner"), lee: new_user("lee", "lead") }
+    team = Team()
     load_tea_and_jam()
     carry("jam", "leeds")
     for (sku, units) in [("tea", 10), ("jam", 100)] { sell(sku, "leeds", [units], 1, 70) }
-    team.review("2026-06")
+    run_review("2026-06")
     set_tea_margin("20.00")
     scene(team)
   })
@@ -49,7 +35,7 @@ fn after_june(scene: fn(Team)) {
 
 fn after_july(scene: fn(Team)) {
   after_june(team => {
-    team.review("2026-07")
+    run_review("2026-07")
     expect tea_in("2026-07") == "b_steady b_steady a_steady null"
     scene(team)
   })
@@ -66,8 +52,8 @@ fn overrides() -> List<Text> {
 
 test "an override ends when the reviews catch up, and its product is then like any other" {
   after_july(team => {
-    team.approve(team.ask("a_steady"))
-    team.review("2026-08")
+    team.approve(team.ask("tea", "a_steady"))
+    run_review("2026-08")
     expect tea_in("2026-08") == "a_steady a_steady a_steady null" and moves_in("2026-08").is_empty()
     expect overrides() == ["ended 2026-07 2026-08 null"]
     expect listed("/overrides", ["ended_at"]) == listed("/reviews?limit=1", ["run_at"])
@@ -77,9 +63,9 @@ test "an override ends when the reviews catch up, and its product is then like a
     expect moves_in("2026-07") == ["tea b_steady a_steady override"]
 
     set_tea_margin("1.00")
-    team.review("2026-09")
+    run_review("2026-09")
     expect listed("/reviews/2026-09/classes?pending=true", ["sku", "class"]) == ["tea a_steady"]
-    team.review("2026-10")
+    run_review("2026-10")
     expect tea_in("2026-10") == "b_steady b_steady b_steady null"
     expect moves_in("2026-10") == ["tea a_steady b_steady requalified"]
     expect overrides() == ["ended 2026-07 2026-08 null"]
@@ -88,10 +74,10 @@ test "an override ends when the reviews catch up, and its product is then like a
 
 test "without until_qualified, an override outlasts the reviews that agree with it" {
   after_july(team => {
-    team.approve(team.ask("a_steady", until_qualified: false))
-    team.review("2026-08")
+    team.approve(team.ask("tea", "a_steady", until_qualified: false))
+    run_review("2026-08")
     set_tea_margin("1.00")
-    for month in ["2026-09", "2026-10"] { team.review(month) }
+    for month in ["2026-09", "2026-10"] { run_review(month) }
     expect listed("/overrides", ["status", "until_qualified"]) == ["approved false"]
     expect tea_in("2026-10") == "a_steady b_steady b_steady 1"
   })
@@ -99,8 +85,8 @@ test "without until_qualified, an override outlasts the reviews that agree with 
 
 test "an override to a class that the product doesn't qualify for lasts until a lead ends it" {
   after_july(team => {
-    team.approve(team.ask("c_variable"))
-    team.review("2026-08")
+    team.approve(team.ask("tea", "c_variable"))
+    run_review("2026-08")
     expect overrides() == ["approved 2026-07 null null"]
     expect tea_in("2026-08") == "c_variable a_steady a_steady 1"
     expect team.lee.post("/overrides/1/end", "").status() == 200
@@ -111,21 +97,21 @@ test "an override to a class that the product doesn't qualify for lasts until a 
 
 test "a pending request is left alone, and is ended by the first review after its approval" {
   after_july(team => {
-    id = team.ask("a_steady")
-    team.review("2026-08")
+    id = team.ask("tea", "a_steady")
+    run_review("2026-08")
     expect overrides() == ["pending null null null"]
     expect moves_in("2026-08") == ["tea b_steady a_steady requalified"]
     team.approve(id)
     expect tea_in("2026-08") == "a_steady a_steady a_steady 1"
-    team.review("2026-09")
+    run_review("2026-09")
     expect overrides() == ["ended 2026-08 2026-09 null"]
   })
 }
 
 test "a review that's refused ends no override" {
   after_july(team => {
-    team.approve(team.ask("a_steady"))
-    refusal = team.try_review("2026-11")
+    team.approve(team.ask("tea", "a_steady"))
+    refusal = ask_for_review("2026-11")
     expect refusal.status() == 409 and refusal.text_at("code") == "no_sales"
     expect overrides() == ["approved 2026-07 null null"]
   })
@@ -134,14 +120,14 @@ test "a review that's refused ends no override" {
 test "an override outlasts its product's time as discontinued, and ends with its first class" {
   after_june(team => {
     carry("tea", "leeds", ends: "2026-07-12")
-    team.review("2026-07")
-    team.approve(team.ask("a_steady"))
-    team.review("2026-08")
+    run_review("2026-07")
+    team.approve(team.ask("tea", "a_steady"))
+    run_review("2026-08")
     expect listed("/reviews/2026-08/discontinued", ["sku"]) == ["tea"]
     expect overrides() == ["approved 2026-07 null null"]
 
     carry("tea", "leeds", "2026-09-07")
-    team.review("2026-09")
+    run_review("2026-09")
     expect tea_in("2026-09") == "a_steady a_steady a_steady null"
     expect moves_in("2026-09") == ["tea null a_steady established"]
     expect overrides() == ["ended 2026-07 2026-09 null"]
@@ -151,10 +137,10 @@ test "an override outlasts its product's time as discontinued, and ends with its
 // These two keep the two-review rule.
 test "an override waits for the second review if its product holds another class" {
   after_june(team => {
-    team.approve(team.ask("a_steady"))
-    team.review("2026-07")
+    team.approve(team.ask("tea", "a_steady"))
+    run_review("2026-07")
     expect tea_in("2026-07") == "a_steady b_steady a_steady 1"
-    team.review("2026-08")
+    run_review("2026-08")
     expect tea_in("2026-08") == "a_steady a_steady a_steady null"
     expect overrides() == ["ended 2026-06 2026-08 null"]
     expect moves_in("2026-07").is_empty() and moves_in("2026-08").is_empty()
@@ -163,50 +149,34 @@ test "an override waits for the second review if its product holds another class
 
 test "one odd month doesn't make an override's class the product's own" {
   after_june(team => {
-    team.approve(team.ask("a_steady"))
-    team.review("2026-07")
+    team.approve(team.ask("tea", "a_steady"))
+    run_review("2026-07")
     set_tea_margin("1.00")
-    team.review("2026-08")
+    run_review("2026-08")
     expect tea_in("2026-08") == "a_steady b_steady b_steady 1"
   })
 }
 
 test "an override to the class that's held only ends once the product qualifies for that again" {
   after_june(team => {
-    team.approve(team.ask("b_steady"))
-    team.review("2026-07")
+    team.approve(team.ask("tea", "b_steady"))
+    run_review("2026-07")
     expect tea_in("2026-07") == "b_steady b_steady a_steady 1"
     set_tea_margin("1.00")
-    team.review("2026-08")
+    run_review("2026-08")
     expect tea_in("2026-08") == "b_steady b_steady b_steady null"
   })
 }
 
-// `act` begins while August's review is kept waiting by `lock`.
-fn Team.during_august(self, lock: sql.Statement, act: concurrent fn()) {
-  with db.Pool = db.new_pool(), db.Db = test_db.of_scene() {
-    _ = held_up(
-      lock,
-      () => tasks.all(
-        () => @review("2026-08"),
-        () => {
-          wait(300ms)
-          act()
-        },
-      ),
-      _ => {},
-    )
-  }
-}
-
 test "a lead's decisions while a review is worked out come before it" {
   after_july(team => {
-    team.approve(team.ask("a_steady"))
+    team.approve(team.ask("tea", "a_steady"))
     until_qualified = each(true, false)
-    team.during_august("lock table promotion", () => {
-      team.approve(team.ask("a_steady", until_qualified))
+    review = review_while(team.ann, "2026-08", :working_out, () => {
+      team.approve(team.ask("tea", "a_steady", until_qualified))
     })
 
+    expect review.status() == 201
     last: Text = if until_qualified {
       "ended 2026-07 2026-08 null"
     } else {
@@ -219,17 +189,18 @@ test "a lead's decisions while a review is worked out come before it" {
 
 test "an approval waits for a review that's being saved, and doesn't make it start again" {
   after_july(team => {
-    id = team.ask("a_steady")
-    team.during_august("lock table standing in share mode", () => team.approve(id))
+    id = team.ask("tea", "a_steady")
+    review = review_while(team.ann, "2026-08", :saving, () => team.approve(id))
+    expect review.status() == 201
     expect overrides() == ["approved 2026-08 null null"]
   })
 }
 
 test "writes that wait for a review to be saved don't keep out other callers" {
   after_july(team => {
-    ids = List.filled_by(16, _ => team.ask("a_steady"))
+    ids = List.filled_by(16, _ => team.ask("tea", "a_steady"))
     verb = each("ask", "approve", "reject", "end")
-    team.during_august("lock table standing in share mode", () => {
+    review = review_while(team.ann, "2026-08", :saving, () => {
       (statuses, _) = tasks.all(
         () => tasks.map_index(16, at => {
           if verb == "ask" {
@@ -250,18 +221,21 @@ test "writes that wait for a review to be saved don't keep out other callers" {
         else => 200
       })
     })
+
+    expect review.status() == 201
   })
 }
 
 test "an override that a review is ending isn't also ended or replaced by a lead" {
   after_july(team => {
-    team.approve(team.ask("a_steady"))
-    id = team.ask("a_steady")
-    team.during_august("lock table standing in share mode", () => {
+    team.approve(team.ask("tea", "a_steady"))
+    id = team.ask("tea", "a_steady")
+    review = review_while(team.ann, "2026-08", :saving, () => {
       (ending, _) = tasks.all(() => team.lee.post("/overrides/1/end", ""), () => team.approve(id))
       expect ending.text_at("code") == "wrong_status"
     })
 
+    expect review.status() == 201
     expect overrides() == ["ended 2026-07 2026-08 null", "approved 2026-08 null null"]
     expect tea_in("2026-08") == "a_steady a_steady a_steady 2"
   })
@@ -270,9 +244,9 @@ test "an override that a review is ending isn't also ended or replaced by a lead
 test "an approval that races a review is ended by it only if it came first" {
   set_time_limit(120s)
   after_july(team => {
-    id = team.ask("a_steady")
+    id = team.ask("tea", "a_steady")
     _ = tasks.all(
-      () => team.review("2026-08"),
+      () => run_review("2026-08"),
       () => {
         wait(each(0..12) * 15ms)
         team.approve(id)
