@@ -5,7 +5,7 @@ import server/scenarios
 import ./helpers {
   admin, ask_for_override, carry, load_north, new_user, run_review, test_keys, with_server,
 }
-import ./plain_sql { send, send_together }
+import ./plain_sql { Line, first_class, send, send_together, unchanged }
 
 with scenarios
 with Keys, keys.KeyChecks = test_keys()
@@ -20,36 +20,38 @@ fn after_november(scene: fn()) {
   })
 }
 
-// `last` is the held and the qualified class that the row says were November's.
-data Line { sku: Str, held: Str, qualified: Str, last: (Str, Str)?, region: Str = "north" }
-
-fn unchanged(sku: Str, class: Str) -> Line {
-  Line { sku, held: class, qualified: class, last: (class, class) }
+fn as_in_november() -> List<Line> {
+  [unchanged("tea", "a_steady"), unchanged("jam", "b_variable"), unchanged("oats", "c_occasional")]
 }
 
-fn first_class(sku: Str, class: Str) -> Line { Line { ..unchanged(sku, class), last: none } }
+fn new_product(sku: Str, region: Str = "north") -> sql.Statement {
+  "insert into new_product values ('2026-12', {sku}, {region}, 'home', 1, 0)"
+}
+
+// `last` is the class and the category that the row says were November's.
+data Gone { sku: Str, last: (Str, Str)? = none, region: Str = "north", stores: Int = 0 }
+
+fn Gone.insert(self) -> sql.Statement {
+  """
+    insert into discontinued values ('2026-12', {@sku}, {@region}, 'food', {@stores}, 0, null,
+      {@last.map(last => last.0)}, {@last.map(last => last.1)})
+    """
+}
+
+// Tries to save a review for 2026-12, with a name for each product but `unnamed`.
+fn send_december(classed: [Line], others: [sql.Statement], unnamed: Str = "") -> Text {
+  review: List<sql.Statement> = [
+    "insert into review values ('2026-12', '2026-11', now(), now(), 1, now())",
+    "insert into review_name select '2026-12', sku, name from product where sku <> {unnamed}",
+  ]
+
+  send_together(review + classed.map(line => line.insert("2026-12")) + others)
+}
 
 // Jam and oats are always saved as they were.
 fn save_december(lines: [Line], new: [Str] = ["mop"]) -> Text {
-  var statements: List<sql.Statement> = [
-    "insert into review values ('2026-12', '2026-11', now(), now(), 1, now())",
-    "insert into review_name select '2026-12', sku, name from product",
-  ]
-
-  for line in [unchanged("jam", "b_variable"), unchanged("oats", "c_occasional")] + lines {
-    statements.push("""
-      insert into standing (month, sku, region, category, stores, margin, rank, ordinary_weeks,
-        held, qualified, last_held, last_qualified)
-      values ('2026-12', {line.sku}, {line.region}, 'food', 1, 0, 1, 52, {line.held},
-        {line.qualified}, {line.last.map(last => last.0)}, {line.last.map(last => last.1)})
-      """)
-  }
-
-  for sku in new {
-    statements.push("insert into new_product values ('2026-12', {sku}, 'north', 'home', 1, 0)")
-  }
-
-  send_together(statements)
+  kept = as_in_november().filter(line => line.sku != "tea")
+  send_december(kept + lines, new.map(sku => new_product(sku)))
 }
 
 test "a review can't lose a product's class, or misstate what it was" {
@@ -97,16 +99,7 @@ test "a review can't have a product in a region that has no stores" {
   after_november(() => {
     (tea, mop) = (unchanged("tea", "a_steady"), first_class("mop", "a_steady"))
     expect save_december([tea, Line { ..mop, region: "west" }]) == "region_has_a_store"
-    expect send("""
-      with added as (insert into new_product values ('2026-12', 'mop', 'west', 'home', 1, 0)),
-        kept as (
-          insert into standing (month, sku, region, category, stores, margin, rank, ordinary_weeks,
-            held, qualified, last_held, last_qualified)
-          select '2026-12', sku, region, category, 1, 0, 1, 52, held, qualified, held, qualified
-          from standing)
-      insert into review values ('2026-12', '2026-11', now(), now(), 1, now())
-      """)
-      == "region_has_a_store"
+    expect send_december(as_in_november(), [new_product("mop", "west")]) == "region_has_a_store"
   })
 }
 
@@ -138,12 +131,7 @@ test "nothing in a saved review can be changed, removed or added" {
     expect send("delete from new_product") == "new_product_is_kept"
     expect send("insert into new_product values ('2026-11', 'tea', 'north', 'food', 1, 0)")
       == "review_is_saved_whole"
-    expect send("""
-      insert into standing (month, sku, region, category, stores, margin, rank, ordinary_weeks,
-        held, qualified)
-      values ('2026-11', 'mop', 'north', 'home', 1, 0, 1, 52, 'a_steady', 'a_steady')
-      """)
-      == "review_is_saved_whole"
+    expect send(first_class("mop", "a_steady").insert("2026-11")) == "review_is_saved_whole"
   })
 }
 
@@ -156,20 +144,9 @@ test "a review has a name for each of its products, which can't be changed or re
 
     expect send("insert into product (sku, name, category) values ('ale', 'Ale', 'food')")
       == "saved"
+    others = [new_product("mop"), Gone { sku: "ale" }.insert()]
     for unnamed in ["tea", "mop", "ale"] {
-      expect send("""
-        with named as (
-            insert into review_name select '2026-12', sku, name from product where sku <> {unnamed}),
-          added as (insert into new_product values ('2026-12', 'mop', 'north', 'home', 1, 0)),
-          gone as (insert into discontinued values ('2026-12', 'ale', 'north', 'food', 0, 0)),
-          kept as (
-            insert into standing (month, sku, region, category, stores, margin, rank,
-              ordinary_weeks, held, qualified, last_held, last_qualified)
-            select '2026-12', sku, region, category, 1, 0, 1, 52, held, qualified, held, qualified
-            from standing)
-        insert into review values ('2026-12', '2026-11', now(), now(), 1, now())
-        """)
-        == "product_has_a_name"
+      expect send_december(as_in_november(), others, unnamed) == "product_has_a_name"
     }
   })
 }
@@ -203,25 +180,11 @@ fn after_tea_is_dropped(scene: fn()) {
   })
 }
 
-// `last` is the class and the category that the row says were November's.
-data Gone { sku: Str, last: (Str, Str)? = none, region: Str = "north", stores: Int = 0 }
-
 // December has this discontinued product, mop as a new one, and each of November's classes but that
 // of `unclassed`.
 fn discontinue(gone: Gone, unclassed: Str = "") -> Text {
-  send("""
-    with gone as (
-        insert into discontinued values ('2026-12', {gone.sku}, {gone.region}, 'food', {gone.stores},
-          0, null, {gone.last.map(last => last.0)}, {gone.last.map(last => last.1)})),
-      added as (insert into new_product values ('2026-12', 'mop', 'north', 'home', 1, 0)),
-      named as (insert into review_name select '2026-12', sku, name from product),
-      kept as (
-        insert into standing (month, sku, region, category, stores, margin, rank, ordinary_weeks,
-          held, qualified, last_held, last_qualified)
-        select '2026-12', sku, region, category, 1, 0, 1, 52, held, qualified, held, qualified
-        from standing where month = '2026-11' and sku <> {unclassed})
-    insert into review values ('2026-12', '2026-11', now(), now(), 1, now())
-    """)
+  kept = as_in_november().filter(line => line.sku != unclassed)
+  send_december(kept, [gone.insert(), new_product("mop")])
 }
 
 test "a product only loses its class if no store carries it in two reviews running" {

@@ -1,14 +1,11 @@
 // Products that are renamed after a review.
 import keys
 import sql
-import server/db { Schema }
 import server/scenarios
-import server/test_db
-import ./database
 import ./helpers {
   admin, carry, listed, load_five_foods, must_load, run_review, test_keys, with_server,
 }
-import ./main
+import ./plain_sql { after_upgrade_from, first_class }
 
 with scenarios
 with Keys, keys.KeyChecks = test_keys()
@@ -51,20 +48,13 @@ test "a new name first shows in the next review" {
 }
 
 test "a review from before names were saved keeps the ones that it showed then" {
-  june: Sql = """
-    insert into store (code, region) values ('leeds', 'north');
-    insert into product (sku, name, category)
-    values ('tea', 'Tea', 'food'), ('rye', 'Rye', 'food'), ('oats', 'Oats', 'food');
-    with classed as (
-        insert into standing (month, sku, region, category, stores, margin, rank, ordinary_weeks,
-          held, qualified)
-        values ('2026-06', 'tea', 'north', 'food', 1, 520, 1, 52, 'a_steady', 'a_steady')),
-      added as (insert into new_product values ('2026-06', 'rye', 'north', 'food', 1, 0)),
-      gone as (insert into discontinued values ('2026-06', 'oats', 'north', 'food', 0, 0))
-    insert into review values ('2026-06', null, '2025-06-30', '2026-06-28', 1, now())
-    """
+  june: List<sql.Statement> = [
+    first_class("tea", "a_steady").insert("2026-06"),
+    "insert into new_product values ('2026-06', 'rye', 'north', 'food', 1, 0)",
+    "insert into discontinued values ('2026-06', 'oats', 'north', 'food', 0, 0)",
+  ]
 
-  test_db.run(main.main, database.Migrations.steps[..38], inserts: [june], () => {
+  after_upgrade_from(:before_saved_names, june, () => {
     load_five_foods()
     rename_after_june()
   })

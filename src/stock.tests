@@ -1,15 +1,10 @@
 import keys
-import sql
-import server/db { Schema }
 import server/scenarios { TestClient }
-import server/test_db
-import ./database
 import ./helpers {
   admin, ask_for_override, carry, listed, load_north, load_tea_and_jam, monday_of, must_load,
   new_user, run_review, sell, test_keys, with_server,
 }
-import ./main
-import ./plain_sql { held_up }
+import ./plain_sql { after_upgrade_from, first_class, held_up }
 
 with scenarios
 with Keys, keys.KeyChecks = test_keys()
@@ -161,17 +156,8 @@ test "a file has the overrides and targets that there were when it began" {
 }
 
 test "a review from before there were plans has no demand, and counts as the review before" {
-  june: Sql = """
-    with jam as (insert into product (sku, name, category) values ('jam', 'Jam', 'food')),
-      classed as (
-        insert into standing (month, sku, region, category, stores, margin, rank, ordinary_weeks,
-          held, qualified)
-        values ('2026-06', 'jam', 'north', 'food', 0, 117, 1, 52, 'a_steady', 'a_steady')),
-      leeds as (insert into store (code, region) values ('leeds', 'north'))
-    insert into review values ('2026-06', null, '2025-06-30', '2026-06-28', 1, now())
-    """
-
-  test_db.run(main.main, database.Migrations.steps[..28], inserts: [june], () => {
+  june = [plain_sql.Line { ..first_class("jam", "a_steady"), stores: 0 }.insert("2026-06")]
+  after_upgrade_from(:before_stock_plans, june, () => {
     expect listed("/reviews/latest/classes", ["class", "ranking_margin"]) == ["a_steady 117.00"]
     expect listed("/reviews/latest/stock", ["weekly_demand", "units_to_hold"]) == ["null null"]
     expect admin().get("/reviews/latest/grid").int_at("discontinued") == 0

@@ -2,15 +2,12 @@
 import keys
 import sql
 import tasks
-import server/db { Schema }
 import server/scenarios { Reply, TestClient, wait }
-import server/test_db
-import ./database
 import ./helpers {
   Team, admin, ask_for_override, ask_for_review, carry, listed, load_tea_and_jam, moves_in,
   must_load, review_while, run_review, sell, test_keys, with_server,
 }
-import ./main
+import ./plain_sql { after_upgrade_from, first_class }
 
 with scenarios
 with Keys, keys.KeyChecks = test_keys()
@@ -258,20 +255,16 @@ test "an approval that races a review is ended by it only if it came first" {
 }
 
 test "an override from before there was until_qualified doesn't end by itself" {
-  june: Sql = """
-    insert into account (name, role) values ('lee', 'lead');
-    insert into store (code, region) values ('leeds', 'north');
-    insert into product (sku, name, category) values ('tea', 'Tea', 'food');
-    with classed as (
-      insert into standing (month, sku, region, category, stores, margin, rank, ordinary_weeks,
-        held, qualified)
-      values ('2026-06', 'tea', 'north', 'food', 1, 520, 1, 52, 'a_steady', 'a_steady'))
-    insert into review values ('2026-06', null, '2025-06-30', '2026-06-28', 1, now());
-    insert into override (sku, region, class, reason, requested_by, status, decided_by, from_month)
-    values ('tea', 'north', 'a_steady', 'a contract', 1, 'approved', 2, '2026-06')
+  june: List<sql.Statement> = [
+    first_class("tea", "a_steady").insert("2026-06"),
+    "insert into account (name, role) values ('lee', 'lead')",
     """
+      insert into override (sku, region, class, reason, requested_by, status, decided_by, from_month)
+      values ('tea', 'north', 'a_steady', 'a contract', 1, 'approved', 2, '2026-06')
+      """,
+  ]
 
-  test_db.run(main.main, database.Migrations.steps[..35], inserts: [june], () => {
+  after_upgrade_from(:before_until_qualified, june, () => {
     load_tea_and_jam()
     sell("tea", "leeds", [10], 1, 56)
     run_review("2026-07")
