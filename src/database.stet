@@ -1,12 +1,13 @@
-// The tables, and the rules that the database itself keeps.
+// The history of the database. A later step may replace what an earlier one made, so read
+// schema.stet for today's tables and checks, and for the reasons behind them.
 import server/db
 import server/db_rules
 import server/idempotency_sql
 
 pub type Migrations {}
 
-// At startup the server runs any of these that it hasn't run before. To change a table, add a step
-// at the end, and never edit one that has run.
+// At startup the server runs any of these that it hasn't run before. To change a table or a check,
+// add a step at the end, and make the same change in schema.stet. Never edit a step that has run.
 pub Migrations is db.Schema {
   steps = [
     // Another app has another id, so neither starts on the other's database.
@@ -47,8 +48,6 @@ pub Migrations is db.Schema {
           primary key (product_id, starts))
         """,
     ),
-    // store_week lists the weeks that each store has reported. In those, a product with no row sold
-    // nothing. The week comes first in the keys, so that each week's load adds to the index's end.
     db.step(
       "create_sale",
       """
@@ -89,7 +88,6 @@ pub Migrations is db.Schema {
         create unique index promotion_once on promotion (product_id, ends, starts, coalesce(store_id, 0))
         """,
     ),
-    // The reviews form one chain, since no two can follow the same one. A month is written 2027-02.
     db.step(
       "create_review",
       """
@@ -180,7 +178,6 @@ pub Migrations is db.Schema {
             and account.role = 'lead' and account.id <> override.requested_by))
         """,
     ),
-    // changes_after_two_reviews is null, and so passes, for a row that has no last class.
     db.step(
       "check_standing",
       """
@@ -202,9 +199,7 @@ pub Migrations is db.Schema {
           validate constraint is_one_of_nine_classes
         """,
     ),
-    // This compares whole reviews, once, as the new one is committed. With db_rules, each of its
-    // rows would fire several triggers, which doubles the time of a large review. It needs no
-    // locks, since only one review can follow another, and a saved one never changes.
+    // The step review_notes_open_regions has since replaced this function.
     db.step(
       "review_follows_the_last",
       """
@@ -238,16 +233,12 @@ pub Migrations is db.Schema {
           deferrable initially deferred for each row execute function review_follows_the_last()
         """,
     ),
-    // A review is final, so what was checked then stays true.
     db_rules.on_update("review_is_final", "review", "false"),
     db_rules.on_delete("review_is_kept", "review", "false"),
     db_rules.on_update("standing_is_final", "standing", "false"),
     db_rules.on_delete("standing_is_kept", "standing", "false"),
     db_rules.on_update("new_product_is_final", "new_product", "false"),
     db_rules.on_delete("new_product_is_kept", "new_product", "false"),
-
-    // Only the transaction that adds a review may add its rows. This runs once for each statement.
-    // A review that's added inside a savepoint has another xmin, so its rows would be refused.
     db.step(
       "review_is_saved_whole",
       """
@@ -267,7 +258,6 @@ pub Migrations is db.Schema {
           for each statement execute function review_is_saved_whole()
         """,
     ),
-    // Two in force for one review would give a product two classes in its reports.
     db_rules.always(
       "overrides_never_overlap",
       "override",
@@ -280,7 +270,6 @@ pub Migrations is db.Schema {
             and (other.until_month is null or other.until_month > override.from_month)))
         """,
     ),
-    // Otherwise one approval could be turned to a class, a product or a time that no lead chose.
     db_rules.on_update(
       "override_stays_as_decided",
       "override",
@@ -292,7 +281,7 @@ pub Migrations is db.Schema {
               and new.from_month = old.from_month and new.decided_by = old.decided_by))
         """,
     ),
-    // Like review_follows_the_last, this runs once, as a new review is committed.
+    // The step review_notes_open_regions has since replaced this function.
     db.step(
       "review_regions_have_stores",
       """
@@ -319,8 +308,7 @@ pub Migrations is db.Schema {
         """,
     ),
     db.step("validate_override", "alter table override validate constraint override_needs_a_class"),
-
-    // A region that has no stores loses its classes. Every other still has to keep them all.
+    // The step review_notes_open_regions has since replaced this function.
     db.step(
       "review_follows_the_last_in_open_regions",
       """
@@ -355,11 +343,7 @@ pub Migrations is db.Schema {
         end $$
         """,
     ),
-
-    // It's null in older reviews, which can't be changed. They were ranked by `margin`.
     db.step("add_ranking_margin", "alter table standing add column ranking_margin numeric(15, 2)"),
-
-    // Only the review where a product loses its class has its `last_held` and `last_category`.
     db.step(
       "create_discontinued",
       """
@@ -382,6 +366,7 @@ pub Migrations is db.Schema {
     ),
     db_rules.on_update("discontinued_is_final", "discontinued", "false"),
     db_rules.on_delete("discontinued_is_kept", "discontinued", "false"),
+    // The step review_notes_open_regions has since replaced this function.
     db.step(
       "discontinued_regions_have_stores",
       """
@@ -399,8 +384,7 @@ pub Migrations is db.Schema {
         end $$
         """,
     ),
-
-    // In an open region, a product keeps its class unless it had no stores in both reviews.
+    // The step review_notes_open_regions has since replaced this function.
     db.step(
       "review_follows_the_last_or_discontinues",
       """
@@ -468,8 +452,6 @@ pub Migrations is db.Schema {
       "override",
       "new.until_qualified = old.until_qualified",
     ),
-    // With db_rules, this would fire a trigger for each row of a review. It needs no locks, since a
-    // saved review never changes, and neither does an override that has ended.
     db.step(
       "override_ends_when_caught_up",
       """
@@ -490,8 +472,6 @@ pub Migrations is db.Schema {
           execute function override_ends_when_caught_up()
         """,
     ),
-    // No foreign key can use a partial index, so a change of token then needn't wait for a
-    // transaction that refers to its account, such as a review's.
     db.step(
       "token_is_not_a_key",
       """
@@ -500,8 +480,7 @@ pub Migrations is db.Schema {
           where token_hash is not null
         """,
     ),
-    // Stores may move while a review's rows are written. So it notes which regions are open as it's
-    // added, and the checks at its commit go by those. They're null in older reviews.
+    // This also replaces review_regions_have_stores and review_follows_the_last.
     db.step(
       "review_notes_open_regions",
       """
@@ -580,8 +559,8 @@ pub Migrations is db.Schema {
         end $$
         """,
     ),
-    // A review has one name for each of its products. Older ones get those that they show now. An
-    // older build would show today's names again, and couldn't save a review.
+    // Older reviews get the names that their products have at the upgrade. An older build mustn't
+    // start afterward, since it would show today's names again, and couldn't save a review.
     db.step(
       "create_review_name",
       """
