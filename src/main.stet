@@ -15,6 +15,7 @@ import ./catalog
 import ./database
 import ./listings
 import ./margins
+import ./movements
 import ./overrides
 import ./promotions
 import ./reports
@@ -38,6 +39,7 @@ fn add_routes(edit router: access.Router) {
   promotions.add_routes(edit router)
   reviews.add_routes(edit router)
   reports.add_routes(edit router)
+  movements.add_routes(edit router)
   stock.add_routes(edit router)
   targets.add_routes(edit router)
   overrides.add_routes(edit router)

@@ -10,7 +10,7 @@ import ./classes { Class }
 import ./overrides
 import ./paging { Paging }
 import ./report_pages { ReportPage }
-import ./reports { ClassFilter, Entry, Scope }
+import ./report_rows { ClassFilter, Entry, Scope }
 import ./reviews
 import ./targets { ClassTarget, ServiceLevel, WeeksOfCover }
 import ./usual_sales { WeeklyDemand }
@@ -68,8 +68,8 @@ fn list(
   paging: Paging,
 ) -> ReportPage<Line> {
   wanted = report_pages.wanted(edit tx, month, paging)
-  entries = reports.entries(wanted.review.month)
-  page = reports.page_of_entries(edit tx, entries, scope, filter, wanted.page)
+  entries = report_rows.entries(wanted.review.month)
+  page = report_rows.page_of_entries(edit tx, entries, scope, filter, wanted.page)
   all_targets = targets.of_each_class(edit tx)
   lines = page.items.map(entry => Line.of(entry, all_targets))
   wanted.reply(Page { items: lines, next: page.next })
@@ -81,14 +81,18 @@ fn download(_: User, edit out: http.Stream, month: Str, scope: Scope, filter: Cl
   (name, entries, all_targets) = db.snapshot(tx => {
     found = reviews.find(edit tx, month).month
     in_force = overrides.fixed_in_force(edit tx, found)
-    ("stock-{found}.csv", reports.entries_under(in_force, found), targets.of_each_class(edit tx))
+    (
+      "stock-{found}.csv",
+      report_rows.entries_under(in_force, found),
+      targets.of_each_class(edit tx),
+    )
   })
 
   out.send_with(http.bytes(200, sheets.content_type, []).as_attachment(name), to => {
     var sheet = new_sheet(), after: Text? = none
     loop {
       wanted = db.PageRequest { after, limit: 1000 }
-      page = db.snapshot(tx => reports.page_of_entries(edit tx, entries, scope, filter, wanted))
+      page = db.snapshot(tx => report_rows.page_of_entries(edit tx, entries, scope, filter, wanted))
       for entry in page.items {
         sheet.write_record(Line.of(entry, all_targets)) catch _ { panic("a line fits its header") }
       }

@@ -1,0 +1,173 @@
+// The report of what has changed class since the review before, and why.
+import json { Json }
+import sql { Row }
+import time { YearMonth }
+import server/db { Page, Tx }
+import server/verbs { Verbs }
+import ./access { User }
+import ./classes { Class }
+import ./margins { Money }
+import ./overrides
+import ./paging { Paging }
+import ./report_pages { ReportPage }
+import ./report_rows { Scope, entries, names }
+import ./reviews { Review }
+
+pub fn add_routes(edit router: access.Router) {
+  router.query("GET /reviews/:month/movements", list_movements)
+}
+
+type Cause = established | requalified | override | override_ended | region_closed | discontinued
+Cause is Json
+Cause is Row
+
+// If it's discontinued or its region has closed, a product has no rank, margin or class to move to.
+data Movement is Row {
+  region: Text,
+  category: Text,
+  rank: Int?,
+  sku: Text,
+  name: Text,
+  from_class: Class?,
+  to_class: Class?,
+  cause: Cause,
+  margin: Money?,
+}
+
+Movement is Json { writes_null = true }
+
+// A Movement whose name hasn't been looked up yet.
+data Unnamed is Row {
+  region: Text,
+  category: Text,
+  rank: Int?,
+  sku: Text,
+  from_class: Class?,
+  to_class: Class?,
+  cause: Cause,
+  margin: Money?,
+}
+
+// Compares the classes that this review shows with those that the one before it shows, so each
+// change is in one review's table. An override can outlast its product's class, so an earlier one
+// only counts if the product had a class then.
+fn changes_of_class(review: Review) -> sql.Rows<Unnamed> {
+  """
+    select standing.region, category, rank, standing.sku,
+      coalesce(earlier.class, last_held) as from_class,
+      coalesce(chosen.class, held) as to_class,
+      case
+        when last_held is null then 'established'
+        when chosen.id is not null then 'override'
+        when earlier.id is not null then 'override_ended'
+        else 'requalified'
+      end as cause,
+      margin
+    from {access.standings()}
+      left join {overrides.in_force(review.month)} chosen
+        on chosen.sku = standing.sku and chosen.region = standing.region
+      left join {overrides.in_force(review.previous)} earlier
+        on earlier.sku = standing.sku and earlier.region = standing.region and last_held is not null
+    where month = {review.month}
+      and coalesce(earlier.class, last_held) is distinct from coalesce(chosen.class, held)
+    """
+}
+
+// The products that were discontinued or whose region closed in this review, if there are any.
+fn losses_of_class(edit tx: Tx, review: Review) -> sql.Rows<Unnamed>? {
+  closed = closed_regions(edit tx, review)
+  dropped = access.discontinued().where("month = {review.month} and last_held is not null")
+  if closed.is_empty()
+      and tx.one<Text>("select region from {dropped} order by region limit 1") is none {
+    return none
+  }
+
+  losses: sql.Rows<Unnamed> = """
+    select discontinued.region, last_category as category, null::integer as rank, discontinued.sku,
+      coalesce(earlier.class, last_held) as from_class, null as to_class,
+      'discontinued' as cause, null::numeric as margin
+    from {dropped}
+      left join {overrides.in_force(review.previous)} earlier
+        on earlier.sku = discontinued.sku and earlier.region = discontinued.region
+    where last_category is not null
+    union all
+    select region, category, null, sku, class, null, 'region_closed', null
+    from {entries(review.previous)} where region = any({closed})
+    """
+  losses
+}
+
+// A region that has lost all of its classes is still open if its products were discontinued.
+fn closed_regions(edit tx: Tx, review: Review) -> List<Text> {
+  before = regions_with_classes(edit tx, review.previous)
+  emptied = before.difference(regions_with_classes(edit tx, review.month))
+  gone = access.discontinued().where("month = {review.month}")
+  emptied.keys().filter(region => {
+    tx.one<Text>("select sku from {gone} where region = {region} order by sku limit 1") is none
+  })
+}
+
+// This steps from each region to the next, since `select distinct` would read the whole review.
+fn regions_with_classes(edit tx: Tx, month: YearMonth?) -> Set<Text> {
+  standings = access.standings().where("month = {month}")
+  Set.of(tx.all<Text>("""
+    with recursive found (name) as (
+      (select region from {standings} order by region limit 1)
+      union all
+      select (select region from {standings} where region > found.name order by region limit 1)
+      from found where name is not null)
+    select name from found where name is not null
+    """))
+}
+
+fn list_movements(
+  _: User,
+  edit tx: Tx,
+  month: Str,
+  scope: Scope,
+  paging: Paging,
+) -> ReportPage<Movement> {
+  wanted = report_pages.wanted(edit tx, month, paging)
+  changes = scope.narrow(changes_of_class(wanted.review))
+  page = page_of_movements(edit tx, wanted.review, changes, wanted.page)
+  losses = losses_of_class(edit tx, wanted.review) else return wanted.reply(page)
+
+  // Postgres sorts the whole of a union for each page, so it's given no more changes than it needs.
+  both: sql.Rows<Unnamed> = """
+    select * from {up_to_first_after(edit tx, wanted.review, changes, page.next)}
+    union all
+    select * from {scope.narrow(losses)}
+    """
+  wanted.reply(page_of_movements(edit tx, wanted.review, both, wanted.page))
+}
+
+// The one row past the end of a page shows that there's another page.
+fn up_to_first_after(
+  edit tx: Tx,
+  review: Review,
+  changes: sql.Rows<Unnamed>,
+  next: Text?,
+) -> sql.Rows<Unnamed> {
+  after = next else return changes
+  following = page_of_movements(edit tx, review, changes, db.PageRequest { after, limit: 1 })
+  first = following.items.first() else return changes
+  changes.where("(region, category, rank) <= ({first.region}, {first.category}, {first.rank})")
+}
+
+// The names are added last, since inside a union Postgres would look one up for every row it sorts.
+fn page_of_movements(
+  edit tx: Tx,
+  review: Review,
+  rows: sql.Rows<Unnamed>,
+  wanted: db.PageRequest,
+) -> Page<Movement> {
+  named: sql.Rows<Movement> = """
+    select *,
+      case cause
+        when 'region_closed' then (select name from {names(review.previous)} where sku = moved.sku)
+        else (select name from {names(review.month)} where sku = moved.sku)
+      end as name
+    from {rows} moved
+    """
+  tx.page<Movement>(named, "region, category, rank, sku", wanted)
+}
