@@ -1,8 +1,9 @@
 // The report of what has changed class since the review before, and why.
+import format { Flat }
 import json { Json }
 import sql { Row }
 import time { YearMonth }
-import server/db { Page, Tx }
+import server/db { PageRequest, Tx }
 import server/verbs { Verbs }
 import ./access { User }
 import ./classes { Class }
@@ -22,31 +23,56 @@ Cause is Json
 Cause is Row
 
 // If it's discontinued or its region has closed, a product has no rank, margin or class to move to.
-data Movement is Row {
-  region: Text,
-  category: Text,
-  rank: Int?,
-  sku: Text,
-  name: Text,
-  from_class: Class?,
-  to_class: Class?,
-  cause: Cause,
-  margin: Money?,
+data Place is Row { region: Text, category: Text, rank: Int?, sku: Text }
+data Change is Row { from_class: Class?, to_class: Class?, cause: Cause, margin: Money? }
+
+Place is Json { writes_null = true }
+Change is Json { writes_null = true }
+
+// The queries find Unnamed rows, and `with_names` makes Movements of them.
+data Unnamed is Row { place: Place, change: Change }
+data Movement is Json, Row { place: Flat<Place>, name: Text, change: Flat<Change> }
+
+fn list_movements(
+  _: User,
+  edit tx: Tx,
+  month: Str,
+  scope: Scope,
+  paging: Paging,
+) -> ReportPage<Movement> {
+  wanted = report_pages.wanted(edit tx, month, paging)
+  var rows = scope.narrow(changes_of_class(wanted.review))
+  if losses_of_class(edit tx, wanted.review) is some(losses) {
+    // Postgres sorts the whole of a union for each page, so it only gets the changes that it needs.
+    changes = enough_for(edit tx, wanted.page, rows)
+    rows = "select * from {changes} union all select * from {scope.narrow(losses)}"
+  }
+
+  named = with_names(wanted.review, rows)
+  wanted.reply(tx.page<Movement>(named, "region, category, rank, sku", wanted.page))
 }
 
-Movement is Json { writes_null = true }
-
-// A Movement whose name hasn't been looked up yet.
-data Unnamed is Row {
-  region: Text,
-  category: Text,
-  rank: Int?,
-  sku: Text,
-  from_class: Class?,
-  to_class: Class?,
-  cause: Cause,
-  margin: Money?,
+// Keeps the changes up to the first that's past the page, which shows that there's another page.
+fn enough_for(edit tx: Tx, page: PageRequest, changes: sql.Rows<Unnamed>) -> sql.Rows<Unnamed> {
+  one_more = PageRequest { after: page.after, limit: page.limit + 1 }
+  found = tx.page<Place>(changes, "region, category, rank, sku", one_more)
+  last = found.items.get(page.limit) else return changes
+  changes.where("(region, category, rank) <= ({last.region}, {last.category}, {last.rank})")
 }
+
+// The names are added last, since inside a union Postgres would look one up for every row it sorts.
+fn with_names(review: Review, rows: sql.Rows<Unnamed>) -> sql.Rows<Movement> {
+  """
+    select *,
+      case cause
+        when 'region_closed' then (select name from {names(review.previous)} where sku = moved.sku)
+        else (select name from {names(review.month)} where sku = moved.sku)
+      end as name
+    from {rows} moved
+    """
+}
+
+// ## Products that have another class
 
 // Compares the classes that this review shows with those that the one before it shows, so each
 // change is in one review's table. An override can outlast its product's class, so an earlier one
@@ -72,6 +98,8 @@ fn changes_of_class(review: Review) -> sql.Rows<Unnamed> {
       and coalesce(earlier.class, last_held) is distinct from coalesce(chosen.class, held)
     """
 }
+
+// ## Products that have lost their class
 
 // The products that were discontinued or whose region closed in this review, if there are any.
 fn losses_of_class(edit tx: Tx, review: Review) -> sql.Rows<Unnamed>? {
@@ -118,56 +146,4 @@ fn regions_with_classes(edit tx: Tx, month: YearMonth?) -> Set<Text> {
       from found where name is not null)
     select name from found where name is not null
     """))
-}
-
-fn list_movements(
-  _: User,
-  edit tx: Tx,
-  month: Str,
-  scope: Scope,
-  paging: Paging,
-) -> ReportPage<Movement> {
-  wanted = report_pages.wanted(edit tx, month, paging)
-  changes = scope.narrow(changes_of_class(wanted.review))
-  page = page_of_movements(edit tx, wanted.review, changes, wanted.page)
-  losses = losses_of_class(edit tx, wanted.review) else return wanted.reply(page)
-
-  // Postgres sorts the whole of a union for each page, so it's given no more changes than it needs.
-  both: sql.Rows<Unnamed> = """
-    select * from {up_to_first_after(edit tx, wanted.review, changes, page.next)}
-    union all
-    select * from {scope.narrow(losses)}
-    """
-  wanted.reply(page_of_movements(edit tx, wanted.review, both, wanted.page))
-}
-
-// The one row past the end of a page shows that there's another page.
-fn up_to_first_after(
-  edit tx: Tx,
-  review: Review,
-  changes: sql.Rows<Unnamed>,
-  next: Text?,
-) -> sql.Rows<Unnamed> {
-  after = next else return changes
-  following = page_of_movements(edit tx, review, changes, db.PageRequest { after, limit: 1 })
-  first = following.items.first() else return changes
-  changes.where("(region, category, rank) <= ({first.region}, {first.category}, {first.rank})")
-}
-
-// The names are added last, since inside a union Postgres would look one up for every row it sorts.
-fn page_of_movements(
-  edit tx: Tx,
-  review: Review,
-  rows: sql.Rows<Unnamed>,
-  wanted: db.PageRequest,
-) -> Page<Movement> {
-  named: sql.Rows<Movement> = """
-    select *,
-      case cause
-        when 'region_closed' then (select name from {names(review.previous)} where sku = moved.sku)
-        else (select name from {names(review.month)} where sku = moved.sku)
-      end as name
-    from {rows} moved
-    """
-  tx.page<Movement>(named, "region, category, rank, sku", wanted)
 }
