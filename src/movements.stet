@@ -11,7 +11,7 @@ import ./margins { Money }
 import ./overrides
 import ./paging { Paging }
 import ./report_pages { ReportPage }
-import ./report_rows { Scope, entries, names }
+import ./report_rows { Scope, classed, names }
 import ./reviews { Review }
 
 pub fn add_routes(edit router: access.Router) {
@@ -120,7 +120,7 @@ fn losses_of_class(edit tx: Tx, review: Review) -> sql.Rows<Unnamed>? {
     where last_category is not null
     union all
     select region, category, null, sku, class, null, 'region_closed', null
-    from {entries(review.previous)} where region = any({closed})
+    from {classed(review.previous)} where region = any({closed})
     """
   losses
 }

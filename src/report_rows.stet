@@ -29,7 +29,7 @@ pub fn names(month: YearMonth?) -> sql.Rows<access.ReviewNames> {
   access.review_names().where("month = {month}")
 }
 
-// `class` is the override's if there is one, and otherwise `held`.
+// A row of the report of classes. `class` is the override's if there is one, and otherwise `held`.
 pub data Entry is Row {
   region: Text,
   category: Text,
@@ -47,19 +47,21 @@ pub data Entry is Row {
   variation: Ratio?,
   idle_share: Ratio?,
   stores: Int,
-  weekly_demand: WeeklyDemand? = none,  // Only the stock plan shows this.
 }
 
-Entry is Json {
-  writes_null = true
-  skip weekly_demand
+pub Entry is Json { writes_null = true }
+
+// A product that has a class. Each report reads just the columns that it needs.
+pub data ClassedRow is Row { entry: Entry, weekly_demand: WeeklyDemand? }
+
+pub fn classed(month: YearMonth?) -> sql.Rows<ClassedRow> {
+  classed_under(overrides.in_force(month), month)
 }
 
-pub fn entries(month: YearMonth?) -> sql.Rows<Entry> {
-  entries_under(overrides.in_force(month), month)
-}
-
-pub fn entries_under(in_force: sql.Rows<access.Overrides>, month: YearMonth?) -> sql.Rows<Entry> {
+pub fn classed_under(
+  in_force: sql.Rows<access.Overrides>,
+  month: YearMonth?,
+) -> sql.Rows<ClassedRow> {
   """
     select standing.region, standing.category, rank, standing.sku,
       (select name from {names(month)} where sku = standing.sku) as name,
@@ -76,15 +78,15 @@ pub fn entries_under(in_force: sql.Rows<access.Overrides>, month: YearMonth?) ->
 // A product is pending if it has qualified for another class once.
 pub data ClassFilter is http.Query { class: Class? = none, pending: Bool? = none }
 
-pub fn page_of_entries(
+pub fn page_of_classed<R: Row + Owned>(
   edit tx: Tx,
-  all: sql.Rows<Entry>,
+  all: sql.Rows<ClassedRow>,
   scope: Scope,
   filter: ClassFilter,
   wanted: db.PageRequest,
-) -> Page<Entry> {
+) -> Page<R> {
   var rows = scope.narrow(all)
   if filter.class is some(class) { rows = rows.where("class = {class}") }
   if filter.pending is some(pending) { rows = rows.where("(qualified <> held) = {pending}") }
-  tx.page<Entry>(rows, "region, category, rank, sku", wanted)
+  tx.page<R>(rows, "region, category, rank, sku", wanted)
 }

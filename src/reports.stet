@@ -13,7 +13,7 @@ import ./margins { Money }
 import ./overrides
 import ./paging { Paging }
 import ./report_pages { ReportPage }
-import ./report_rows { ClassFilter, Entry, Scope, entries, names, page_of_entries }
+import ./report_rows { ClassFilter, Entry, Scope, classed, names, page_of_classed }
 import ./reviews { Review }
 import ./targets { Target }
 import ./usual_sales { WeeklyDemand }
@@ -36,7 +36,8 @@ fn list_classes(
   paging: Paging,
 ) -> ReportPage<Entry> {
   wanted = report_pages.wanted(edit tx, month, paging)
-  wanted.reply(page_of_entries(edit tx, entries(wanted.review.month), scope, filter, wanted.page))
+  rows = classed(wanted.review.month)
+  wanted.reply(page_of_classed<Entry>(edit tx, rows, scope, filter, wanted.page))
 }
 
 // ## New and discontinued products
@@ -103,7 +104,7 @@ fn show_grid(_: User, edit tx: Tx, month: Str, scope: Scope) -> Grid {
   review = reviews.find(edit tx, month)
   totals = tx.all<Total>("""
     select class, count(*) as products, sum(margin) as margin
-    from {scope.narrow(entries(review.month))} group by class
+    from {scope.narrow(classed(review.month))} group by class
     """)
 
   cells = targets.of_each_class(edit tx).map(each => {

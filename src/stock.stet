@@ -1,6 +1,7 @@
 // The stock plan, which turns each class's target into units to hold.
 import csv { Csv }
 import json { Json }
+import sql { Row }
 import server/db { Page, Tx }
 import server/http
 import server/sheets
@@ -10,7 +11,7 @@ import ./classes { Class }
 import ./overrides
 import ./paging { Paging }
 import ./report_pages { ReportPage }
-import ./report_rows { ClassFilter, Entry, Scope }
+import ./report_rows { ClassFilter, Scope, page_of_classed }
 import ./reviews
 import ./targets { ClassTarget, ServiceLevel, WeeksOfCover }
 import ./usual_sales { WeeklyDemand }
@@ -18,6 +19,18 @@ import ./usual_sales { WeeklyDemand }
 pub fn add_routes(edit router: access.Router) {
   router.query("GET /reviews/:month/stock", list)
   router.stream("GET /reviews/:month/stock.csv", download)
+}
+
+// What a line is worked out from. The rank is only for the order.
+data Basis is Row {
+  region: Text,
+  category: Text,
+  rank: Int,
+  sku: Text,
+  name: Text,
+  class: Class,
+  stores: Int,
+  weekly_demand: WeeklyDemand?,
 }
 
 data Line {
@@ -36,19 +49,19 @@ data Line {
 Line is Json { writes_null = true }
 Line is Csv
 
-fn Line.of(entry: Entry, all_targets: [ClassTarget]) -> Line {
-  target = all_targets[Int(entry.class)].target
+fn Line.of(basis: Basis, all_targets: [ClassTarget]) -> Line {
+  target = all_targets[Int(basis.class)].target
   Line {
-    region: entry.region,
-    category: entry.category,
-    sku: entry.sku,
-    name: entry.name,
-    class: entry.class,
-    stores: entry.stores,
-    weekly_demand: entry.weekly_demand,
+    region: basis.region,
+    category: basis.category,
+    sku: basis.sku,
+    name: basis.name,
+    class: basis.class,
+    stores: basis.stores,
+    weekly_demand: basis.weekly_demand,
     service_level: target.service_level,
     weeks_of_cover: target.weeks_of_cover,
-    units_to_hold: entry.weekly_demand.map(demand => units_to_hold(demand, target.weeks_of_cover)),
+    units_to_hold: basis.weekly_demand.map(demand => units_to_hold(demand, target.weeks_of_cover)),
   }
 }
 
@@ -68,22 +81,22 @@ fn list(
   paging: Paging,
 ) -> ReportPage<Line> {
   wanted = report_pages.wanted(edit tx, month, paging)
-  entries = report_rows.entries(wanted.review.month)
-  page = report_rows.page_of_entries(edit tx, entries, scope, filter, wanted.page)
+  classed = report_rows.classed(wanted.review.month)
+  page = page_of_classed<Basis>(edit tx, classed, scope, filter, wanted.page)
   all_targets = targets.of_each_class(edit tx)
-  lines = page.items.map(entry => Line.of(entry, all_targets))
+  lines = page.items.map(basis => Line.of(basis, all_targets))
   wanted.reply(Page { items: lines, next: page.next })
 }
 
 // Each page is read in a transaction of its own, so a slow client holds no connection, and needs no
 // turn. A review never changes, and the overrides and targets are read once, so the pages agree.
 fn download(_: User, edit out: http.Stream, month: Str, scope: Scope, filter: ClassFilter) {
-  (name, entries, all_targets) = db.snapshot(tx => {
+  (name, classed, all_targets) = db.snapshot(tx => {
     found = reviews.find(edit tx, month).month
     in_force = overrides.fixed_in_force(edit tx, found)
     (
       "stock-{found}.csv",
-      report_rows.entries_under(in_force, found),
+      report_rows.classed_under(in_force, found),
       targets.of_each_class(edit tx),
     )
   })
@@ -92,9 +105,9 @@ fn download(_: User, edit out: http.Stream, month: Str, scope: Scope, filter: Cl
     var sheet = new_sheet(), after: Text? = none
     loop {
       wanted = db.PageRequest { after, limit: 1000 }
-      page = db.snapshot(tx => report_rows.page_of_entries(edit tx, entries, scope, filter, wanted))
-      for entry in page.items {
-        sheet.write_record(Line.of(entry, all_targets)) catch _ { panic("a line fits its header") }
+      page = db.snapshot(tx => page_of_classed<Basis>(edit tx, classed, scope, filter, wanted))
+      for basis in page.items {
+        sheet.write_record(Line.of(basis, all_targets)) catch _ { panic("a line fits its header") }
       }
 
       to.add(sheet.take_text())
