@@ -2,26 +2,32 @@
 import json { Json }
 import sql { Row }
 import time { Date, YearMonth }
-import server/db { Page, Tx }
+import server/db { Tx }
 import server/row
 import server/verbs { Verbs }
 import ./access { User }
-import ./bands { Percent }
 import ./classes { Class }
-import ./demand { Ratio }
 import ./margins { Money }
-import ./overrides
 import ./paging { Paging }
 import ./report_pages { ReportPage }
 import ./report_rows { ClassFilter, Entry, Scope, classed, names, page_of_classed }
-import ./reviews { Review }
+import ./reviews
 import ./targets { Target }
-import ./usual_sales { WeeklyDemand }
 
 pub fn add_routes(edit router: access.Router) {
   router.query("GET /reviews/:month/classes", list_classes)
-  router.query("GET /reviews/:month/new-products", list_new_products)
-  router.query("GET /reviews/:month/discontinued", list_discontinued)
+  router.query(
+    "GET /reviews/:month/new-products",
+    (_: User, edit tx: Tx, month: Str, scope: Scope, paging: Paging) => {
+      list_unclassed(edit tx, access.new_products(), month, scope, paging)
+    },
+  )
+  router.query(
+    "GET /reviews/:month/discontinued",
+    (_: User, edit tx: Tx, month: Str, scope: Scope, paging: Paging) => {
+      list_unclassed(edit tx, access.discontinued(), month, scope, paging)
+    },
+  )
   router.query("GET /reviews/:month/grid", show_grid)
 }
 
@@ -54,41 +60,23 @@ data Unclassed is Row {
 
 Unclassed is Json { writes_null = true }
 
-fn new_products(review: Review) -> sql.Rows<Unclassed> {
+// `table` has either the new products or the discontinued ones.
+fn unclassed<T: sql.Named>(table: sql.Rows<T>, month: YearMonth) -> sql.Rows<Unclassed> {
   """
-    select *, (select name from {names(review.month)} where sku = new_product.sku) as name
-    from {access.new_products()} where month = {review.month}
+    select *, (select name from {names(month)} where sku = apart.sku) as name
+    from {table} apart where month = {month}
     """
 }
 
-fn list_new_products(
-  _: User,
+fn list_unclassed<T: sql.Named>(
   edit tx: Tx,
+  table: sql.Rows<T>,
   month: Str,
   scope: Scope,
   paging: Paging,
 ) -> ReportPage<Unclassed> {
   wanted = report_pages.wanted(edit tx, month, paging)
-  rows = scope.narrow(new_products(wanted.review))
-  wanted.reply(tx.page<Unclassed>(rows, "region, sku", wanted.page))
-}
-
-fn discontinued(review: Review) -> sql.Rows<Unclassed> {
-  """
-    select *, (select name from {names(review.month)} where sku = discontinued.sku) as name
-    from {access.discontinued()} where month = {review.month}
-    """
-}
-
-fn list_discontinued(
-  _: User,
-  edit tx: Tx,
-  month: Str,
-  scope: Scope,
-  paging: Paging,
-) -> ReportPage<Unclassed> {
-  wanted = report_pages.wanted(edit tx, month, paging)
-  rows = scope.narrow(discontinued(wanted.review))
+  rows = scope.narrow(unclassed(table, wanted.review.month))
   wanted.reply(tx.page<Unclassed>(rows, "region, sku", wanted.page))
 }
 
@@ -113,7 +101,14 @@ fn show_grid(_: User, edit tx: Tx, month: Str, scope: Scope) -> Grid {
     Cell { class: each.class, products: total.products, margin: total.margin, target: each.target }
   })
 
-  new = row.required(tx.one<Int>("select count(*) from {scope.narrow(new_products(review))}"))
-  gone = row.required(tx.one<Int>("select count(*) from {scope.narrow(discontinued(review))}"))
-  Grid { month: review.month, cells, new_products: new, discontinued: gone }
+  Grid {
+    month: review.month,
+    cells,
+    new_products: count(edit tx, scope.narrow(unclassed(access.new_products(), review.month))),
+    discontinued: count(edit tx, scope.narrow(unclassed(access.discontinued(), review.month))),
+  }
+}
+
+fn count(edit tx: Tx, rows: sql.Rows<Unclassed>) -> Int {
+  row.required(tx.one<Int>("select count(*) from {rows}"))
 }
