@@ -163,7 +163,7 @@ pub data ReviewTables {
   endable_overrides: Table<Overrides>,
 }
 
-// package.stet lets only reviews.stet call this.
+// package.stet lets only new_reviews.stet call this.
 pub fn lock_review_tables(edit tx: Tx, caller: User) -> ReviewTables {
   lock_overrides(edit tx, caller.bearer)
   ReviewTables {

@@ -16,6 +16,7 @@ import ./database
 import ./listings
 import ./margins
 import ./movements
+import ./new_reviews
 import ./overrides
 import ./promotions
 import ./reports
@@ -38,6 +39,7 @@ fn add_routes(edit router: access.Router) {
   listings.add_routes(edit router)
   promotions.add_routes(edit router)
   reviews.add_routes(edit router)
+  new_reviews.add_routes(edit router)
   reports.add_routes(edit router)
   movements.add_routes(edit router)
   stock.add_routes(edit router)

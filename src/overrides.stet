@@ -11,6 +11,7 @@ import server/row
 import server/verbs { Verbs }
 import ./access { Lead, User }
 import ./classes { Class }
+import ./new_reviews
 import ./paging { Paging }
 import ./reviews
 import ./turns
@@ -18,7 +19,7 @@ import ./uploads { Code }
 
 pub fn add_routes(edit router: access.Router) {
   router.read("GET /overrides", list)
-  router.with(http.Options { time_limit: reviews.time_limit }, group => {
+  router.with(http.Options { time_limit: new_reviews.time_limit }, group => {
     group.change_after("POST /overrides", wait_to_ask, request)
     group.change_after("POST /overrides/:id/approve", wait_to_decide, approve)
     group.change_after("POST /overrides/:id/reject", wait_to_decide, reject)

@@ -1,4 +1,5 @@
 import keys
+import tasks
 import server/scenarios { Reply, move_clock }
 import server/test_db
 import ./helpers {
