@@ -21,51 +21,51 @@ pub data Draft {
   previous: YearMonth?,
   window: Window,
   outcomes: List<(Group, Outcome)>,
-  names: List<Named> = [],
+  names: List<Named>,
   // The regions that had classed or discontinued products, and now have no stores.
-  closed: Set<Text> = Set(),
+  closed: Set<Text>,
 }
 
 // This may take minutes, so it reads one snapshot and locks nothing. Loads go on meanwhile, and
 // each is either wholly in the review or wholly out of it.
 pub fn work_out(_: User, take _key: CallKey, request: Request, new: NewReview) -> Draft {
-  window = Window.of(new.month) else fail error.bad_request("that month is too long ago")
+  window = finished_window(new.month)
+  turns.wait_for(:review, request)
+  var no_output = ()
+  db.long_snapshot(edit no_output, (tx, _) => {
+    previous = reviews.latest(edit tx)?.month
+    check_is_later(new.month, previous)
+    check_some_store_has_sales(edit tx, window)
+    draft = Draft.of(edit tx, new.month, previous, window)
+
+    // This comes last because every other refusal, even of a margin, takes precedence.
+    check_each_region_has_sales(edit tx, window)
+    draft
+  })
+}
+
+// ## Refusals
+
+fn finished_window(month: YearMonth) -> Window {
+  window = Window.of(month) else fail error.bad_request("that month is too long ago")
   if window.last_date() >= time.date(Clock.now()) {
     fail error.conflict("that month's last week isn't over", code: "too_early")
   }
 
-  turns.wait_for(:review, request)
-  var draft = Draft { month: new.month, previous: none, window, outcomes: [] }
-  db.long_snapshot(edit draft, (tx, out) => out.fill(edit tx))
-  draft
+  window
 }
 
-fn Draft.fill(edit self, edit tx: Tx) {
-  @previous = reviews.latest(edit tx)?.month
-
-  // Otherwise the same sales could be reviewed twice, and count as qualifying twice.
-  if @previous is some(previous) and previous >= @month {
+// Otherwise the same sales could be reviewed twice, and count as qualifying twice.
+fn check_is_later(month: YearMonth, previous: YearMonth?) {
+  if previous is some(last) and last >= month {
     fail error.conflict("that month or a later one has been reviewed", code: "already_reviewed")
   }
+}
 
-  last_monday = @window.last_monday()
-  if tx.one<Int>("select store_id from {access.store_weeks()} where week = {last_monday} limit 1")
-      is none {
-    fail no_sales()
-  }
-
-  last = @carry_over(edit tx)
-  var skus = Set<Text>()
-  for group, items in evidence.gather(edit tx, @window, last) {
-    if not tasks.yield_now() { fail error.unavailable("the review was stopped") }
-    @outcomes.push((group, classes.classify(items, @window)))
-    for item in items { skus.add(item.sku) }
-  }
-
-  @names = catalog.names(edit tx, skus)
-
-  // This comes last because every other refusal, even of a margin, takes precedence.
-  check_each_region_has_sales(edit tx, @window)
+// This applies even if no region carries anything.
+fn check_some_store_has_sales(edit tx: Tx, window: Window) {
+  reported = access.store_weeks().where("week = {window.last_monday()}")
+  if tx.one<Int>("select store_id from {reported} limit 1") is none { fail no_sales() }
 }
 
 // Without its sales, a region's best sellers would qualify as Cs.
@@ -87,24 +87,40 @@ fn no_sales() -> error.Error {
   error.conflict("no sales have been loaded for that month's last week", code: "no_sales")
 }
 
+// ## The work
+
+fn Draft.of(edit tx: Tx, month: YearMonth, previous: YearMonth?, window: Window) -> Draft {
+  CarriedOver { pasts, closed } = carry_over(edit tx, previous)
+  var outcomes = List<(Group, Outcome)>(), skus = Set<Text>()
+  for group, items in evidence.gather(edit tx, window, pasts) {
+    if not tasks.yield_now() { fail error.unavailable("the review was stopped") }
+    outcomes.push((group, classes.classify(items, window)))
+    for item in items { skus.add(item.sku) }
+  }
+
+  Draft { month, previous, window, outcomes, names: catalog.names(edit tx, skus), closed }
+}
+
 pub data Spot is Row { sku: Text, region: Text }
 data Held is Row { spot: Spot, held: Class, qualified: Class, stores: Int, category: Text }
 
-// Returns the last review's classed and discontinued products in the regions that are still open,
-// and notes the other regions.
-fn Draft.carry_over(edit self, edit tx: Tx) -> Pasts {
-  var pasts = Pasts()
+// `pasts` has the last review's classed and discontinued products in the regions that are still
+// open, and `closed` names its other regions.
+data CarriedOver { pasts: Pasts, closed: Set<Text> }
+
+fn carry_over(edit tx: Tx, previous: YearMonth?) -> CarriedOver {
+  var pasts = Pasts(), closed = Set<Text>()
   open = catalog.open_regions(edit tx)
-  each_past(edit tx, @previous, (spot, past) => {
+  each_past(edit tx, previous, (spot, past) => {
     if open.has(spot.region) {
       edit regions = pasts.get_or_insert(spot.sku, Map())
       regions[spot.region] = past
     } else {
-      @closed.add(spot.region)
+      closed.add(spot.region)
     }
   })
 
-  pasts
+  CarriedOver { pasts, closed }
 }
 
 fn each_past(edit tx: Tx, month: YearMonth?, visit: fn(Spot, Past)) {

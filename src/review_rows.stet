@@ -68,16 +68,23 @@ pub fn standing_row(month: YearMonth, group: Group, classed: Classed) -> Standin
 pub data NewRow is Row { summary: Summary, first_carried: Date? }
 
 pub fn new_row(month: YearMonth, group: Group, item: Item) -> NewRow {
-  first_carried = item.first_carried.map(day => Date.from_day_number(day))
-  NewRow { summary: summary(month, group, item), first_carried }
+  NewRow { summary: summary(month, group, item), first_carried: first_carried(item) }
 }
 
-pub data DiscontinuedRow is Row { listed: NewRow, last_held: Class?, last_category: Text? }
+pub data DiscontinuedRow is Row {
+  summary: Summary,
+  first_carried: Date?,
+  last_held: Class?,
+  last_category: Text?,
+}
 
 pub fn discontinued_row(month: YearMonth, group: Group, item: Item) -> DiscontinuedRow {
   DiscontinuedRow {
-    listed: new_row(month, group, item),
+    summary: summary(month, group, item),
+    first_carried: first_carried(item),
     last_held: item.past.standing()?.held,
     last_category: if item.past is :classed(last) { last.category } else { none },
   }
 }
+
+fn first_carried(item: Item) -> Date? { item.first_carried.map(day => Date.from_day_number(day)) }
