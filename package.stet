@@ -7,7 +7,7 @@ limits src/main.stet
 
   // One file says which rows a statement can reach. Plain SQL can reach any.
   only src/access may use server/tables
-  only src/new_reviews may use src/access.lock_review_tables
+  only src/new_reviews may use src/access.lock_to_save_review
   nobody may use db.unchecked
 
   // A load can change a product at any time, so no report may read one.

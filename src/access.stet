@@ -154,28 +154,6 @@ pub type ReviewNames {}
 ReviewNames is tables.Shared { name = "review_name" }
 pub fn review_names() -> sql.Rows<ReviewNames> { ReviewNames.rows().read_only() }
 
-pub data ReviewTables {
-  reviews: Table<Reviews>,
-  standings: Table<Standings>,
-  new_products: Table<NewProducts>,
-  discontinued: Table<Discontinued>,
-  names: Table<ReviewNames>,
-  endable_overrides: Table<Overrides>,
-}
-
-// package.stet lets only new_reviews.stet call this.
-pub fn lock_review_tables(edit tx: Tx, caller: User) -> ReviewTables {
-  lock_overrides(edit tx, caller.bearer)
-  ReviewTables {
-    reviews: Reviews.rows(),
-    standings: Standings.rows(),
-    new_products: NewProducts.rows(),
-    discontinued: Discontinued.rows(),
-    names: ReviewNames.rows(),
-    endable_overrides: Overrides.rows().where("status = 'approved' and until_qualified"),
-  }
-}
-
 // Only a lead changes these, apart from the overrides that a review may end.
 
 pub type Targets {}
@@ -197,20 +175,47 @@ Overrides is tables.Shared {
 
 pub fn overrides() -> sql.Rows<Overrides> { Overrides.rows().read_only() }
 
-pub fn lock_overrides_for_lead(edit tx: Tx, lead: Lead) -> Table<Overrides> {
-  lock_overrides(edit tx, lead.bearer)
-  Overrides.rows()
+// ## The lock that reviews and overrides share
+//
+// Reviews and overrides can only be written through the tables that these functions return, and all
+// of them take the same lock. So those writes happen one at a time, on every copy of the server,
+// and what's read of either after taking it stays true until the commit. Reads don't wait for it.
+
+// The caller's token may be revoked during the wait.
+fn lock_and_recheck_token(edit tx: Tx, bearer: Bearer) {
+  tx.execute("lock table override in exclusive mode")
+  _ = bearer.confirmed_id(edit tx)
+}
+
+pub data ReviewTables {
+  reviews: Table<Reviews>,
+  standings: Table<Standings>,
+  new_products: Table<NewProducts>,
+  discontinued: Table<Discontinued>,
+  names: Table<ReviewNames>,
+  endable_overrides: Table<Overrides>,
+}
+
+// package.stet lets only new_reviews.stet call this.
+pub fn lock_to_save_review(edit tx: Tx, caller: User) -> ReviewTables {
+  lock_and_recheck_token(edit tx, caller.bearer)
+  ReviewTables {
+    reviews: Reviews.rows(),
+    standings: Standings.rows(),
+    new_products: NewProducts.rows(),
+    discontinued: Discontinued.rows(),
+    names: ReviewNames.rows(),
+    endable_overrides: Overrides.rows().where("status = 'approved' and until_qualified"),
+  }
 }
 
 // Anyone may add a request, but can't give it another status.
-pub fn lock_pending_overrides(edit tx: Tx, caller: User) -> Table<Overrides> {
-  lock_overrides(edit tx, caller.bearer)
+pub fn lock_to_request_override(edit tx: Tx, caller: User) -> Table<Overrides> {
+  lock_and_recheck_token(edit tx, caller.bearer)
   Overrides.rows().restrict_to("status = 'pending'")
 }
 
-// Nobody can write a review or an override without this lock, on any copy of the server. So what's
-// read of either after taking it stays true until the commit. Reads don't wait for it.
-fn lock_overrides(edit tx: Tx, bearer: Bearer) {
-  tx.execute("lock table override in exclusive mode")
-  _ = bearer.confirmed_id(edit tx)  // It may have been revoked during the wait.
+pub fn lock_to_decide_override(edit tx: Tx, lead: Lead) -> Table<Overrides> {
+  lock_and_recheck_token(edit tx, lead.bearer)
+  Overrides.rows()
 }

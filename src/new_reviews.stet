@@ -18,7 +18,7 @@ pub fn add_routes(edit router: access.Router) {
 }
 
 fn save(caller: User, edit tx: Tx, draft: Draft) -> Created<Review> {
-  tables = access.lock_review_tables(edit tx, caller)
+  tables = access.lock_to_save_review(edit tx, caller)
   if reviews.latest(edit tx)?.month != draft.previous {
     fail error.conflict("another review was saved while this one ran", code: "already_reviewed")
   }

@@ -9,7 +9,7 @@ import server/db { Page, Tx }
 import server/http { CallKey, Created, Request }
 import server/row
 import server/verbs { Verbs }
-import ./access { Lead, User }
+import ./access { Lead, Overrides, Table, User }
 import ./classes { Class }
 import ./new_reviews
 import ./paging { Paging }
@@ -66,13 +66,13 @@ data Override is Row {
 Override is Json { writes_null = true }
 
 // There's at most one for each product and region, since an approval ends the one before it.
-pub fn in_force(month: YearMonth?) -> sql.Rows<access.Overrides> {
+pub fn in_force(month: YearMonth?) -> sql.Rows<Overrides> {
   access.overrides()
     .where("from_month <= {month} and (until_month is null or until_month > {month})")
 }
 
 // Like `in_force`, but later transactions get the same rows, whatever is approved or ended by then.
-pub fn fixed_in_force(edit tx: Tx, month: YearMonth) -> sql.Rows<access.Overrides> {
+pub fn fixed_in_force(edit tx: Tx, month: YearMonth) -> sql.Rows<Overrides> {
   ids = tx.all<Int>("select id from {in_force(month)}")
   access.overrides().where("id = any({ids})")
 }
@@ -101,7 +101,7 @@ data NewOverride is Json {
 data Receipt is Json, Row { id: Int, status: Status }
 
 fn request(caller: User, edit tx: Tx, new: NewOverride) -> Created<Receipt> {
-  pending = access.lock_pending_overrides(edit tx, caller)
+  pending = access.lock_to_request_override(edit tx, caller)
   _ = latest_month_with_class(edit tx, new.sku, new.region)
   Created(row.required(tx.execute_one<Receipt>("""
     insert into {pending}
@@ -122,47 +122,45 @@ fn latest_month_with_class(edit tx: Tx, sku: Str, region: Str) -> YearMonth {
 }
 
 fn approve(lead: Lead, edit tx: Tx, id: Int) -> Receipt {
-  wanted = find(edit tx, lead, id, :pending)
+  locked = access.lock_to_decide_override(edit tx, lead)
+  wanted = find(edit tx, locked, id, :pending)
   if wanted.requested_by == lead.id {
     fail error.forbidden("another lead has to approve your own request", code: "own_request")
   }
 
   from_month = latest_month_with_class(edit tx, wanted.sku, wanted.region)
   replaced = tx.one<Override>("""
-    select * from {access.overrides()}
+    select * from {locked}
     where sku = {wanted.sku} and region = {wanted.region} and status = 'approved'
     """)
 
-  if replaced is some(earlier) { _ = end(lead, edit tx, earlier.id) }
+  if replaced is some(earlier) { tx.save(locked, earlier, earlier.ended(lead, from_month)) }
 
-  save(edit tx, lead, wanted, Override { ..wanted.decided(lead, :approved), from_month })
+  save(edit tx, locked, wanted, Override { ..wanted.decided(lead, :approved), from_month })
 }
 
 fn reject(lead: Lead, edit tx: Tx, id: Int) -> Receipt {
-  wanted = find(edit tx, lead, id, :pending)
-  save(edit tx, lead, wanted, wanted.decided(lead, :rejected))
+  locked = access.lock_to_decide_override(edit tx, lead)
+  wanted = find(edit tx, locked, id, :pending)
+  save(edit tx, locked, wanted, wanted.decided(lead, :rejected))
 }
 
 fn end(lead: Lead, edit tx: Tx, id: Int) -> Receipt {
-  approved = find(edit tx, lead, id, :approved)
+  locked = access.lock_to_decide_override(edit tx, lead)
+  approved = find(edit tx, locked, id, :approved)
   until_month = reviews.latest(edit tx)?.month
-  ended = Override {
-    ..approved,
-    status: :ended,
-    ended_by: lead.id,
-    ended_at: Clock.now(),
-    until_month,
-  }
-
-  save(edit tx, lead, approved, ended)
+  save(edit tx, locked, approved, approved.ended(lead, until_month))
 }
 
 fn Override.decided(self, lead: Lead, status: Status) -> Override {
   Override { ..self, status, decided_by: lead.id, decided_at: Clock.now() }
 }
 
-fn find(edit tx: Tx, lead: Lead, id: Int, needed: Status) -> Override {
-  locked = access.lock_overrides_for_lead(edit tx, lead)
+fn Override.ended(self, lead: Lead, until_month: YearMonth?) -> Override {
+  Override { ..self, status: :ended, ended_by: lead.id, ended_at: Clock.now(), until_month }
+}
+
+fn find(edit tx: Tx, locked: Table<Overrides>, id: Int, needed: Status) -> Override {
   found = error.found(tx.find<Override>(locked, id))
   if found.status != needed {
     fail error.conflict("that override is {found.status}", code: "wrong_status")
@@ -171,8 +169,7 @@ fn find(edit tx: Tx, lead: Lead, id: Int, needed: Status) -> Override {
   found
 }
 
-fn save(edit tx: Tx, lead: Lead, before: Override, after: Override) -> Receipt {
-  locked = access.lock_overrides_for_lead(edit tx, lead)
+fn save(edit tx: Tx, locked: Table<Overrides>, before: Override, after: Override) -> Receipt {
   tx.save(locked, before, after)
   Receipt { id: after.id, status: after.status }
 }

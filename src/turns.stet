@@ -5,11 +5,11 @@ import tasks
 import server/http { Arrived, OrderSteps, Request, Response }
 import ./access { Bearer }
 
-// Of two reviews that ran at once, only one could be saved.
+// How many of each kind a server runs at once. Together they hold 7 connections at most.
 pub table Work | at_once: Int {
-  load         | 4
-  review       | 1
-  override     | 2
+  load         | 4  // Files can be saved side by side, but each takes a connection and much memory.
+  review       | 1  // Of two that ran at once, only one could be saved.
+  override     | 2  // These wait for one lock (see access.stet), so more wouldn't be faster.
 }
 
 // The turn lasts until the request ends. One from server/slots couldn't cover both halves of a
