@@ -1,4 +1,10 @@
+import keys
+import server/scenarios
 import ./weeks { Period }
+import ./helpers {
+  carry, listed, load_catalog, load_north, load_tea, monday_of, must_load, run_review, sell,
+  test_keys, with_server,
+}
 
 const window: Window = Window { first_day: 0 }
 
@@ -116,4 +122,135 @@ test "a promotion in some stores never gives a worse grade than the same one in 
   promoted = stores.flat_map(store => store.promoted)
   everywhere = grade(stores.map(store => History { ..store, promoted })) else return
   expect Int(grade(stores) else :occasional) <= Int(everywhere)
+}
+
+// ## Through the service
+
+with Keys, keys.KeyChecks = test_keys()
+
+test "promotions, days off the shelf and weeks with no file don't unsettle demand" with scenarios {
+  with_server(() => {
+    load_catalog()
+    carry("tea", "n1", ends: "{monday_of(73)}")
+    carry("tea", "n2")
+    sell("tea", "n1", [100], 53, 87)
+    sell("tea", "n2", [10], 53, 87)
+    must_load("/sales", [
+      "week,sku,store,units",
+      "{monday_of(58)},tea,n1,5000",
+      "{monday_of(63)},tea,n2,700",
+      "{monday_of(73)},tea,n1,3",
+    ])
+
+    sell("tea", "n1", [0], 74, 87)
+    must_load("/promotions", [
+      "sku,store,starts,ends",
+      "tea,n1,{monday_of(58)},{monday_of(58)}",
+      "tea,,{monday_of(63)},{monday_of(63)}",
+    ])
+
+    run_review("2027-02")
+    expect listed("/reviews/latest/classes", [
+      "class", "variation", "ordinary_weeks", "margin", "stores",
+    ]) == ["a_steady 0.000 34 7943.00 1"]
+  })
+}
+
+// Both stores sell `before` until Leeds starts a promotion, in week `from`, that lasts all year.
+fn promote_in_leeds(before: [Int], from: Int, then_in_york: [Int]) {
+  load_tea(["leeds", "york"], "north")
+  for store in ["leeds", "york"] { sell("tea", store, before, 1, 52) }
+  must_load("/promotions", ["sku,store,starts,ends", "tea,leeds,{monday_of(from)},2026-06-28"])
+  sell("tea", "leeds", [40], from, 52)
+  sell("tea", "york", then_in_york, from, 52)
+}
+
+fn demand_in_june() -> List<Text> {
+  run_review("2026-06")
+  fields = ["class", "ordinary_weeks", "variation", "idle_share"]
+  listed("/reviews/latest/classes?region=north", fields)
+}
+
+test "a promotion in one store doesn't worsen the grade, if eight weeks had none" with scenarios {
+  with_server(() => {
+    (from, expected) = each(
+      (13, "a_steady 12 0.000 0.000"),
+      (9, "a_steady 8 0.000 0.000"),
+      (8, "a_variable 52 0.636 0.000"),
+    )
+
+    promote_in_leeds([10], from, [2, 18])
+    expect demand_in_june() == [expected]
+  })
+}
+
+test "the steadier of the two measures gives the grade and the figures" with scenarios {
+  with_server(() => {
+    (from, in_york, expected) =
+      each((9, [10, 10], "a_steady 52 0.389 0.000"), (13, [0, 20], "a_variable 12 0.600 0.000"))
+
+    promote_in_leeds([4, 16], from, in_york)
+    expect demand_in_june() == [expected]
+  })
+}
+
+test "a promotion in another region, or in a store without the product, has no effect"
+    with scenarios {
+  with_server(() => {
+    promote_in_leeds([10], 13, [2, 18])
+    load_tea(["bath"], "south")
+    sell("tea", "bath", [10], 1, 52)
+    must_load("/stores", ["store,region", "hull,north"])
+    sell("tea", "hull", [0], 1, 52)
+    must_load("/promotions", [
+      "sku,store,starts,ends", "tea,bath,2025-01-01,2026-12-31", "tea,hull,2025-01-01,2026-12-31",
+    ])
+
+    expect demand_in_june() == ["a_steady 12 0.000 0.000"]
+  })
+}
+
+// February's window is from 2026-03-02 to 2027-02-28.
+test "a promotion on the window's first or last day leaves out that week" with scenarios {
+  with_server(() => {
+    load_north()
+    must_load("/sales", [
+      "week,sku,store,units", "2026-03-02,tea,n1,9000", "2027-02-22,tea,n1,9000",
+    ])
+    must_load("/promotions", [
+      "sku,store,starts,ends",
+      "tea,,2026-02-01,2026-03-02",
+      "tea,n1,2027-02-28,2027-03-31",
+      "jam,,2026-02-01,2026-03-01",
+      "jam,n1,2027-03-01,2027-03-31",
+    ])
+
+    run_review("2027-02")
+    expect listed("/reviews/latest/classes", ["sku", "ordinary_weeks", "variation"])
+      == ["tea 50 0.000", "jam 52 0.818", "oats 52 1.000"]
+  })
+}
+
+test "a listing counts on the window's last day, whether it starts or ends then" with scenarios {
+  with_server(() => {
+    load_north()
+    carry("tea", "n1", ends: "2027-02-27")
+    carry("tea", "n1", "2027-02-28", "2027-02-28")
+    carry("mop", "n1", "2027-02-28")
+    carry("mop", "s1", "2027-03-01")
+    run_review("2027-02")
+    expect listed("/reviews/latest/classes?sku=tea", ["ordinary_weeks", "stores"]) == ["52 1"]
+    expect listed("/reviews/latest/new-products", ["region", "sku"]) == ["north mop"]
+  })
+}
+
+test "a period may run from the first date that there is, or to the last" with scenarios {
+  with_server(() => {
+    load_north()
+    carry("mop", "n1", "0001-01-01", "9999-12-31")
+    must_load("/promotions", ["sku,store,starts,ends", "tea,,0001-01-01,9999-12-31"])
+    run_review("2027-02")
+    expect listed("/reviews/latest/classes", ["sku", "ordinary_weeks"])
+      == ["tea 0", "jam 52", "oats 52", "mop 52"]
+  })
 }

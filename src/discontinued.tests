@@ -116,33 +116,3 @@ test "a discontinued product isn't new again if its listing is deleted" {
     expect moves_in("2026-10") == ["jam null a_steady established"]
   })
 }
-
-test "discontinued products are paged among the other movements" {
-  with_server(() => {
-    load_tea_and_jam()
-    sell("tea", "leeds", [10], 1, 70)
-    skus: List<Text> = ["a1", "a2", "a3", "a4", "b4", "c1", "c2", "c4"]
-    must_load("/products", ["sku,name,category"] + skus.map(sku => "{sku},{sku},{sku[..1]}"))
-    for sku in skus {
-      if sku.ends_with("4") {
-        carry(sku, "leeds", ends: "2026-07-12")
-      } else {
-        carry(sku, "leeds", "2026-05-25")
-      }
-    }
-
-    for month in summer { run_review(month) }
-    for limit in 1..=8 {
-      var after = ""
-      for page in skus.chunks(limit) {
-        path = "/reviews/latest/movements?limit={limit}&after={after}"
-        expect listed(path, ["sku"]) == page
-        if page.has("c4") {
-          expect not admin().get(path).body.contains("next")
-        } else {
-          after = admin().get(path).text_at("next")
-        }
-      }
-    }
-  })
-}

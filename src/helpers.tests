@@ -188,6 +188,10 @@ pub fn listed(path: Str, fields: [Str]) -> List<Text> {
   })
 }
 
+pub fn latest_classes(query: Str) -> List<Text> {
+  listed("/reviews/latest/classes?{query}", ["sku", "class"])
+}
+
 pub fn moves_in(month: Str) -> List<Text> {
   listed("/reviews/{month}/movements", ["sku", "from_class", "to_class", "cause"])
 }

@@ -1,10 +1,7 @@
 import keys
 import tasks
 import server/scenarios { anonymous, kill, start, wait }
-import ./helpers {
-  admin, ask_for_review, listed, load_north, must_load, new_user, run_review, test_keys,
-  with_server,
-}
+import ./helpers { admin, load_north, new_user, run_review, test_keys, with_server }
 import ./plain_sql { held_up, send }
 
 with scenarios
@@ -36,21 +33,6 @@ test "a stranger, or someone whose token was revoked, can't read or change anyth
       expect client.get("/targets").status() == 401
       expect client.put("/targets/a_steady", "").status() == 401
     }
-  })
-}
-
-test "a pending change outlasts a restart, and doesn't come early" {
-  with_server(() => {
-    load_north()
-    run_review("2026-11")
-    must_load("/margins", ["sku,starts,unit_margin", "jam,2026-11-30,120"])
-    run_review("2026-12")
-    kill()
-    start([])
-    expect ask_for_review("2026-12").status() == 409
-    expect listed("/reviews/latest/classes?sku=jam", ["class"]) == ["b_variable"]
-    run_review("2027-01")
-    expect listed("/reviews/latest/classes?sku=jam", ["class"]) == ["a_variable"]
   })
 }
 

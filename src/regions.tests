@@ -1,13 +1,80 @@
-// Moves stores between regions, among reviews and overrides, and compares the reports with a model.
+// Regions that lose their stores, close and reopen.
 import keys
 import server/scenarios { TestClient }
 import ./helpers {
-  admin, ask_for_override, listed, load_tea, must_load, new_user, run_review, sell, test_keys,
-  with_server,
+  admin, ask_for_override, latest_classes, listed, load_north, load_tea, moves_in, must_load,
+  new_user, run_review, sell, test_keys, with_server,
 }
 
 with scenarios
 with Keys, keys.KeyChecks = test_keys()
+
+// York's region is misspelled for June's review, where tea gets an override, and is right in July.
+fn after_a_region_closes(scene: fn(TestClient)) {
+  with_server(() => {
+    lee = new_user("lee", "lead")
+    for (store, region) in [("leeds", "north"), ("york", "nroth")] {
+      load_tea([store], region)
+      sell("tea", store, [10], 1, 66)
+    }
+
+    run_review("2026-06")
+    _ = ask_for_override(admin(), "tea", "b_steady", "nroth")
+    expect lee.post("/overrides/1/approve", "").status() == 200
+    must_load("/stores", ["store,region", "york,north"])
+    run_review("2026-07")
+    scene(lee)
+  })
+}
+
+fn regions_in(month: Str) -> List<Text> {
+  listed("/reviews/{month}/classes", ["region", "class", "stores", "margin"])
+}
+
+test "a region with no stores is left out, and its products are movements" {
+  after_a_region_closes(_ => {
+    expect regions_in("2026-07") == ["north a_steady 2 1040.00"]
+    grid = admin().get("/reviews/2026-07/grid")
+    expect List.filled_by(9, at => grid.int_at("cells.{at}.products")).sum() == 1
+    expect admin().get("/reviews/2026-07/movements").json_at("items")
+      == `[{"region":"nroth","category":"food","rank":null,"sku":"tea","name":"Tea",`
+        + `"from_class":"b_steady","to_class":null,"cause":"region_closed","margin":null}]`
+    expect regions_in("2026-06") == ["north a_steady 1 520.00", "nroth b_steady 1 520.00"]
+    refusal = ask_for_override(admin(), "tea", "c_steady", "nroth")
+    expect refusal.status() == 409 and refusal.text_at("code") == "not_established"
+  })
+}
+
+test "a region closes once, and starts afresh if it has a store again" {
+  after_a_region_closes(lee => {
+    run_review("2026-08")
+    expect moves_in("2026-08").is_empty()
+    expect lee.post("/overrides/1/end", "").status() == 200
+    must_load("/stores", ["store,region", "york,nroth"])
+    run_review("2026-09")
+    expect regions_in("2026-09") == ["north a_steady 1 520.00", "nroth a_steady 1 520.00"]
+    expect listed("/reviews/2026-09/movements", ["region", "from_class", "to_class", "cause"])
+      == ["nroth null a_steady established"]
+  })
+}
+
+test "a product keeps its class for one review where the remaining stores have never had it" {
+  with_server(() => {
+    load_north()
+    run_review("2026-12")
+    must_load("/stores", ["store,region", "n1,south"])
+    run_review("2027-01")
+    expect latest_classes("sku=tea") == ["tea a_steady", "tea a_steady"]
+    run_review("2027-02")
+    expect latest_classes("sku=tea") == ["tea a_steady"]
+    expect listed("/reviews/latest/movements?sku=tea", ["region", "cause"])
+      == ["north discontinued"]
+  })
+}
+
+// ## Against a plain model
+//
+// Stores move between regions, among reviews and overrides.
 
 // In the order in which reports list them.
 type Area = east | north | west
