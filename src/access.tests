@@ -1,9 +1,11 @@
 // Tries every route as every role, including the routes that are added later.
 import keys
 import server/access_test { Customer }
-import server/scenarios
+import server/scenarios { anonymous }
 import server/test_db
-import ./helpers { ask_for_override, must_load, new_user, run_review, test_keys, with_server }
+import ./helpers {
+  admin, ask_for_override, must_load, new_user, run_review, test_keys, with_server,
+}
 
 with scenarios
 with Keys, keys.KeyChecks = test_keys()
@@ -89,4 +91,33 @@ fn set_up(name: Str) -> Customer {
 test "every route refuses the roles that it isn't for" {
   set_time_limit(5m)
   access_test.run(with_server, set_up, [:shared("/*")], read_rows: test_db.rows)
+}
+
+test "a stranger, or someone whose token was revoked, can't read or change anything" {
+  with_server(() => {
+    leaver = new_user("lee", "lead")
+    _ = admin().delete("/accounts/2/token")
+    for client in [anonymous(), leaver] {
+      for table in [
+        "stores", "products", "margins", "sales", "listings", "promotions", "reviews", "overrides",
+      ] {
+        expect client.get("/{table}").status() == 401
+          and client.post("/{table}", "").status() == 401
+      }
+
+      for report in [
+        "classes", "new-products", "discontinued", "grid", "movements", "stock", "stock.csv",
+      ] {
+        expect client.get("/reviews/latest/{report}").status() == 401
+      }
+
+      for step in ["approve", "reject", "end"] {
+        expect client.post("/overrides/1/{step}", "").status() == 401
+      }
+
+      for table in ["listings", "promotions"] { expect client.delete("/{table}/1").status() == 401 }
+      expect client.get("/targets").status() == 401
+      expect client.put("/targets/a_steady", "").status() == 401
+    }
+  })
 }

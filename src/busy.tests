@@ -3,11 +3,13 @@ import keys
 import tasks
 import time
 import server/scenarios { Reply, TestClient, main_host, served_routes, wait }
+import server/test_db
 import ./helpers {
-  Stage, Team, admin, ask_for_override, ask_for_review, listed, load_north, review_while,
-  run_review, test_keys, upload, with_server,
+  Stage, Team, admin, ask_for_override, ask_for_review, carry, listed, load_north, must_load,
+  new_user, review_while, run_review, sell, test_keys, upload, with_server,
 }
 import ./plain_sql { held_up }
+import ./until_qualified { after_july, override_spans, tea_in }
 
 with scenarios
 with Keys, keys.KeyChecks = test_keys()
@@ -20,6 +22,8 @@ fn after_november(scene: fn(Team)) {
     scene(Team())
   })
 }
+
+// ## Any mix of writes
 
 table Write      | route: Str                    | may_wait: Bool {
   store          | "POST /stores"                | false
@@ -157,6 +161,8 @@ test "a review outlasts other work that keeps its core busy" {
   })
 }
 
+// ## Loads
+
 test "a load while a review is worked out is wholly left for the next" {
   after_november(team => {
     bo = team.bo.with_timeout(5s)
@@ -189,6 +195,160 @@ fn move_stores_to(region: Str) {
   expect upload(admin().with_timeout(5s), "/stores", file).end is :status(200)
 }
 
+test "a region's sales have to be there both when a review is worked out and when it's saved" {
+  with_server(() => {
+    load_north()
+    listed_late = review_while(admin(), "2027-02", :working_out, () => carry("tea", "s1"))
+    expect listed_late.text_at("code") == "no_sales"
+    sold_late = review_while(admin(), "2027-02", :working_out, () => sell("tea", "s1", [5], 87, 87))
+    expect sold_late.text_at("code") == "no_sales"
+    run_review("2027-02")
+  })
+}
+
+fn move_store(store: Str, region: Str) {
+  must_load("/stores", ["store,region", "{store},{region}"])
+}
+
+test "a review is refused if one of its regions closes or reopens while it runs" {
+  with_server(() => {
+    load_north()
+    carry("tea", "s1")
+    sell("tea", "s1", [1], 23, 87)
+    run_review("2026-12")
+    for region in ["north", "south", "north"] {
+      reply = review_while(admin(), "2027-01", :working_out, () => move_store("s1", region))
+      expect reply.status() == 409 and reply.text_at("code") == "regions_changed"
+    }
+
+    // Any other move is left for the next review.
+    reply = review_while(admin(), "2027-01", :working_out, () => move_store("n2", "west"))
+    expect reply.status() == 201
+    expect listed("/reviews/2027-01/classes", ["region"]) == ["north", "north", "north"]
+  })
+}
+
+test "a region that only has discontinued products can't close or reopen during a review either" {
+  with_server(() => {
+    load_north()
+    carry("tea", "s1", ends: "2025-12-31")
+    run_review("2026-12")
+    for region in ["north", "south"] {
+      reply = review_while(admin(), "2027-01", :working_out, () => move_store("s1", region))
+      expect reply.status() == 409 and reply.text_at("code") == "regions_changed"
+    }
+  })
+}
+
+// ## Overrides
+
+test "a lead's decisions while a review is worked out come before it" {
+  after_july(team => {
+    team.approve(team.ask("tea", "a_steady"))
+    until_qualified = each(true, false)
+    review = review_while(team.ann, "2026-08", :working_out, () => {
+      team.approve(team.ask("tea", "a_steady", until_qualified))
+    })
+
+    expect review.status() == 201
+    last: Text = if until_qualified {
+      "ended 2026-07 2026-08 null"
+    } else {
+      "approved 2026-07 null null"
+    }
+
+    expect override_spans() == ["ended 2026-07 2026-07 3", last]
+  })
+}
+
+test "an approval waits for a review that's being saved, and doesn't make it start again" {
+  after_july(team => {
+    id = team.ask("tea", "a_steady")
+    review = review_while(team.ann, "2026-08", :saving, () => team.approve(id))
+    expect review.status() == 201
+    expect override_spans() == ["approved 2026-08 null null"]
+  })
+}
+
+test "writes that wait for a review to be saved don't keep out other callers" {
+  after_july(team => {
+    ids = List.filled_by(16, _ => team.ask("tea", "a_steady"))
+    verb = each("ask", "approve", "reject", "end")
+    review = review_while(team.ann, "2026-08", :saving, () => {
+      (statuses, _) = tasks.all(
+        () => tasks.map_index(16, at => {
+          if verb == "ask" {
+            return ask_for_override(team.ann, "tea", "a_steady").status()
+          }
+
+          team.lee.post("/overrides/{ids[at]}/{verb}", "").status()
+        }),
+        () => {
+          wait(200ms)
+          expect admin().with_timeout(100ms).get("/targets").end is :status(200)
+        },
+      )
+
+      expect statuses == List.filled(16, match verb {
+        "ask" => 201
+        "end" => 409
+        else => 200
+      })
+    })
+
+    expect review.status() == 201
+  })
+}
+
+test "an override that a review is ending isn't also ended or replaced by a lead" {
+  after_july(team => {
+    team.approve(team.ask("tea", "a_steady"))
+    id = team.ask("tea", "a_steady")
+    review = review_while(team.ann, "2026-08", :saving, () => {
+      (ending, _) = tasks.all(() => team.lee.post("/overrides/1/end", ""), () => team.approve(id))
+      expect ending.text_at("code") == "wrong_status"
+    })
+
+    expect review.status() == 201
+    expect override_spans() == ["ended 2026-07 2026-08 null", "approved 2026-08 null null"]
+    expect tea_in("2026-08") == "a_steady a_steady a_steady 2"
+  })
+}
+
+test "an approval that races a review is ended by it only if it came first" {
+  set_time_limit(120s)
+  after_july(team => {
+    id = team.ask("tea", "a_steady")
+    _ = tasks.all(
+      () => run_review("2026-08"),
+      () => {
+        wait(each(0..12) * 15ms)
+        team.approve(id)
+      },
+    )
+
+    expect override_spans() is ["ended 2026-07 2026-08 null"] | ["approved 2026-08 null null"]
+  })
+}
+
+test "when two leads approve rival overrides during a review, the product still has one class" {
+  with_server(() => {
+    leads = [new_user("lee", "lead"), new_user("max", "lead")]
+    load_north()
+    run_review("2026-11")
+    for class in ["a_steady", "b_steady"] { _ = ask_for_override(admin(), "oats", class) }
+    statuses = tasks.map_index(3, i => {
+      if i == 2 { return ask_for_review("2026-12").status() }
+      leads[i].post("/overrides/{i + 1}/approve", "").status()
+    })
+
+    expect statuses == [200, 200, 201]
+    shown = listed("/reviews/2026-12/classes?sku=oats", ["class"])
+    expect shown.size == 1 and listed("/overrides?status=approved", ["class"]) == shown
+    expect listed("/reviews/2026-11/classes?sku=oats", ["class"]).size == 1
+  })
+}
+
 test "a write to an override isn't saved if its token was revoked while it waited for a review" {
   after_november(team => {
     id = team.ask("oats", "a_steady")
@@ -206,6 +366,25 @@ test "a write to an override isn't saved if its token was revoked while it waite
     })
 
     expect listed("/overrides", ["status"]) == ["pending"]
+  })
+}
+
+// ## Other reviews, and repeats
+
+test "reviews that run at once still form one chain" {
+  with_server(() => {
+    load_north()
+    months = ["2027-01", "2027-01", "2027-02"]
+    statuses = tasks.map_index(3, i => ask_for_review(months[i]).status())
+    expect statuses.has(201) and statuses.all(status => status is 201 | 409)
+    expect test_db.rows("""
+      select count(*), bool_and(previous is not distinct from before and classed = 3)
+      from (
+        select previous, lag(month) over (order by month) as before,
+          (select count(*) from standing where month = review.month) as classed
+        from review) chain
+      """)
+      == [["{statuses.count(status => status == 201)}", "t"]]
   })
 }
 

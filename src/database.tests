@@ -3,7 +3,8 @@ import keys
 import sql
 import server/scenarios
 import ./helpers {
-  admin, ask_for_override, carry, load_north, new_user, run_review, test_keys, with_server,
+  admin, ask_for_override, carry, latest_classes, load_north, new_user, run_review, test_keys,
+  with_server,
 }
 import ./plain_sql { Line, first_class, send, send_together, unchanged }
 
@@ -19,6 +20,8 @@ fn after_november(scene: fn()) {
     scene()
   })
 }
+
+// ## Reviews
 
 fn as_in_november() -> List<Line> {
   [unchanged("tea", "a_steady"), unchanged("jam", "b_variable"), unchanged("oats", "c_occasional")]
@@ -117,6 +120,17 @@ test "a held class has to follow from the classes that were qualified for" {
     ] {
       expect save_december([line]) == rule
     }
+  })
+}
+
+test "the database itself refuses a second class, and a change after one review" {
+  with_server(() => {
+    load_north()
+    run_review("2026-11")
+    run_review("2026-12")
+    expect send("update standing set sku = 'tea' where sku = 'jam'") == "one_class_per_region"
+    expect send("update standing set held = 'c_steady', qualified = 'c_steady'")
+      == "changes_after_two_reviews"
   })
 }
 
@@ -223,6 +237,29 @@ test "a saved review's discontinued products can't be changed, removed or added 
     expect send("delete from discontinued") == "discontinued_is_kept"
     expect send("insert into discontinued values ('2026-12', 'jam', 'south', 'food', 0, 0)")
       == "review_is_saved_whole"
+  })
+}
+
+// ## Overrides
+
+fn approve_behind_the_routes(account: Int) -> Text {
+  send("update override set status = 'approved', from_month = '2026-11', decided_by = {account}")
+}
+
+test "the database itself refuses an approval by an admin, a planner or the lead who asked" {
+  with_server(() => {
+    lee = new_user("lee", "lead")
+    for role in ["planner", "lead"] { _ = new_user(role, role) }
+    load_north()
+    run_review("2026-11")
+    _ = ask_for_override(lee, "oats", "a_steady")
+    for account in 1..=3 {
+      expect approve_behind_the_routes(account) == "override_needs_a_lead"
+    }
+
+    expect latest_classes("sku=oats") == ["oats c_occasional"]
+    expect approve_behind_the_routes(4) == "saved"
+    expect latest_classes("sku=oats") == ["oats a_steady"]
   })
 }
 

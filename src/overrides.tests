@@ -2,10 +2,9 @@ import keys
 import tasks
 import server/scenarios { TestClient }
 import ./helpers {
-  admin, ask_for_override, ask_for_review, carry, listed, load_north, new_user, run_review, sell,
-  test_keys, with_server,
+  admin, ask_for_override, carry, listed, load_north, new_user, run_review, sell, test_keys,
+  with_server,
 }
-import ./plain_sql { send }
 
 with scenarios
 with Keys, keys.KeyChecks = test_keys()
@@ -94,44 +93,6 @@ test "an override lasts until it's replaced or ended, and earlier reviews stay a
     expect lee.post("/overrides/2/end", "").text_at("status") == "ended"
     expect ["2026-11", "2026-12", "2027-01", "2027-02"].map(month => oats_in(month))
       == ["c_occasional", "a_steady", "b_steady", "c_occasional"]
-  })
-}
-
-test "when two leads approve rival overrides during a review, the product still has one class" {
-  with_server(() => {
-    leads = [new_user("lee", "lead"), new_user("max", "lead")]
-    load_north()
-    run_review("2026-11")
-    for class in ["a_steady", "b_steady"] { _ = ask_for_override(admin(), "oats", class) }
-    statuses = tasks.map_index(3, i => {
-      if i == 2 { return ask_for_review("2026-12").status() }
-      leads[i].post("/overrides/{i + 1}/approve", "").status()
-    })
-
-    expect statuses == [200, 200, 201]
-    expect listed("/overrides?status=approved", ["class"]) == [oats_in("2026-12")]
-    expect listed("/reviews/2026-11/classes?sku=oats", ["class"]).size == 1
-  })
-}
-
-fn approve_behind_the_routes(account: Int) -> Text {
-  send("update override set status = 'approved', from_month = '2026-11', decided_by = {account}")
-}
-
-test "the database itself refuses an approval by an admin, a planner or the lead who asked" {
-  with_server(() => {
-    lee = new_user("lee", "lead")
-    for role in ["planner", "lead"] { _ = new_user(role, role) }
-    load_north()
-    run_review("2026-11")
-    _ = ask_for_override(lee, "oats", "a_steady")
-    for account in 1..=3 {
-      expect approve_behind_the_routes(account) == "override_needs_a_lead"
-    }
-
-    expect oats_in("latest") == "c_occasional"
-    expect approve_behind_the_routes(4) == "saved"
-    expect oats_in("latest") == "a_steady"
   })
 }
 

@@ -3,7 +3,6 @@ import tasks
 import server/scenarios
 import server/test_db
 import ./helpers { admin, load_catalog, must_load, refusal_of, test_keys, upload, with_server }
-import ./plain_sql { held_up }
 
 with scenarios
 with Keys, keys.KeyChecks = test_keys()
@@ -83,18 +82,5 @@ test "whatever fails, a file's sales and its reported weeks are saved together, 
     expect saved == [["2", "2"]] or (saved == [["0", "0"]] and reply.end is not :status(200))
     must_load("/sales", file_of(5))
     expect test_db.rows("select sum(units) from sale") == [["10"]]
-  })
-}
-
-test "planners are still answered while many files are being loaded" {
-  with_server(() => {
-    load_catalog()
-    statuses = held_up(
-      "lock table sale",
-      () => tasks.map_index(16, units => upload(admin(), "/sales", file_of(units)).status()),
-      () => expect admin().with_timeout(1s).get("/targets").end is :status(200),
-    )
-
-    expect statuses.all(status => status == 200)
   })
 }

@@ -1,11 +1,11 @@
-// Overrides that end by themselves.
+// Overrides that end by themselves. Their races with a review are in busy.tests.
 import keys
 import sql
 import tasks
 import server/scenarios { Reply, TestClient, wait }
 import ./helpers {
-  Team, admin, ask_for_override, ask_for_review, carry, listed, load_tea_and_jam, moves_in,
-  must_load, review_while, run_review, sell, test_keys, with_server,
+  Team, ask_for_review, carry, listed, load_tea_and_jam, moves_in, must_load, run_review, sell,
+  test_keys, with_server,
 }
 import ./plain_sql { after_upgrade_from, first_class }
 
@@ -30,7 +30,7 @@ fn after_june(scene: fn(Team)) {
   })
 }
 
-fn after_july(scene: fn(Team)) {
+pub fn after_july(scene: fn(Team)) {
   after_june(team => {
     run_review("2026-07")
     expect tea_in("2026-07") == "b_steady b_steady a_steady null"
@@ -38,12 +38,12 @@ fn after_july(scene: fn(Team)) {
   })
 }
 
-fn tea_in(month: Str) -> Text {
+pub fn tea_in(month: Str) -> Text {
   listed("/reviews/{month}/classes?sku=tea", ["class", "held", "qualified", "override_id"])
     .join(", ")
 }
 
-fn overrides() -> List<Text> {
+pub fn override_spans() -> List<Text> {
   listed("/overrides", ["status", "from_month", "until_month", "ended_by"])
 }
 
@@ -52,7 +52,7 @@ test "an override ends when the reviews catch up, and its product is then like a
     team.approve(team.ask("tea", "a_steady"))
     run_review("2026-08")
     expect tea_in("2026-08") == "a_steady a_steady a_steady null" and moves_in("2026-08").is_empty()
-    expect overrides() == ["ended 2026-07 2026-08 null"]
+    expect override_spans() == ["ended 2026-07 2026-08 null"]
     expect listed("/overrides", ["ended_at"]) == listed("/reviews?limit=1", ["run_at"])
     refusal = team.lee.post("/overrides/1/end", "")
     expect refusal.status() == 409 and refusal.text_at("code") == "wrong_status"
@@ -65,7 +65,7 @@ test "an override ends when the reviews catch up, and its product is then like a
     run_review("2026-10")
     expect tea_in("2026-10") == "b_steady b_steady b_steady null"
     expect moves_in("2026-10") == ["tea a_steady b_steady requalified"]
-    expect overrides() == ["ended 2026-07 2026-08 null"]
+    expect override_spans() == ["ended 2026-07 2026-08 null"]
   })
 }
 
@@ -84,10 +84,10 @@ test "an override to a class that the product doesn't qualify for lasts until a 
   after_july(team => {
     team.approve(team.ask("tea", "c_variable"))
     run_review("2026-08")
-    expect overrides() == ["approved 2026-07 null null"]
+    expect override_spans() == ["approved 2026-07 null null"]
     expect tea_in("2026-08") == "c_variable a_steady a_steady 1"
     expect team.lee.post("/overrides/1/end", "").status() == 200
-    expect overrides() == ["ended 2026-07 2026-08 3"]
+    expect override_spans() == ["ended 2026-07 2026-08 3"]
     expect moves_in("2026-08") == ["tea c_variable a_steady override_ended"]
   })
 }
@@ -96,12 +96,12 @@ test "a pending request is left alone, and is ended by the first review after it
   after_july(team => {
     id = team.ask("tea", "a_steady")
     run_review("2026-08")
-    expect overrides() == ["pending null null null"]
+    expect override_spans() == ["pending null null null"]
     expect moves_in("2026-08") == ["tea b_steady a_steady requalified"]
     team.approve(id)
     expect tea_in("2026-08") == "a_steady a_steady a_steady 1"
     run_review("2026-09")
-    expect overrides() == ["ended 2026-08 2026-09 null"]
+    expect override_spans() == ["ended 2026-08 2026-09 null"]
   })
 }
 
@@ -110,7 +110,7 @@ test "a review that's refused ends no override" {
     team.approve(team.ask("tea", "a_steady"))
     refusal = ask_for_review("2026-11")
     expect refusal.status() == 409 and refusal.text_at("code") == "no_sales"
-    expect overrides() == ["approved 2026-07 null null"]
+    expect override_spans() == ["approved 2026-07 null null"]
   })
 }
 
@@ -121,13 +121,13 @@ test "an override outlasts its product's time as discontinued, and ends with its
     team.approve(team.ask("tea", "a_steady"))
     run_review("2026-08")
     expect listed("/reviews/2026-08/discontinued", ["sku"]) == ["tea"]
-    expect overrides() == ["approved 2026-07 null null"]
+    expect override_spans() == ["approved 2026-07 null null"]
 
     carry("tea", "leeds", "2026-09-07")
     run_review("2026-09")
     expect tea_in("2026-09") == "a_steady a_steady a_steady null"
     expect moves_in("2026-09") == ["tea null a_steady established"]
-    expect overrides() == ["ended 2026-07 2026-09 null"]
+    expect override_spans() == ["ended 2026-07 2026-09 null"]
   })
 }
 
@@ -139,7 +139,7 @@ test "an override waits for the second review if its product holds another class
     expect tea_in("2026-07") == "a_steady b_steady a_steady 1"
     run_review("2026-08")
     expect tea_in("2026-08") == "a_steady a_steady a_steady null"
-    expect overrides() == ["ended 2026-06 2026-08 null"]
+    expect override_spans() == ["ended 2026-06 2026-08 null"]
     expect moves_in("2026-07").is_empty() and moves_in("2026-08").is_empty()
   })
 }
@@ -162,95 +162,6 @@ test "an override to the class that's held only ends once the product qualifies 
     set_tea_margin("1.00")
     run_review("2026-08")
     expect tea_in("2026-08") == "b_steady b_steady b_steady null"
-  })
-}
-
-test "a lead's decisions while a review is worked out come before it" {
-  after_july(team => {
-    team.approve(team.ask("tea", "a_steady"))
-    until_qualified = each(true, false)
-    review = review_while(team.ann, "2026-08", :working_out, () => {
-      team.approve(team.ask("tea", "a_steady", until_qualified))
-    })
-
-    expect review.status() == 201
-    last: Text = if until_qualified {
-      "ended 2026-07 2026-08 null"
-    } else {
-      "approved 2026-07 null null"
-    }
-
-    expect overrides() == ["ended 2026-07 2026-07 3", last]
-  })
-}
-
-test "an approval waits for a review that's being saved, and doesn't make it start again" {
-  after_july(team => {
-    id = team.ask("tea", "a_steady")
-    review = review_while(team.ann, "2026-08", :saving, () => team.approve(id))
-    expect review.status() == 201
-    expect overrides() == ["approved 2026-08 null null"]
-  })
-}
-
-test "writes that wait for a review to be saved don't keep out other callers" {
-  after_july(team => {
-    ids = List.filled_by(16, _ => team.ask("tea", "a_steady"))
-    verb = each("ask", "approve", "reject", "end")
-    review = review_while(team.ann, "2026-08", :saving, () => {
-      (statuses, _) = tasks.all(
-        () => tasks.map_index(16, at => {
-          if verb == "ask" {
-            return ask_for_override(team.ann, "tea", "a_steady").status()
-          }
-
-          team.lee.post("/overrides/{ids[at]}/{verb}", "").status()
-        }),
-        () => {
-          wait(200ms)
-          expect admin().with_timeout(100ms).get("/targets").end is :status(200)
-        },
-      )
-
-      expect statuses == List.filled(16, match verb {
-        "ask" => 201
-        "end" => 409
-        else => 200
-      })
-    })
-
-    expect review.status() == 201
-  })
-}
-
-test "an override that a review is ending isn't also ended or replaced by a lead" {
-  after_july(team => {
-    team.approve(team.ask("tea", "a_steady"))
-    id = team.ask("tea", "a_steady")
-    review = review_while(team.ann, "2026-08", :saving, () => {
-      (ending, _) = tasks.all(() => team.lee.post("/overrides/1/end", ""), () => team.approve(id))
-      expect ending.text_at("code") == "wrong_status"
-    })
-
-    expect review.status() == 201
-    expect overrides() == ["ended 2026-07 2026-08 null", "approved 2026-08 null null"]
-    expect tea_in("2026-08") == "a_steady a_steady a_steady 2"
-  })
-}
-
-test "an approval that races a review is ended by it only if it came first" {
-  set_time_limit(120s)
-  after_july(team => {
-    id = team.ask("tea", "a_steady")
-    _ = tasks.all(
-      () => run_review("2026-08"),
-      () => {
-        wait(each(0..12) * 15ms)
-        team.approve(id)
-      },
-    )
-
-    expect overrides() is ["ended 2026-07 2026-08 null"] | ["approved 2026-08 null null"]
   })
 }
 

@@ -4,7 +4,7 @@ import server/scenarios { Reply, move_clock }
 import server/test_db
 import ./helpers {
   admin, ask_for_review, carry, listed, load_north, load_tea, load_three_foods, moves_in, must_load,
-  review_while, run_review, sell, test_keys, with_server,
+  run_review, sell, test_keys, with_server,
 }
 
 with scenarios
@@ -158,51 +158,6 @@ test "a review's other refusals come before a region's missing sales" {
   })
 }
 
-test "a region's sales have to be there both when a review is worked out and when it's saved" {
-  with_server(() => {
-    load_north()
-    listed_late = review_while(admin(), "2027-02", :working_out, () => carry("tea", "s1"))
-    expect listed_late.text_at("code") == "no_sales"
-    sold_late = review_while(admin(), "2027-02", :working_out, () => sell("tea", "s1", [5], 87, 87))
-    expect sold_late.text_at("code") == "no_sales"
-    run_review("2027-02")
-  })
-}
-
-fn move_store(store: Str, region: Str) {
-  must_load("/stores", ["store,region", "{store},{region}"])
-}
-
-test "a review is refused if one of its regions closes or reopens while it runs" {
-  with_server(() => {
-    load_north()
-    carry("tea", "s1")
-    sell("tea", "s1", [1], 23, 87)
-    run_review("2026-12")
-    for region in ["north", "south", "north"] {
-      reply = review_while(admin(), "2027-01", :working_out, () => move_store("s1", region))
-      expect reply.status() == 409 and reply.text_at("code") == "regions_changed"
-    }
-
-    // Any other move is left for the next review.
-    reply = review_while(admin(), "2027-01", :working_out, () => move_store("n2", "west"))
-    expect reply.status() == 201
-    expect saved("2027-01").all(row => row.starts_with("north"))
-  })
-}
-
-test "a region that only has discontinued products can't close or reopen during a review either" {
-  with_server(() => {
-    load_north()
-    carry("tea", "s1", ends: "2025-12-31")
-    run_review("2026-12")
-    for region in ["north", "south"] {
-      reply = review_while(admin(), "2027-01", :working_out, () => move_store("s1", region))
-      expect reply.status() == 409 and reply.text_at("code") == "regions_changed"
-    }
-  })
-}
-
 test "a review waits until its last Sunday is over" {
   with_server(() => {
     load_north()
@@ -219,23 +174,6 @@ test "a margin that's too large to keep stops the review, and names the product"
     load_north()
     must_load("/margins", ["sku,starts,unit_margin", "tea,2020-01-01,1000000000"])
     expect ask_for_review("2027-02").text_at("field") == "tea"
-  })
-}
-
-test "reviews that run at once still form one chain" {
-  with_server(() => {
-    load_north()
-    months = ["2027-01", "2027-01", "2027-02"]
-    statuses = tasks.map_index(3, i => ask_for_review(months[i]).status())
-    expect statuses.has(201) and statuses.all(status => status is 201 | 409)
-    expect test_db.rows("""
-      select count(*), bool_and(previous is not distinct from before and classed = 3)
-      from (
-        select previous, lag(month) over (order by month) as before,
-          (select count(*) from standing where month = review.month) as classed
-        from review) chain
-      """)
-      == [["{statuses.count(status => status == 201)}", "t"]]
   })
 }
 
