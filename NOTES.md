@@ -85,10 +85,8 @@ Running a review
   and come after it too. No other write waits for a review, and no read does.
 
 Reports
-- A product's first class is a movement with the cause `established`.
 - A grid counts a product once per region, and shows today's targets, even for an old review.
-- A report of a month that has no review gets 404, whatever its `after` is. A `next` from a build
-  whose pages had no `month` gets 400, since it doesn't say which review it's from.
+- A report of a month that has no review gets 404, whatever its `after` is.
 - `stock.csv` has the review, overrides and targets from the moment that its download began. It comes
   as an attachment that's named for its month, such as `stock-2026-07.csv`.
 - That file is UTF-8 with no byte-order mark, and its lines end in LF. Text that a spreadsheet would
@@ -97,10 +95,8 @@ Reports
 Overrides and accounts
 - Asking for or approving an override gets 409 `not_established` unless the product has a class in
   that region in the latest review. A request that can't be approved stays pending.
-- An override lasts until a lead ends it, or approves another for that product and region. If its
-  region closes or its product is discontinued it can still be ended, and until then it applies
-  whenever the product has a class there.
-- Approving or ending one changes the latest review's reports, and not those of earlier reviews.
+- An override outlasts its region's closing, and its product's time as discontinued. It can still be
+  ended, and until then it applies whenever the product has a class there.
 - `until_qualified` can't be null. A first class is enough to end such an override, and so is one that
   the product held all along.
 - An admin can do what a planner can, but not what a lead can. An account's role never changes.

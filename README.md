@@ -1,20 +1,25 @@
 # Stock Classes That Hold Steady
 
-An HTTP service on Postgres that classes a retailer's products in each region, by their share of
-margin (A, B or C) and the steadiness of their demand (steady, variable or occasional). A product
-changes class only after it qualifies for the new one in two reviews in a row.
+This service tells a retailer's planners which products deserve their attention, and how many units of
+each to hold. They load weekly sales, margins, promotions and listings, which are the dates when each
+store carried each product. Then they run a review once a month.
+
+A review classes each product in each region by its share of margin (A, B or C) and the steadiness of
+its demand (steady, variable or occasional). Each class has a stocking target, and the stock plan turns
+that into units. A product changes class only after it qualifies for the new one in two reviews in a
+row, so borderline products don't flip every month.
 
 ## Running it
-Build it with `stet build`. It needs Postgres 14 or later, and creates its own tables.
+It's an HTTP service that needs Postgres 14 or later, and it creates its own tables. These commands
+build it, and serve it at http://127.0.0.1:8080 on a development database:
 
+    stet build
     export ADMIN_TOKEN=$(openssl rand -hex 16)
     sh kit/bin/with-database tmp/main &
+    curl -s --retry 30 --retry-delay 1 --retry-connrefused 127.0.0.1:8080/healthz
 
-That serves http://127.0.0.1:8080 on a development database. For a real one, set `DATABASE_URL` and
-run the program by itself. `HOST` and `PORT` say where it listens, and `HOSTS` lists its names.
-Several copies can share a database, but stop any older build first, since it may not take the same locks.
-
-Once it's up, load some data and run a review:
+In the same shell, load ten weeks of sales for one store. Tea sells 40 a week, apart from a promotion,
+and jam sells only once.
 
     api() { curl -s "127.0.0.1:8080$@" -H "Authorization: Bearer ${TOKEN:-$ADMIN_TOKEN}"; echo; }
     load() { to=$1; shift; printf '%s\n' "$@" | api "$to" -H 'Content-Type: text/csv' --data-binary @-; }
@@ -29,18 +34,22 @@ Once it's up, load some data and run a review:
     done
     load /sales week,sku,store,units 2026-10-05,tea,leeds,300 2026-10-05,jam,leeds,6
 
+Then run November's review, and ask for its plan:
+
     api /reviews --json '{"month": "2026-11"}'
-    api /reviews/latest/classes     # Tea is a_steady in spite of its promotion.
-    api /reviews/latest/grid
     api /reviews/latest/stock.csv
 
-Then add a lead, who approves an override:
+This is the plan that comes back:
 
-    api /overrides --json '{"sku": "jam", "region": "north", "class": "b_steady", "reason": "A contract"}'
-    api /accounts --json '{"name": "Lee", "role": "lead"}'
-    lead=$(api /accounts/2/token -X POST | cut -d '"' -f 4)
-    TOKEN=$lead api /overrides/1/approve -X POST
-    api /reviews/latest/movements
+    region,category,sku,name,class,stores,weekly_demand,service_level,weeks_of_cover,units_to_hold
+    north,food,tea,Tea,a_steady,1,40.00,99.0,2.0,80
+    north,food,jam,Jam,c_occasional,1,0.60,85.0,6.0,4
+
+The week of tea's promotion is left out, so it's a steady A that sells 40 a week. That class has two
+weeks of cover, so the north should hold 80 units.
+
+To use a real database, set `DATABASE_URL` and run the program by itself. `HOST` and `PORT` say where it
+listens, and `HOSTS` lists its names. Several copies can share a database.
 
 ## How a class is decided
 A month's review covers the 52 weeks, Monday to Sunday, that end on its last Sunday. It's refused
@@ -50,8 +59,7 @@ until each region that carries a product on that day has some sales loaded for t
   carried it. New products are listed apart, and aren't ranked.
 - **Discontinued.** A product that isn't new is discontinued in a region if no store there carries it
   on the last Sunday, and in the review before it had no class there, or had `stores` 0. These are
-  listed apart too. Losing a class this way is a movement with the cause `discontinued`, shaped like
-  a closed region's (below). Once it's carried on a last Sunday again, it gets a first class at once.
+  listed apart too. Once one is carried on a last Sunday again, it gets a first class at once.
 - **Band.** Established products are ranked by `ranking_margin` within their category and region. One
   is an A if those above it have under 80% of the total, a B if under 95%, and otherwise a C.
 - **Launches.** `ranking_margin` is `margin`, scaled up for the weeks before a product's launch. That's
@@ -64,33 +72,26 @@ until each region that carries a product on that day has some sales loaded for t
   sell, so a large store's promotion leaves no dip. Demand is occasional if nothing sells for over a
   quarter of the time, variable if its coefficient of variation is over 0.5, and otherwise steady.
   It takes eight weeks that count to measure it, in stores that sold some in such a week. If none
-  did, it takes eight in which no store promoted it.
+  did, it takes eight in which no store promoted it. With fewer, a product keeps the grade that it
+  has, or is steady if it has none.
 - **A promotion in only some stores.** Demand is measured a second time, as if each store's promotion
   had run in every store of its region. If both measures give a grade and the second is steadier,
   it's used. A row's `ordinary_weeks`, `variation` and `idle_share` are from the measure that was used.
   The second takes eight weeks too. So a product that's promoted somewhere in nearly every week is
   only graded store by store, where the stores that count may be less steady than the whole region.
 - **Class.** The band and grade are the class that it `qualified` for, such as `b_variable`. The one
-  that's `held` changes when it qualifies for the same one twice in a row. The `class` that planners
-  use is that, unless a lead has approved an override.
-- **A region with no stores** is left out of the review. Each product that had a class there in the
-  review before is a movement, with the cause `region_closed`, the category that it had and the class
-  that planners saw. Its `to_class`, `rank` and `margin` are null. If the region has a store again
-  later, its products start afresh.
+  that's `held` changes when it qualifies for the same one twice in a row, but a first class applies
+  at once. The `class` that planners use is the held one, unless a lead has approved an override.
+- **A region with no stores** is closed, and is left out of the review. If it has a store again later,
+  its products start afresh.
 
-Every report shows the name that a product had when that review was run, and a `region_closed`
-movement has the one from the review before. A review that was saved before names were kept has those
-from when the service was upgraded.
+A **movement** is a change in the class that planners see, since the review before. Its `cause` is
+`established` for a first class, `requalified`, `override` or `override_ended`. A product that loses its
+class is a movement too, with the cause `discontinued` or `region_closed`. That row has the category
+and class that planners saw before, and its `to_class`, `rank` and `margin` are null.
 
-## Overrides that end by themselves
-`POST /overrides` takes an optional `until_qualified`, which is false unless it's sent. Such an override
-is approved, ended and replaced like any other. It also ends in the first review, saved after its
-approval, in which the product qualifies for its class in that region and holds it. So a product that
-holds another class still has to qualify twice in a row, and the override covers it until then.
-
-The class is then the product's own, so its row has no `override_id`, and the ending is no movement.
-The override's `until_month` is that review, its `ended_at` is the review's `run_at`, and its
-`ended_by` is null.
+Every report shows the name that a product had when that review was run, except that a
+`region_closed` movement has the one from the review before.
 
 ## The stock plan
 It has a row for each row of `classes`, with the class that planners see and today's target for it.
@@ -103,11 +104,36 @@ It has a row for each row of `classes`, with the class that planners see and tod
 - **It's an average, and knows nothing of seasons.** It's too low before a peak, and too high after.
 - `units_to_hold` is `weekly_demand` times `weeks_of_cover`, rounded up, or is null with it.
 
-A review that was saved before there were plans has null `weekly_demand`, `ranking_margin` equal to
-`margin`, and nothing discontinued.
+## Overrides
+An override gives one product a class of your choosing in one region, in place of the one that it holds.
+Any account may ask for one, with a reason. It does nothing until it's approved by a lead other than
+the one who asked. This goes on from the example above, and adds a lead who makes jam a steady B:
+
+    api /overrides --json '{"sku": "jam", "region": "north", "class": "b_steady", "reason": "A contract"}'
+    api /accounts --json '{"name": "Lee", "role": "lead"}'
+    lead=$(api /accounts/2/token -X POST | cut -d '"' -f 4)
+    TOKEN=$lead api /overrides/1/approve -X POST
+    api '/reviews/latest/stock.csv?sku=jam'
+
+Jam's line now has that class's target:
+
+    north,food,jam,Jam,b_steady,1,0.60,97.0,3.0,2
+
+An override lasts until a lead ends it, or approves another for that product and region. Approving or
+ending one changes the latest review's reports, and not those of earlier reviews. Meanwhile the reviews
+go on working out the product's own class.
+
+**An override can also end by itself,** if it was asked for with `"until_qualified": true`. It then ends
+in the first review, saved after its approval, in which the product qualifies for its class in that
+region and holds it. So a product that holds another class still has to qualify twice in a row, and
+the override covers it until then.
+
+The class is then the product's own, so its row has no `override_id`, and the ending is no movement.
+The override's `until_month` is that review, its `ended_at` is the review's `run_at`, and its
+`ended_by` is null.
 
 ## Routes
-All but `GET /healthz` need a bearer token. A list has `items`, up to `limit` (1,000) of them. If it
+Every route but `GET /healthz` needs a bearer token. A list has `items`, up to `limit` (1,000) of them. If it
 has a `next`, send that as `after` for more. A write may have an `Idempotency-Key` header.
 
 `POST` a CSV file of up to 16 MiB to each of these, in this order. A row replaces an earlier one with
@@ -121,6 +147,11 @@ the same key, which is in bold. Dates are written 2026-11-23, and `ends` is the 
 | `/listings` | **sku**, **store**, **starts**, ends (blank if it's still carried) | `GET ?sku=` |
 | `/promotions` | **sku**, **store** (blank for all), **starts**, **ends** | `GET ?sku=` |
 | `/sales` | **week** (its Monday), **sku**, **store**, units | `GET ?sku=&week=` |
+
+**Loading a listing again with another start adds a second listing,** since the start is part of its
+key. The product counts as carried under both, so a start that's too early goes on lowering its demand
+and its grade. Find the wrong one's `id` with `GET /listings?sku=`, and delete it. The same goes for a
+promotion with other dates. Stores, products, margins and sales can be corrected, but not deleted.
 
 | Route | What it does | Who |
 |-|-|-|
@@ -145,94 +176,100 @@ report has its review's `month`, and its `next` goes on in that review, even if 
 latest. If the path names another month, it gets 400. Each page shows the overrides and targets as
 they are when it's read.
 
-On four cores shared with Postgres, sales load at about 40,000 rows a second. A review took 9 s for
-a year of 10 million sales (slow/national_size.py), and 28 s for 50,000 products in each of 10 regions.
-At that size, `stock.csv` takes 2 to 4 s, and writes to overrides wait for up to 20 s while a review
-is saved.
+## How long it takes
+On four cores shared with Postgres, sales load at about 40,000 rows a second. A review took 9 s for a
+year of 10 million sales (slow/national_size.py).
+
+With 50,000 products in each of 10 regions, a review has 500,000 rows, and took 28 s. Writes to
+overrides wait for up to 20 s while it's saved. At that size `stock.csv` takes 2 to 4 s at best, but
+**it can be much slower.** It took 32 s just after 5,000 overrides were approved.
+
+## Upgrading
+Stop every copy of the older build first, since it may not take the same locks. The new build updates
+the tables when it starts. A build from before reviews kept their products' names won't start after that.
+
+- A review that was saved before there were plans has null `weekly_demand`, `ranking_margin` equal to
+  `margin`, and nothing discontinued.
+- A review that was saved before names were kept has those from when the service was upgraded.
+- A `next` from a build whose pages had no `month` gets 400, since it doesn't say which review it's from.
 
 ## What's proved, and what's tested
-The rules below are proved for the code that decides one category in one region that has a store.
-The proofs start from the 52 weeks, margins, sales, dates, counts of stores and last review that the
-code is given. Finding those, including which stores' promotions apply, is only tested. So is passing
-each product's measured demand on to its class and plan, and saving and showing the results. That a
-review finishes is only tested too.
+In short, the rules that decide classes and units to hold are proved, which means that they hold for
+every input. The database refuses a review or an override that breaks the main rules. Everything else
+is only tested, including loading the data, finding it for a review, and showing the results.
 
-Classes:
-- Each product is exactly one of established, new and discontinued, by the rules above. An established
-  one gets exactly one class. The others get none, and affect nobody's band.
-- A product that had a class keeps one if a store carried it on the last Sunday of this review, or of
-  the one before.
-- A held class changes when, and only when, the product qualifies for the new one twice in a row. So
-  it never changes in two reviews running. A first class applies at once.
-- An `until_qualified` override is due to end when, and only when, the product both qualifies for its
-  class and holds it. Finding those overrides and ending them is only tested.
+`stet prove` checks the proofs, and `stet test --scripts` runs the tests.
 
-The band that a product qualifies for, which may not be the one that it holds:
-- It follows the 80% and 95% lines. A higher `ranking_margin` never means a lower band, and the highest
-  is an A if it's above zero.
-- `ranking_margin` is the margin scaled as above. Finding the launch, and counting the weeks for the
-  scale, is only tested.
+### Proved
+These hold for the code that decides one category in one open region. It's given the 52 weeks, the last
+review, and each product's margin, sales, dates and count of stores. Finding those, and passing each
+result on to the next step, is only tested.
 
-Grades:
-- Both measures of demand follow the rules above, with a store's usual sales rounded down to a
-  millionth of a unit. The second is used when, and only when, both give a grade and it's the steadier.
-- A week when a store promoted the product, didn't carry it or reported nothing is left out for that
-  store. It isn't taken as a week of no sales, and what was sold has no effect on the grade. The stores
+- **Who has a class.** Each product is exactly one of established, new and discontinued. An established
+  one gets exactly one class, and the others get none and affect nobody's band. A product keeps a class
+  if a store carried it on the last Sunday of this review or the one before.
+- **Changing class.** A first class applies at once. After that, the held class changes when, and only
+  when, the product qualifies for the new one twice in a row.
+- **Bands.** The band that a product qualifies for follows the 80% and 95% lines. A higher
+  `ranking_margin` never means a lower band, and the highest is an A if it's above zero.
+- **Launches.** `ranking_margin` is the margin, scaled as described above. Finding the launch, and
+  counting the weeks for the scale, is only tested.
+- **Grades.** Both measures of demand follow the rules above, with usual sales rounded down to a
+  millionth of a unit. The second is used when, and only when, both give a grade and it's steadier.
+- **Too few weeks.** Demand is measured when, and only when, the first measure has its eight weeks.
+  Otherwise the product keeps its grade, or is steady if it had none. So a held grade only changes to
+  one that was measured twice in a row.
+- **The plan.** `weekly_demand` is the sum that's described above, exactly rounded. `units_to_hold` is
+  the fewest whole units that cover it for the target's weeks. Finding the target is only tested.
+- **Overrides that end by themselves.** One is due to end when, and only when, the product qualifies
+  for its class and holds it. Finding those overrides and ending them is only tested.
+
+It's also proved that promotions and gaps in a listing don't count against a product in these ways.
+Finding which promotions apply to a store is only tested.
+- A week when a store promoted the product or didn't carry it is left out for that store, and so is one
+  that it didn't report. What it sold then has no effect on the grade or on `weekly_demand`. The stores
   that are left may still be less steady than the whole region.
-- If the weeks when no store promoted a product are enough to grade it, its measured grade is never
-  worse than they give alone. If they give steady or variable, it always has a measured grade.
+- If the weeks with no promotion in any store are enough for a grade, the measured grade is never worse
+  than they give alone. If they give steady or variable, the product always has a measured grade.
 - If each store sells its own fixed amount in every week that counts, and some store sells something,
-  demand is steady or can't be measured. That's so whichever other weeks were promoted or not carried.
-- Demand is measured when, and only when, the first measure has the eight weeks that a grade takes.
-- With fewer weeks, a product holds and qualifies for the grade that it had, or steady if it had none.
-  So a held grade only changes to one that was measured twice in a row.
+  demand is steady or can't be measured.
 
-The stock plan:
-- `weekly_demand` is the sum that's described above, exactly rounded. What a store sold in a week when
-  it promoted the product or didn't carry it never changes it.
-- `units_to_hold` is the fewest whole units that cover that demand for the target's weeks. Finding
-  the target is only tested.
+Lastly, it's proved that every route but `GET /healthz` needs a token, including any that's added later.
 
-It's also proved that every route but `GET /healthz` needs a token, including any that's added later.
-Whether a token is valid, and which roles may call a route, are only tested.
+### Checked by the database
+It checks these whenever they're written, by any route. src/schema.stet has the checks themselves.
+- The reviews form one chain. A saved one can't be changed, added to or removed, and it has a name for
+  each of its products.
+- A product is only one of classed, new and discontinued in a region, and has at most one class there.
+  A review has no product in a region that had no stores when it began to be saved.
+- A first class is the one that was qualified for, and a later one follows the two-review rule, from
+  what the review before really held. In an open region, a product only loses its class by being
+  discontinued, with `stores` 0 in both reviews.
+- An override in force was approved by a lead other than the one who asked, in a review where its
+  product had a class. Its product, class, start and `until_qualified` can't be altered, and no two
+  apply to one product, region and review.
+- An override only ends by itself if it has `until_qualified`, and in a later review where its product
+  holds its class and qualifies for it.
 
-Checked by the database at run time, whichever route writes:
-- The reviews form one chain. A saved one can't be changed, added to or removed.
-- A review has one name for each of its products, which is as final as the rest of it.
-- As a review begins to be saved, it has no product in a region that has no stores. In every other
-  region, each product that had a class in the review before still has one, unless it's discontinued and
-  its `stores` is 0 in both reviews. Its row has exactly the class that it held then and, if it's still
-  classed, the one that it qualified for. No other row has any.
-- A product has at most one class per region and review, and is never more than one of classed, new
-  and discontinued there.
-- A first class is the one that was qualified for, and a later one follows the two-review rule.
-- An override in force was approved by a lead other than the one who asked. Its product, class
-  and start can't be altered afterward, and no two apply to one product, region and review.
-- An override begins in a review where its product has a class in that region.
-- An override only ends with no `ended_by` if it was asked for with `until_qualified`, which can't be
-  altered. It has to end in a later review than its first, where its product holds its class and
-  qualifies for it.
-
-Only tested:
-- Reading the loaded data, and the figures that are shown beside a class, such as `rank` and
-  `variation`. test/matches_model.py compares the classes, margins, `ordinary_weeks`, discontinued
-  products and plans of eight reviews by the built program with a separate, slow model.
-- That a file is loaded whole or not at all. Sales files are tried with crashes and lost replies.
-- That a review is refused while a region's sales for its last week are missing.
-- That a review is saved at its first try among any mix of other writes, which all succeed, and that
-  only writes to overrides wait for it. src/busy.tests draws mixes, and slow/busy_day.py tries three at
-  500,000 rows.
-- That a report's pages all come from one review, and that no later load changes any report, with drawn
-  loads in src/saved_reviews.tests. Also that the names which a review saves are the right ones.
-- Which class the reports show under an override, against a model in src/overrides.tests.
-- That a review ends every override that it has caught up with, against that model and the next. And
-  that a lead's decision during a review comes wholly before it or wholly after it.
-- The classes, movements and overrides of regions that close and reopen, and of products that are
-  discontinued and return, against a model in src/regions.tests.
-- That `stock.csv` has the plan as it was when the download began, and that stalled downloads don't
-  keep other callers out.
-- That a token which is revoked while a request waits or works can't then start saving.
-- That other callers are answered during a flood of loads, reviews or writes to overrides, with the
-  default 16 connections.
-- That a long history of margins or promotions doesn't stop a load or a review.
-- Roles. src/access.tests tries every route, and fails if a planner may call one that it doesn't list.
+### Only tested
+Each of these names the files that test it.
+- A review finishes, reads the right data and saves the right results. Eight reviews by the built
+  program are compared with a separate, slow model. (test/matches_model.py)
+- The figures beside a class, such as `rank` and `variation`, are right. (src/reports.tests,
+  src/demand.tests)
+- A file is loaded whole or not at all. Sales files are tried with crashes and lost replies.
+  (src/sales.tests, src/catalog.tests)
+- A review is refused while a region's sales for its last week are missing. (src/new_reviews.tests)
+- Overrides, closed regions and discontinued products give the right classes and movements in the reports. These are
+  compared with models. (src/overrides.tests, src/regions.tests)
+- A report's pages all come from one review, it has the right names, and no later load changes it.
+  (src/saved_reviews.tests)
+- `stock.csv` has the plan as it was when the download began. (src/stock.tests)
+- A review is saved at its first try among other writes, which all succeed. Each falls wholly before it
+  or after it, and only writes to overrides wait for it. (src/busy.tests, slow/busy_day.py)
+- Floods of loads, reviews, writes to overrides or stalled downloads don't keep out other callers, with
+  the default 16 connections. (src/turns.tests, src/busy.tests, test/large_plan.py)
+- A long history of margins or promotions doesn't stop a load or a review. (test/long_histories.py)
+- Only valid tokens are accepted, and each route refuses the roles that it isn't for. A request whose
+  token is revoked while it waits or works can't then start saving. (src/access.tests,
+  src/accounts.tests)
