@@ -260,8 +260,8 @@ Each of these names the files that test it.
 - A file is loaded whole or not at all. Sales files are tried with crashes and lost replies.
   (src/sales.tests, src/catalog.tests)
 - A review is refused while a region's sales for its last week are missing. (src/new_reviews.tests)
-- Overrides, closed regions and discontinued products give the right classes and movements in the reports. These are
-  compared with models. (src/overrides.tests, src/regions.tests)
+- Overrides, closed regions and discontinued products give the right classes and movements in the
+  reports. These are compared with models. (src/overrides.tests, src/regions.tests)
 - A report's pages all come from one review, it has the right names, and no later load changes it.
   (src/saved_reviews.tests)
 - `stock.csv` has the plan as it was when the download began. (src/stock.tests)
